@@ -1,0 +1,56 @@
+// A stack of sieves, placed on the phi scale.
+//
+// A size of d millimeters is -log2(d) phi, so one phi finer is half the size. Every length on that
+// scale is kept as a whole number of millionths, so that sums are exact in any order.
+
+pub const one_phi = 1_000_000
+
+// The openings that a `Millimeters` can hold are all within 34 phi of 1 mm.
+const max_phi = 34 * one_phi
+
+// No stack is longer than this, counting the fractions at its two open ends.
+pub const max_span = 2 * max_phi + one_phi
+
+pub type Millimeters = Decimal(9)
+pub type Phi = Int where -max_phi <= it <= max_phi
+pub type Span = Int where 0 <= it <= max_span
+
+// `width` is how far a grain moves when it crosses this sieve: from the middle of the fraction
+// above it to the middle of the fraction below.
+pub data Sieve { opening: Millimeters, phi: Phi, width: Span }
+
+// The sieves, coarsest first.
+pub type Stack { pub readonly sieves: List<Sieve> }
+
+pub table StackError | message: Str {
+  empty              | "there has to be at least one sieve"
+  not_positive       | "a sieve's opening has to be more than 0 mm"
+  out_of_order       | "each sieve has to be finer than the one before it"
+}
+
+pub fn Stack.new(openings: [Millimeters]) -> Stack {
+  if openings.is_empty() { fail StackError.empty }
+  if openings.any(opening => opening <= 0) { fail StackError.not_positive }
+
+  phis = openings.map(phi_of)
+  var sieves = List<Sieve>()
+  for i, phi in phis {
+    // The top fraction and the pan have no second edge, so each is taken to be one phi wide.
+    above = if i > 0 { phis[i - 1] } else { phi - one_phi }
+    below = if i + 1 < phis.size { phis[i + 1] } else { phi + one_phi }
+    if not (above < phi < below) { fail StackError.out_of_order }
+    sieves.push(Sieve { opening: openings[i], phi, width: (below - above) / 2 })
+  }
+
+  Stack { sieves }
+}
+
+fn phi_of(opening: Millimeters) -> Phi {
+  require opening > 0
+
+  millionths = (-F64(opening).log2() * F64(one_phi)).round()
+  millionths.to_int(-max_phi, max_phi) else panic("every opening is within 34 phi of 1 mm")
+}
+
+// The opening in millimeters, as it's written on the sieve.
+pub fn Sieve.label(self) -> Text { @opening.text().without_trailing_zeros() }

@@ -1,0 +1,103 @@
+// Cumulative grain-size curves, and the earth mover's distance between two of them.
+import ./sieves { Span, Stack, max_span }
+
+pub type Nanograms = Int where it >= 0
+
+// What stayed on each sieve, coarsest first, and then what fell through to the pan.
+pub type Weights { pub readonly fractions: List<Nanograms>, pub readonly total: Int }
+  claim @total == @fractions.sum() and @total > 0
+
+pub table WeightsError | message: Str {
+  no_sand              | "every weight is zero"
+  too_heavy            | "the weights add up to more than 9,000 tonnes"
+}
+
+pub fn Weights.new(take fractions: List<Nanograms>) -> Weights {
+  claim succeeds == (0 < (old fractions).sum() <= Int.max_value())
+  claim if succeeds { result.fractions == old fractions }
+
+  var total = 0
+  for fraction in fractions {
+    total = total.checked_add(fraction) else fail WeightsError.too_heavy
+  }
+
+  if total == 0 { fail WeightsError.no_sand }
+  Weights { fractions, total }
+}
+
+// For each sieve, the area under the cumulative curve across that sieve's width: the share of the
+// sand that's coarser than the sieve, times the width, rounded down to a millionth of a phi. With
+// the spacing built in, comparing two curves takes no multiplication.
+pub data Curve { areas: List<Span> }
+
+pub fn Curve.new(stack: Stack, weights: Weights) -> Curve {
+  require weights.fractions.size == stack.sieves.size + 1
+  claim never panics
+  claim result.areas.size == stack.sieves.size
+  claim every i in 0..stack.sieves.size {
+    result.areas[i] == area(stack.sieves[i].width, weights.fractions, i)
+  }
+
+  var areas = List<Span>(), coarser = 0
+  areas.reserve(stack.sieves.size)
+  for i, sieve in stack.sieves {
+    coarser += weights.fractions[i]
+    areas.push(
+      coarser.mul_div(sieve.width, weights.total, :floor) else panic("a share is at most 1")
+    )
+  }
+
+  Curve { areas }
+}
+
+spec fn area(width: Int, fractions: [Nanograms], sieve: Int) -> Int {
+  if 0 <= sieve < fractions.size and fractions.sum() > 0 {
+    fractions[..sieve + 1].sum() * width / fractions.sum()
+  } else {
+    0
+  }
+}
+
+// The earth mover's distance, in millionths of a phi. It's the area between the two curves.
+pub fn distance(a: Curve, b: Curve) -> Int {
+  require a.areas.size == b.areas.size
+  claim (result == 0) == (a == b)
+  claim result >= 0
+
+  var total = 0
+  for i, area_of_a in a.areas { total += (area_of_a - b.areas[i]).abs() }
+  total
+}
+
+// Only proportions count. Doubling is the case where `factor` is 2.
+pub proof fn scaling_changes_nothing(stack: Stack, light: Weights, heavy: Weights, factor: Int) {
+  require factor > 0
+  require light.fractions.size == stack.sieves.size + 1
+  require heavy.fractions.size == light.fractions.size
+  require every i in 0..light.fractions.size { heavy.fractions[i] == factor * light.fractions[i] }
+  claim Curve(stack, heavy) == Curve(stack, light)
+
+  prove every i in 0..stack.sieves.size {
+    area(stack.sieves[i].width, heavy.fractions, i)
+      == area(stack.sieves[i].width, light.fractions, i)
+  } by {
+    sum_scales(light.fractions, heavy.fractions, factor)
+    sum_scales(light.fractions[..i + 1], heavy.fractions[..i + 1], factor)
+    factor_cancels(light.fractions[..i + 1].sum(), stack.sieves[i].width, light.total, factor)
+  }
+}
+
+proof fn sum_scales(light: [Nanograms], heavy: [Nanograms], factor: Int) {
+  require heavy.size == light.size
+  require every i in 0..light.size { heavy[i] == factor * light[i] }
+  claim heavy.sum() == factor * light.sum()
+
+  if light.size > 0 {
+    sum_scales(light[..light.size - 1], heavy[..heavy.size - 1], factor)
+  }
+}
+
+proof fn factor_cancels(coarser: Int, width: Int, total: Int, factor: Int) {
+  require coarser >= 0, width >= 0, total > 0, factor > 0
+  claim factor * coarser * width / (factor * total) == coarser * width / total
+}

@@ -1,0 +1,45 @@
+// The plain ranking, which checks one reference at a time. It defines the right answer.
+import ./curves { Curve, distance }
+
+// `reference` is a position in the list of references, and `distance` is in millionths of a phi.
+pub data Match { reference: Size, distance: Int }
+
+// Of two references at the same distance, the one that was listed first wins.
+pub spec fn beats(a: Match, b: Match) -> Bool {
+  a.distance < b.distance or (a.distance == b.distance and a.reference < b.reference)
+}
+
+// Returns the `count` closest references, closest first, or all of them if there are fewer.
+pub fn closest(references: [Curve], sample: Curve, count: Size) -> List<Match> {
+  require every curve in references { curve.areas.size == sample.areas.size }
+  claim result.size == min(count, references.size)
+  claim every found in result {
+    found.reference < references.size
+      and found.distance == distance(sample, references[found.reference])
+  }
+
+  claim every i in 0..result.size {
+    every j in 0..i { beats(result[j], result[i]) }
+  }
+
+  // A reference that's left out is no closer than any that's listed.
+  claim every reference, curve in references {
+    (any found in result { found.reference == reference }) or every found in result {
+      beats(found, Match { reference, distance: distance(sample, curve) })
+    }
+  }
+
+  var matches = List<Match>()
+  for reference, curve in references {
+    matches.push(Match { reference, distance: distance(sample, curve) })
+  }
+
+  matches.sort_by(found => (found.distance, found.reference))
+  matches.truncate(count)
+  matches
+}
+
+// Returns a ranking for each sample.
+pub fn rank_all(references: [Curve], samples: [Curve], count: Size) -> List<List<Match>> {
+  samples.map(sample => closest(references, sample, count))
+}

@@ -1,0 +1,112 @@
+// The file format, which is the same for references and samples. It's CSV:
+//
+//     name,kind,2,0.5,0.125,pan
+//     Gull Cove,beach,0.4,31.25,66.1,2
+//
+// The header has each sieve's opening in millimeters, and a row has the grams that stayed on each.
+// The `kind` column may be left out.
+import csv
+import ./curves { Curve, Nanograms, Weights, WeightsError }
+import ./sieves { Millimeters, Stack, StackError }
+
+type Grams = Decimal(9)
+
+pub type Kind = beach | riverbed
+pub data Specimen { name: Text, kind: Kind?, weights: Weights }
+pub data Sheet { stack: Stack, specimens: List<Specimen> }
+
+pub data Mistake { line: Int, problem: Problem }
+
+pub type Problem =
+  | bad_csv(csv.ErrorKind)
+  | bad_header
+  | bad_opening(Text)
+  | bad_stack(StackError)
+  | wrong_cell_count(found: Int, expected: Int)
+  | no_name
+  | bad_kind(Text)
+  | bad_weight(Text)
+  | bad_weights(WeightsError)
+
+Mistake is Shown {
+  fn text(self) -> Text {
+    reason: Text = match @problem {
+      :bad_csv(kind) => "{kind.message()}"
+      :bad_header => "expected a header such as name,2,0.5,0.125,pan"
+      :bad_opening(cell) => "\"{cell}\" isn't an opening in millimeters, with up to 9 decimals"
+      :bad_stack(error) => error.message
+      :wrong_cell_count(found, expected) => "expected {expected} cells, but found {found}"
+      :no_name => "the name is blank"
+      :bad_kind(cell) => "\"{cell}\" isn't beach or riverbed"
+      :bad_weight(cell) => "\"{cell}\" isn't a weight of 0 g or more, with up to 9 decimals"
+      :bad_weights(error) => error.message
+    }
+
+    "line {@line}: {reason}"
+  }
+}
+
+// What the header says about the rows below it.
+data Layout { has_kind: Bool, stack: Stack }
+
+pub fn parse(text: Str) -> Sheet {
+  var reader = csv.reader(text, ',')
+  parse_rows(edit reader) catch e {
+    fail match e {
+      csv.ParseError(error) => Mistake { line: error.line, problem: :bad_csv(error.kind) }
+      Problem(problem) => Mistake { line: reader.line, problem }
+    }
+  }
+}
+
+fn parse_rows(edit reader: csv.Reader) -> Sheet {
+  if not reader.next() { fail Problem.bad_header }
+  layout = parse_header(reader.row)
+
+  var specimens = List<Specimen>()
+  while reader.next() { specimens.push(parse_specimen(reader.row, layout)) }
+  Sheet { stack: layout.stack, specimens }
+}
+
+fn parse_header(cells: [Text]) -> Layout {
+  if cells.size < 2 or not is_word(cells[0], "name") or not is_word(cells[cells.size - 1], "pan") {
+    fail Problem.bad_header
+  }
+
+  has_kind = is_word(cells[1], "kind")
+  openings = cells[label_count(has_kind)..cells.size - 1].map(cell => {
+    Millimeters.read(cell.trim()) else fail Problem.bad_opening(cell)
+  })
+
+  Layout { has_kind, stack: Stack(openings) catch e { fail Problem.bad_stack(e) } }
+}
+
+fn parse_specimen(cells: [Text], layout: Layout) -> Specimen {
+  labels = label_count(layout.has_kind)
+  expected = labels + layout.stack.sieves.size + 1
+  if cells.size != expected { fail Problem.wrong_cell_count(cells.size, expected) }
+
+  name = cells[0].trim()
+  if name.is_empty() { fail Problem.no_name }
+  kind: Kind? = if layout.has_kind { parse_kind(cells[1]) } else { none }
+  fractions = cells[labels..].map(cell => parse_weight(cell) else fail Problem.bad_weight(cell))
+  Specimen { name, kind, weights: Weights(fractions) catch e { fail Problem.bad_weights(e) } }
+}
+
+// The number of columns before the first weight.
+fn label_count(has_kind: Bool) -> Size {
+  if has_kind { 2 } else { 1 }
+}
+
+fn is_word(cell: Str, word: Str) -> Bool { cell.trim().equals_no_case_ascii(word) }
+
+fn parse_kind(cell: Str) -> Kind {
+  Kind.all.first_where(kind => is_word(cell, kind.name)) else fail Problem.bad_kind(cell)
+}
+
+// A weight is never rounded, since doubling it could then change the proportions.
+fn parse_weight(cell: Str) -> Nanograms? { Nanograms.of((try Grams.read(cell.trim())).units) }
+
+pub fn Sheet.curves(self) -> List<Curve> {
+  @specimens.map(specimen => Curve(@stack, specimen.weights))
+}

@@ -3,7 +3,8 @@
 import cli
 import io
 import system
-import ./ranking
+import ./made_up { Collection }
+import ./ranking { Count }
 import ./reports
 import ./sheets { Sheet, Specimen }
 
@@ -11,15 +12,21 @@ import ./sheets { Sheet, Specimen }
 type Command =
   // list each sample's closest references
   | rank(references: cli.File, samples: cli.File, RankOptions)
-
-type Count = Size where it >= 1
+  // print a made-up file. COLLECTION is references or samples
+  | generate(collection: Collection, GenerateOptions)
 
 data RankOptions {
   top: Count = 5,  // how many references to list
   sample: Text?,   // only the sample with this name
 }
 
+data GenerateOptions {
+  count: Count?,  // how many rows, in place of 20,000 references or 300 samples
+  seed: Int = 1,  // another number makes up other data
+}
+
 Command is cli.Cli
+GenerateOptions is cli.Cli { count as "--count N", seed as "--seed N" }
 RankOptions is cli.Cli { top as "-n --top N", sample as "--sample NAME" }
 
 // Each case holds the message for the user.
@@ -58,16 +65,25 @@ fn read_inputs(references_file: cli.File, samples_file: cli.File, only: Text?) -
   Inputs { references, samples }
 }
 
+fn print(fill: fn(fn([u8]) fails io.Error) fails io.Error) {
+  io.with_stdout(fill) catch e {
+    fail Failure.write_failed("the output is incomplete: {e.text()}")
+  }
+}
+
 // Prints the text for each sample, with a blank line between them.
 fn print_each(samples: [Specimen], describe: fn(Int, Specimen) -> Text) {
-  io.with_stdout(
+  print(
     add => for i, sample in samples {
       if i > 0 { add("\n") }
       add(describe(i, sample))
     }
-  ) catch e {
-    fail Failure.write_failed("the output is incomplete: {e.text()}")
-  }
+  )
+}
+
+fn generate(collection: Collection, options: GenerateOptions) {
+  count = options.count else collection.usual_count
+  print(add => made_up.write(collection, count, options.seed, add))
 }
 
 fn rank(inputs: Inputs, options: RankOptions) {
@@ -81,6 +97,7 @@ fn run(command: Command) {
   match command {
     :rank(references, samples, options) =>
       rank(read_inputs(references, samples, options.sample), options)
+    :generate(collection, options) => generate(collection, options)
   }
 }
 

@@ -42,6 +42,15 @@ test "rank lists the closest references for each sample" with scenarios {
   })
 }
 
+test "what generate prints can be ranked" with scenarios {
+  with_tool(() => {
+    write_file("places", run_command("generate references --count 8 --seed 7").stdout)
+    write_file("students", run_command("generate samples --count 2").stdout)
+    lines = run_command("rank places students").stdout.lines().map(line => Text(line))
+    expect (lines.size, lines[0], lines[7]) == (13, "student-001", "student-002")
+  })
+}
+
 test "a name can't send escapes to the terminal" with scenarios {
   with_tool(() => {
     write_file("odd", "name,1,pan\na\u{1b}b,1,1")

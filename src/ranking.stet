@@ -1,6 +1,8 @@
 // The plain ranking, which checks one reference at a time. It defines the right answer.
 import ./curves { Curve, distance }
 
+pub type Count = Int where it >= 1
+
 // `reference` is a position in the list of references, and `distance` is in millionths of a phi.
 pub data Match { reference: Size, distance: Int }
 
@@ -10,7 +12,7 @@ pub spec fn beats(a: Match, b: Match) -> Bool {
 }
 
 // Returns the `count` closest references, closest first, or all of them if there are fewer.
-pub fn closest(references: [Curve], sample: Curve, count: Size) -> List<Match> {
+pub fn closest(references: [Curve], sample: Curve, count: Count) -> List<Match> {
   require every curve in references { curve.areas.size == sample.areas.size }
   claim result.size == min(count, references.size)
   claim every found in result {
@@ -40,6 +42,6 @@ pub fn closest(references: [Curve], sample: Curve, count: Size) -> List<Match> {
 }
 
 // Returns a ranking for each sample.
-pub fn rank_all(references: [Curve], samples: [Curve], count: Size) -> List<List<Match>> {
+pub fn rank_all(references: [Curve], samples: [Curve], count: Count) -> List<List<Match>> {
   samples.map(sample => closest(references, sample, count))
 }

@@ -5,7 +5,7 @@ const references = [
   Curve { areas: [10, 20] },
 ]
 
-fn ranked(sample: Curve, count: Size) -> List<(Int, Int)> {
+fn ranked(sample: Curve, count: Count) -> List<(Int, Int)> {
   closest(references, sample, count).map(found => (Int(found.reference), found.distance))
 }
 

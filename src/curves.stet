@@ -28,7 +28,7 @@ pub fn Weights.new(take fractions: List<Nanograms>) -> Weights {
 // For each sieve, the area under the cumulative curve across that sieve's width: the share of the
 // sand that's coarser than the sieve, times the width, rounded down to a millionth of a phi. With
 // the spacing built in, comparing two curves takes no multiplication.
-pub data Curve { areas: List<Span> }
+pub data Curve { areas: List<Span> } where areas.sum() <= max_span
 
 pub fn Curve.new(stack: Stack, weights: Weights) -> Curve {
   require weights.fractions.size == stack.sieves.size + 1

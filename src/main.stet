@@ -6,6 +6,7 @@ import system
 import ./made_up { Collection }
 import ./ranking { Count }
 import ./reports
+import ./search
 import ./sheets { Sheet, Specimen }
 
 // Finds the beaches and riverbeds whose grain sizes are most like a sieved sample's.
@@ -18,6 +19,7 @@ type Command =
 data RankOptions {
   top: Count = 5,  // how many references to list
   sample: Text?,   // only the sample with this name
+  plain: Bool,     // check one reference at a time, which is slower and gives the same answer
 }
 
 data GenerateOptions {
@@ -87,7 +89,13 @@ fn generate(collection: Collection, options: GenerateOptions) {
 }
 
 fn rank(inputs: Inputs, options: RankOptions) {
-  rankings = ranking.rank_all(inputs.references.curves(), inputs.samples.curves(), options.top)
+  (references, samples) = (inputs.references.curves(), inputs.samples.curves())
+  rankings = if options.plain {
+    ranking.rank_all(references, samples, options.top)
+  } else {
+    search.rank_all(references, samples, options.top)
+  }
+
   print_each(inputs.samples.specimens, (i, sample) => {
     reports.ranking_text(sample, rankings[i], inputs.references.specimens)
   })

@@ -37,6 +37,7 @@ test "rank lists the closest references for each sample" with scenarios {
         2.  1.000000 phi  beach     Gull Cove
         3.  1.750000 phi  beach     Tern Spit
       """)
+    expect run_command("rank refs class --plain") == run_command("rank refs class")
     expect run_command("rank refs class --sample Bo -n 1")
       == printed("Bo\n  1.  0.350000 phi  riverbed  Otter Ford")
   })

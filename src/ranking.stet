@@ -43,5 +43,14 @@ pub fn closest(references: [Curve], sample: Curve, count: Count) -> List<Match> 
 
 // Returns a ranking for each sample.
 pub fn rank_all(references: [Curve], samples: [Curve], count: Count) -> List<List<Match>> {
+  require share_sieves(references, samples)
+
   samples.map(sample => closest(references, sample, count))
+}
+
+// Whether every curve has the same number of sieves.
+pub fn share_sieves(references: [Curve], samples: [Curve]) -> Bool {
+  first = references.first() else return true
+  references.all(curve => curve.areas.size == first.areas.size)
+    and samples.all(curve => curve.areas.size == first.areas.size)
 }

@@ -21,6 +21,7 @@ pub data Sieve { opening: Millimeters, phi: Phi, width: Span }
 
 // The sieves, coarsest first.
 pub type Stack { pub readonly sieves: List<Sieve> }
+  claim @sieves.sum(sieve => sieve.width) <= max_span
 
 pub table StackError | message: Str {
   empty              | "there has to be at least one sieve"

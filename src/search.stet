@@ -1,5 +1,9 @@
 // The fast ranking. It compares a sample with a block of 32 references at once, one in each vector
-// lane.
+// lane, and skips the blocks that can't hold a match.
+//
+// A curve's total area measures its mean grain size, and two curves are never closer than their
+// totals are. So the references are sorted by total, and a search works outward from the sample's
+// until the totals alone are too far away.
 import masks
 import ./curves { Curve }
 import ./ranking { Count, Match }
@@ -11,7 +15,8 @@ type Row = [i32; lanes]
 
 // `members` has each lane's position among the references, and `rows` has a row of areas for each
 // sieve. The last block may have fewer members than lanes, and its spare lanes hold zeros.
-type Block { members: List<Size>, rows: List<Row> }
+// The members' totals run from `lowest` to `highest`.
+type Block { members: List<Size>, rows: List<Row>, lowest: Int, highest: Int }
 
 // Returns a ranking for each sample.
 pub fn rank_all(references: [Curve], samples: [Curve], count: Count) -> List<List<Match>> {
@@ -23,11 +28,13 @@ pub fn rank_all(references: [Curve], samples: [Curve], count: Count) -> List<Lis
 }
 
 fn pack(references: [Curve]) -> List<Block> {
-  order = List.filled_by(references.size, i => Size(i))
-  order.chunks(lanes).map(members => Block.new(references, members))
+  totals = references.map(curve => curve.areas.sum())
+  var order = List.filled_by(references.size, i => Size(i))
+  order.sort_by_int(reference => totals[reference])
+  order.chunks(lanes).map(members => Block.new(references, totals, members))
 }
 
-fn Block.new(references: [Curve], members: [Size]) -> Block {
+fn Block.new(references: [Curve], totals: [Int], members: [Size]) -> Block {
   require 1 <= members.size <= lanes
 
   var rows = List.filled(references[members[0]].areas.size, [i32(0); lanes])
@@ -35,13 +42,28 @@ fn Block.new(references: [Curve], members: [Size]) -> Block {
     for sieve, area in references[member].areas { rows[sieve][lane] = i32(area) }
   }
 
-  Block { members, rows }
+  Block { members, rows, lowest: totals[members[0]], highest: totals[members[members.size - 1]] }
 }
+
+// No member is closer than this to a sample with that total.
+fn Block.least_distance(self, total: Int) -> Int { max(@lowest - total, total - @highest) }
 
 fn closest(blocks: [Block], sample: Curve, count: Count) -> List<Match> {
   areas = sample.areas.map(area => i32(area))
+  total = sample.areas.sum()
   var best = Best { count }
-  for block in blocks { block.offer_to(edit best, areas) }
+
+  // The blocks in low..high have been searched. Each pass adds the nearer neighbor of that range.
+  var low = blocks.partition_point(block => block.highest < total), high = low
+  while low > 0 or high < blocks.size {
+    goes_down = high == blocks.size
+      or (low > 0 and blocks[low - 1].least_distance(total) < blocks[high].least_distance(total))
+    block = blocks[if goes_down { low - 1 } else { high }]
+    if block.least_distance(total) > best.limit { break }
+    block.offer_to(edit best, areas)
+    if goes_down { low -= 1 } else { high += 1 }
+  }
+
   best.into_ranking()
 }
 

@@ -43,6 +43,23 @@ test "a spare lane's zeros aren't taken for a reference" {
     == [[Match { reference: 0, distance: 7 }]]
 }
 
+// On one sieve, a distance is just the gap between totals. So the first reference, which wins the
+// tie, is in a block that's exactly at the limit.
+test "a block that can only tie is still searched" {
+  (first, others) = each((4, 6), (6, 4))
+  references =
+    List.filled_by(3 * lanes, i => Curve { areas: [if i < lanes { first } else { others }] })
+  expect rank_all(references, [Curve { areas: [5] }], 1) == [[Match { reference: 0, distance: 1 }]]
+}
+
+test "the best match is found beyond blocks of references with the sample's own mean" {
+  var references = List.filled(4 * lanes, Curve { areas: [0, 200] })
+  references.push(Curve { areas: [each(90, 110), 100] })
+  references.append(List.filled(2 * lanes, Curve { areas: [each(0, 900), 0] }))
+  expect rank_all(references, [Curve { areas: [100, 100] }], 1)
+    == [[Match { reference: 4 * lanes, distance: 10 }]]
+}
+
 test "the largest distance fits in a lane" {
   extremes = [Curve { areas: [max_span, 0] }, Curve { areas: [0, max_span] }]
   expect rank_all(extremes, extremes, 2)[0][1].distance == 2 * max_span

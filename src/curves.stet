@@ -62,11 +62,19 @@ spec fn area(width: Int, fractions: [Nanograms], sieve: Int) -> Int {
 pub fn distance(a: Curve, b: Curve) -> Int {
   require a.areas.size == b.areas.size
   claim (result == 0) == (a == b)
-  claim result >= 0
+  claim result == range_list(0, a.areas.size).sum(i => (a.areas[i] - b.areas[i]).abs())
 
   var total = 0
   for i, area_of_a in a.areas { total += (area_of_a - b.areas[i]).abs() }
   total
+}
+
+// Each sieve's part of the distance. It's positive where more of `a` is coarser than that sieve.
+pub fn gaps(a: Curve, b: Curve) -> List<Int> {
+  require a.areas.size == b.areas.size
+  claim result.sum(gap => gap.abs()) == distance(a, b)
+
+  List.filled_by(a.areas.size, i => a.areas[i] - b.areas[i])
 }
 
 // Only proportions count. Doubling is the case where `factor` is 2.

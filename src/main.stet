@@ -13,6 +13,8 @@ import ./sheets { Sheet, Specimen }
 type Command =
   // list each sample's closest references
   | rank(references: cli.File, samples: cli.File, RankOptions)
+  // show where each sample differs from its best match
+  | compare(references: cli.File, samples: cli.File, CompareOptions)
   // print a made-up file. COLLECTION is references or samples
   | generate(collection: Collection, GenerateOptions)
 
@@ -22,12 +24,17 @@ data RankOptions {
   plain: Bool,     // check one reference at a time, which is slower and gives the same answer
 }
 
+data CompareOptions {
+  sample: Text?,  // only the sample with this name
+}
+
 data GenerateOptions {
   count: Count?,  // how many rows, in place of 20,000 references or 300 samples
   seed: Int = 1,  // another number makes up other data
 }
 
 Command is cli.Cli
+CompareOptions is cli.Cli { sample as "--sample NAME" }
 GenerateOptions is cli.Cli { count as "--count N", seed as "--seed N" }
 RankOptions is cli.Cli { top as "-n --top N", sample as "--sample NAME" }
 
@@ -101,10 +108,20 @@ fn rank(inputs: Inputs, options: RankOptions) {
   })
 }
 
+fn compare(inputs: Inputs) {
+  rankings = search.rank_all(inputs.references.curves(), inputs.samples.curves(), 1)
+  print_each(inputs.samples.specimens, (i, sample) => {
+    best = inputs.references.specimens[rankings[i][0].reference]
+    reports.comparison_text(inputs.references.stack, sample, best)
+  })
+}
+
 fn run(command: Command) {
   match command {
     :rank(references, samples, options) =>
       rank(read_inputs(references, samples, options.sample), options)
+    :compare(references, samples, options) =>
+      compare(read_inputs(references, samples, options.sample))
     :generate(collection, options) => generate(collection, options)
   }
 }

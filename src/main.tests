@@ -43,6 +43,34 @@ test "rank lists the closest references for each sample" with scenarios {
   })
 }
 
+test "compare shows where a sample differs from its best match" with scenarios {
+  with_tool(() => {
+    expect run_command("compare refs class") == printed("""
+      Ann is closest to Gull Cove (beach), at 0.000000 phi.
+      Their curves are the same.
+
+      sieve  sample   match  sample's curve            adds      the sample is
+         mm  % over  % over                             phi      finer | coarser
+          2     0.0     0.0  ....................  0.000000            |
+          1    10.0    10.0  ##..................  0.000000            |
+       0.25    90.0    90.0  ##################..  0.000000            |
+
+      Bo is closest to Otter Ford (riverbed), at 0.350000 phi.
+      The 1 mm sieve adds most to that, and there the sample is finer.
+
+      sieve  sample   match  sample's curve            adds      the sample is
+         mm  % over  % over                             phi      finer | coarser
+          2    25.0    30.0  #####...............  0.050000         <<<|
+          1    50.0    60.0  ##########..........  0.150000  <<<<<<<<<<|
+       0.25   100.0    90.0  ####################  0.150000            |>>>>>>>>>>
+      """)
+    expect run_command("compare class refs --sample 'Otter Ford'").stdout.starts_with("""
+      Otter Ford is closest to Bo, at 0.350000 phi.
+      The 1 mm sieve adds most to that, and there the sample is coarser.
+      """)
+  })
+}
+
 test "what generate prints can be ranked" with scenarios {
   with_tool(() => {
     write_file("places", run_command("generate references --count 8 --seed 7").stdout)
@@ -56,6 +84,7 @@ test "a name can't send escapes to the terminal" with scenarios {
   with_tool(() => {
     write_file("odd", "name,1,pan\na\u{1b}b,1,1")
     expect run_command("rank odd odd") == printed("a\u{fffd}b\n  1.  0.000000 phi    a\u{fffd}b")
+    expect run_command("compare odd odd").stdout.starts_with("a\u{fffd}b is closest to a\u{fffd}b,")
   })
 }
 

@@ -1,10 +1,17 @@
 // The text that a student reads.
 import printf
 import unicode
+import ./curves { Curve, Weights }
 import ./ranking { Match }
 import ./sheets { Specimen }
+import ./sieves { Sieve, Stack }
 
 type PhiUnits = Decimal(6)
+type Percent = Decimal(1)
+
+// In characters.
+const curve_width = 20
+const gap_width = 10
 
 // The sample's name, and then a line for each match.
 pub fn ranking_text(sample: Specimen, matches: [Match], references: [Specimen]) -> Text {
@@ -16,6 +23,69 @@ pub fn ranking_text(sample: Specimen, matches: [Match], references: [Specimen]) 
   }
 
   "{printf.replace_control_chars(sample.name)}\n{unicode.format_table(rows, [:left, :right, :right])}"
+}
+
+// Shows the sample's cumulative curve beside its best match's, and what each sieve adds to the
+// distance between them.
+pub fn comparison_text(stack: Stack, sample: Specimen, reference: Specimen) -> Text {
+  (own_curve, other_curve) = (Curve(stack, sample.weights), Curve(stack, reference.weights))
+  gaps = curves.gaps(own_curve, other_curve)
+  widest = gaps.find_max_by(gap => gap.abs()) else panic("a stack has a sieve")
+  (own, other) = (percent_coarser(sample.weights), percent_coarser(reference.weights))
+
+  var rows: List<List<Text>> = [
+    ["sieve", "sample", "match", "sample's curve", "adds", "    the sample is"],
+    ["mm", "% over", "% over", "", "phi", "    finer | coarser"],
+  ]
+  for i, sieve in stack.sieves {
+    rows.push([
+      sieve.label(),
+      own[i].text(),
+      other[i].text(),
+      curve_bar(own[i]),
+      phi_text(gaps[i].abs()),
+      gap_bar(gaps[i], gaps[widest].abs()),
+    ])
+  }
+
+  kind = if reference.kind is some(known) { " ({known.name})" } else { "" }
+  apart = phi_text(curves.distance(own_curve, other_curve))
+  heading = "{sample.name} is closest to {reference.name}{kind}, at {apart} phi."
+  chart = unicode.format_table(rows, [:right, :right, :right, :left, :right])
+  "{printf.replace_control_chars(heading)}\n{verdict(stack.sieves[widest], gaps[widest])}\n\n{chart}"
+}
+
+fn verdict(sieve: Sieve, widest_gap: Int) -> Text {
+  if widest_gap == 0 { return "Their curves are the same." }
+  side = if widest_gap > 0 { "coarser" } else { "finer" }
+  "The {sieve.label()} mm sieve adds most to that, and there the sample is {side}."
+}
+
+// The cumulative curve as it's usually given, with one more entry for the pan.
+fn percent_coarser(weights: Weights) -> List<Percent> {
+  var percents = List<Percent>(), coarser = 0
+  for fraction in weights.fractions {
+    coarser += fraction
+    percents.push(Percent.units(scaled(coarser, weights.total, 1000)))
+  }
+
+  percents
+}
+
+fn curve_bar(percent: Percent) -> Text {
+  "#".repeat(scaled(percent.units, 1000, curve_width)).pad_end(curve_width, '.')
+}
+
+// A bar to the left of the axis for a negative gap, and to its right for a positive one.
+fn gap_bar(gap: Int, widest: Int) -> Text {
+  length = if gap == 0 { 0 } else { scaled(gap.abs(), widest, gap_width) }
+  (left, right) = if gap < 0 { (length, 0) } else { (0, length) }
+  "{"<".repeat(left).pad_start(gap_width)}|{">".repeat(right)}"
+}
+
+// Returns `part` on a scale where `whole` is `full`, to the nearest whole number.
+fn scaled(part: Int, whole: Int, full: Size) -> Size {
+  part.mul_div(full, whole, :half_up) else panic("a part is no more than its whole")
 }
 
 fn phi_text(millionths: Int) -> Text { PhiUnits.units(millionths).text() }

@@ -41,6 +41,14 @@ pub fn Curve.new(stack: Stack, weights: Weights) -> Curve {
   var areas = List<Span>(), coarser = 0
   areas.reserve(stack.sieves.size)
   for i, sieve in stack.sieves {
+    invariant coarser == weights.fractions[..i].sum()
+    invariant areas.size == i
+    invariant every k in 0..i {
+      areas[k] == area(stack.sieves[k].width, weights.fractions, k)
+    }
+
+    invariant areas.sum() <= stack.sieves[..i].sum(each => each.width)
+
     coarser += weights.fractions[i]
     areas.push(
       coarser.mul_div(sieve.width, weights.total, :floor) else panic("a share is at most 1")

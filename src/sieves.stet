@@ -36,6 +36,9 @@ pub fn Stack.new(openings: [Millimeters]) -> Stack {
   phis = openings.map(phi_of)
   var sieves = List<Sieve>()
   for i, phi in phis {
+    // The widths so far add up to the way from the first fraction's middle to this one's.
+    invariant 2 * sieves.sum(sieve => sieve.width) <= twice_middle(phis, i) - twice_middle(phis, 0)
+
     // The top fraction and the pan have no second edge, so each is taken to be one phi wide.
     above = if i > 0 { phis[i - 1] } else { phi - one_phi }
     below = if i + 1 < phis.size { phis[i + 1] } else { phi + one_phi }
@@ -44,6 +47,13 @@ pub fn Stack.new(openings: [Millimeters]) -> Stack {
   }
 
   Stack { sieves }
+}
+
+spec fn twice_middle(phis: [Phi], fraction: Int) -> Int {
+  if phis.size == 0 { return 0 }
+  if fraction <= 0 { return 2 * phis[0] - one_phi }
+  if fraction >= phis.size { return 2 * phis[phis.size - 1] + one_phi }
+  phis[fraction - 1] + phis[fraction]
 }
 
 fn phi_of(opening: Millimeters) -> Phi {

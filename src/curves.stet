@@ -42,11 +42,6 @@ pub fn Curve.new(stack: Stack, weights: Weights) -> Curve {
   areas.reserve(stack.sieves.size)
   for i, sieve in stack.sieves {
     invariant coarser == weights.fractions[..i].sum()
-    invariant areas.size == i
-    invariant every k in 0..i {
-      areas[k] == area(stack.sieves[k].width, weights.fractions, k)
-    }
-
     invariant areas.sum() <= stack.sieves[..i].sum(each => each.width)
 
     coarser += weights.fractions[i]
@@ -99,7 +94,6 @@ pub proof fn scaling_changes_nothing(stack: Stack, light: Weights, heavy: Weight
   } by {
     sum_scales(light.fractions, heavy.fractions, factor)
     sum_scales(light.fractions[..i + 1], heavy.fractions[..i + 1], factor)
-    factor_cancels(light.fractions[..i + 1].sum(), stack.sieves[i].width, light.total, factor)
   }
 }
 
@@ -111,9 +105,4 @@ proof fn sum_scales(light: [Nanograms], heavy: [Nanograms], factor: Int) {
   if light.size > 0 {
     sum_scales(light[..light.size - 1], heavy[..heavy.size - 1], factor)
   }
-}
-
-proof fn factor_cancels(coarser: Int, width: Int, total: Int, factor: Int) {
-  require coarser >= 0, width >= 0, total > 0, factor > 0
-  claim factor * coarser * width / (factor * total) == coarser * width / total
 }

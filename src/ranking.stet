@@ -37,8 +37,9 @@ pub fn closest(references: [Curve], sample: Curve, count: Count) -> List<Match> 
   }
 
   matches.sort_by(found => (found.distance, found.reference))
-  matches.truncate(count)
-  matches
+
+  // A truncated list would keep its room for every reference, for each sample in the class.
+  copy matches[..min(count, matches.size)]
 }
 
 // Returns a ranking for each sample.

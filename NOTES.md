@@ -16,3 +16,15 @@
 5. The distance is how far my sand would have to move along the size scale to match the reference,
    however unevenly the sieves are spaced.
 6. A file with a mistake in it is refused, with its line. I'm never given a ranking built on a guess.
+
+## Other rules
+- A weight or an opening has at most nine decimals, and a row's weights add up to at most about
+  9,000 tonnes. Anything else is refused, since rounding it could break rule 3.
+- An empty cell isn't taken as zero. It's refused, as are a negative weight, a row of zeros, a blank
+  name, a kind other than beach or riverbed, and a file with no rows.
+- One mistake refuses the whole file, even if `--sample` names another row.
+- Two sieves whose openings round to the same millionth of a phi are refused as out of order.
+- Spaces around a cell are ignored, and so is the case of the header's words and of a kind.
+- Names needn't be unique. `--sample` shows every sample that has exactly that name.
+- If several sieves add equally to a distance, `compare` names the coarsest. Its bars are scaled to
+  that sample's largest gap, so they can't be compared between samples.

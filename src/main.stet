@@ -3,11 +3,13 @@
 import cli
 import io
 import system
+import ./loading { Plan }
 import ./made_up { Collection }
+import ./packed { PackedSheet }
 import ./ranking { Count }
 import ./reports
 import ./search
-import ./sheets { Sheet, Specimen }
+import ./sheets { Specimen }
 
 // Finds the beaches and riverbeds whose grain sizes are most like a sieved sample's.
 type Command =
@@ -42,21 +44,53 @@ RankOptions is cli.Cli { top as "-n --top N", sample as "--sample NAME" }
 type Failure = bad_data(Text) | read_failed(Text) | write_failed(Text)
 
 // References and samples that went through the same sieves. There's at least one of each.
-data Inputs { references: Sheet, samples: Sheet }
+data Inputs { references: PackedSheet, samples: PackedSheet }
 
-fn read_sheet(file: cli.File) -> Sheet {
+// Reads a regular file a piece at a time. If anything is amiss it returns none, and leaves the
+// answer or the message to `load_whole`.
+fn load_in_pieces(path: Path) -> PackedSheet? {
+  {
+    // Opening a named pipe just to look at it could cost us what its writer sends.
+    if (try io.stat(path)).kind is not :file { return none }
+    file = io.open(path)
+    file.fail_if_changed(() => {
+      size = file.size()
+      some(loading.load(:file(file), size, Plan.for_size(size)))
+    })
+  } catch _ {
+    none
+  }
+}
+
+// With `is_plain`, only the plain parser is used.
+fn load_whole(file: cli.File, is_plain: Bool) -> PackedSheet {
   text = io.read_text(file.path()) catch e { fail Failure.read_failed("{e.unquoted()}") }
-  sheet = sheets.parse(text) catch e { fail Failure.bad_data("{file.text()}: {e}") }
-  if sheet.specimens.is_empty() {
+  if not is_plain {
+    quick = some(loading.load(:bytes(text), text.size, Plan.for_size(text.size))) catch _ { none }
+    if take quick is some(sheet) { return sheet }
+  }
+
+  PackedSheet(sheets.parse(text) catch e { fail Failure.bad_data("{file.text()}: {e}") })
+}
+
+fn read_sheet(file: cli.File, is_plain: Bool) -> PackedSheet {
+  quick = if is_plain { none } else { load_in_pieces(file.path()) }
+  sheet = quick else load_whole(file, is_plain)
+  if sheet.count() == 0 {
     fail Failure.bad_data("{file.text()}: there are no rows below the header")
   }
 
   sheet
 }
 
-fn read_inputs(references_file: cli.File, samples_file: cli.File, only: Text?) -> Inputs {
-  references = read_sheet(references_file)
-  var samples = read_sheet(samples_file)
+fn read_inputs(
+  references_file: cli.File,
+  samples_file: cli.File,
+  only: Text?,
+  is_plain: Bool = false,
+) -> Inputs {
+  references = read_sheet(references_file, is_plain)
+  var samples = read_sheet(samples_file, is_plain)
   if samples.stack != references.stack {
     labels = references.stack.sieves.map(sieve => sieve.label()).join(",")
     fail Failure.bad_data(
@@ -65,8 +99,8 @@ fn read_inputs(references_file: cli.File, samples_file: cli.File, only: Text?) -
   }
 
   if only is some(name) {
-    samples.specimens.retain(specimen => specimen.name == name)
-    if samples.specimens.is_empty() {
+    samples.keep_named(name)
+    if samples.count() == 0 {
       fail Failure.bad_data("{samples_file.text()}: no sample is named \"{name}\"")
     }
   }
@@ -81,11 +115,11 @@ fn print(fill: fn(fn([u8]) fails io.Error) fails io.Error) {
 }
 
 // Prints the text for each sample, with a blank line between them.
-fn print_each(samples: [Specimen], describe: fn(Int, Specimen) -> Text) {
+fn print_each(samples: PackedSheet, describe: fn(Int, Specimen) -> Text) {
   print(
-    add => for i, sample in samples {
+    add => for i, address in samples.addresses() {
       if i > 0 { add("\n") }
-      add(describe(i, sample))
+      add(describe(i, samples.record(address).specimen()))
     }
   )
 }
@@ -103,15 +137,19 @@ fn rank(inputs: Inputs, options: RankOptions) {
     search.rank_all(references, samples, options.top)
   }
 
-  print_each(inputs.samples.specimens, (i, sample) => {
-    reports.ranking_text(sample, rankings[i], inputs.references.specimens)
+  addresses = inputs.references.addresses()
+  print_each(inputs.samples, (i, sample) => {
+    reports.ranking_text(sample, rankings[i], reference => {
+      inputs.references.record(addresses[reference]).specimen()
+    })
   })
 }
 
 fn compare(inputs: Inputs) {
   rankings = search.rank_all(inputs.references.curves(), inputs.samples.curves(), 1)
-  print_each(inputs.samples.specimens, (i, sample) => {
-    best = inputs.references.specimens[rankings[i][0].reference]
+  addresses = inputs.references.addresses()
+  print_each(inputs.samples, (i, sample) => {
+    best = inputs.references.record(addresses[rankings[i][0].reference]).specimen()
     reports.comparison_text(inputs.references.stack, sample, best)
   })
 }
@@ -119,7 +157,7 @@ fn compare(inputs: Inputs) {
 fn run(command: Command) {
   match command {
     :rank(references, samples, options) =>
-      rank(read_inputs(references, samples, options.sample), options)
+      rank(read_inputs(references, samples, options.sample, options.plain), options)
     :compare(references, samples, options) =>
       compare(read_inputs(references, samples, options.sample))
     :generate(collection, options) => generate(collection, options)

@@ -13,11 +13,11 @@ type Percent = Decimal(1)
 const curve_width = 20
 const gap_width = 10
 
-// The sample's name, and then a line for each match.
-pub fn ranking_text(sample: Specimen, matches: [Match], references: [Specimen]) -> Text {
+// The sample's name, and then a line for each match. `look_up` gives a match's reference.
+pub fn ranking_text(sample: Specimen, matches: [Match], look_up: fn(Size) -> Specimen) -> Text {
   var rows = List<List<Text>>()
   for place, found in matches {
-    reference = references[found.reference]
+    reference = look_up(found.reference)
     kind = reference.kind?.name else ""
     rows.push(["", "{place + 1}.", "{phi_text(found.distance)} phi", kind, reference.name])
   }

@@ -47,7 +47,7 @@ Mistake is Shown {
 }
 
 // What the header says about the rows below it.
-data Layout { has_kind: Bool, stack: Stack }
+pub data Layout { has_kind: Bool, stack: Stack }
 
 pub fn parse(text: Str) -> Sheet {
   var reader = csv.reader(text, ',')
@@ -56,6 +56,26 @@ pub fn parse(text: Str) -> Sheet {
       csv.ParseError(error) => Mistake { line: error.line, problem: :bad_csv(error.kind) }
       Problem(problem) => Mistake { line: reader.line, problem }
     }
+  }
+}
+
+// Reads a file's first line by itself. Returns none unless it's the whole header, with no mistake.
+pub fn parse_layout(line: Str) -> Layout? {
+  var reader = csv.reader(line, ',')
+  (if reader.next() { some(parse_header(reader.row)) } else { none }) catch _ { none }
+}
+
+// Only `parse` can tell what an `unknown` line is: a mistake, or the start of a longer row.
+pub type Line = row(Specimen) | blank | unknown
+
+// Reads a later line by itself, with its line ending.
+pub fn parse_line(line: Str, layout: Layout) -> Line {
+  // A new reader would drop this mark, which is part of the name anywhere but at the file's start.
+  if line.starts_with("\u{feff}") { return :unknown }
+
+  var reader = csv.reader(line, ',')
+  (if reader.next() { Line.row(parse_specimen(reader.row, layout)) } else { :blank }) catch _ {
+    :unknown
   }
 }
 

@@ -1,0 +1,93 @@
+// Reads a sheet straight into its packed form, with a part of the file on each core.
+//
+// It only has to be right about the sheets that it accepts. It gives up on one that has a mistake
+// or a row of several lines, and the caller then leaves that file to `sheets.parse`.
+import cores
+import io
+import ./packed { PackedSheet, Page }
+import ./sheets { Layout }
+
+pub data GaveUp {}
+
+// How a file is divided: into `parts`, each of which is read `buffer_size` bytes at a time.
+pub data Plan { parts: Size where it >= 1, buffer_size: Size where it >= 1 = 64 * 1024 }
+
+// A smaller part isn't worth waking a core for.
+const smallest_part = 128 * 1024
+
+// A record is less than eight times the size of its line, so a part's records fit in a page.
+const largest_part = packed.page_size / 8
+
+pub fn Plan.for_size(size: Size) -> Plan {
+  worthwhile = size / smallest_part
+  busy_cores = if worthwhile <= 1 { 1 } else { min(worthwhile, cores.count()) }
+  Plan { parts: max(busy_cores, size.ceil_div(largest_part)) }
+}
+
+pub type Source = file(read io.File) | bytes([u8])
+
+// Fills `buffer` with the bytes from `at` on.
+fn Source.read(self, at: Size, edit buffer: [u8]) {
+  match self {
+    :file(file) => if file.read_at(at, edit buffer) != buffer.size { fail GaveUp {} }
+    :bytes(bytes) => buffer.copy_from(bytes[at..at + buffer.size])
+  }
+}
+
+// Returns the offset after the first line feed at or after `from`, or `size` if there's none.
+fn Source.next_line(self, from: Size, size: Size) -> Size {
+  var buffer = [u8(0); 512]
+  for at in from..size by buffer.size {
+    edit piece = buffer[..min(buffer.size, size - at)]
+    @read(at, edit piece)
+    if piece.find('\n') is some(found) { return at + found + 1 }
+  }
+
+  size
+}
+
+// `size` is the number of bytes in `source`.
+pub fn load(source: Source, size: Size, plan: Plan) -> PackedSheet {
+  var header = List.filled(source.next_line(0, size), u8(0))
+  source.read(0, edit header)
+  layout = sheets.parse_layout(header.utf8() else fail GaveUp {}) else fail GaveUp {}
+
+  var parts = List<(Size, Size)>(), from = header.size
+  for part in 1..=plan.parts {
+    to = source.next_line(max(from, size.ceil_div(plan.parts) * part), size)
+    parts.push((from, to))
+    from = to
+  }
+
+  pages = if parts is [(start, end)] {
+    [load_part(source, start, end, layout, plan.buffer_size)].list()
+  } else {
+    cores.map(parts, ((start, end)) => load_part(source, start, end, layout, plan.buffer_size))
+  }
+
+  PackedSheet { stack: layout.stack, pages }
+}
+
+fn load_part(source: Source, from: Size, to: Size, layout: Layout, buffer_size: Size) -> Page {
+  var page = Page {}, buffer = List.filled(min(buffer_size, to - from), u8(0)), at = from
+  while at < to {
+    size = min(buffer.size, to - at)
+    source.read(at, edit buffer[..size])
+
+    // The line that's cut off at the end of the buffer is read again with the next piece.
+    whole = if at + size == to { size } else { (buffer[..size].find_last('\n') else -1) + 1 }
+    if whole == 0 { buffer.grow_by(buffer.size, 0) }
+    for line in buffer[..whole].split_inclusive('\n') { add_line(edit page, line, layout) }
+    at += whole
+  }
+
+  page.finished()
+}
+
+fn add_line(edit page: Page, line: [u8], layout: Layout) {
+  match sheets.parse_line(line.utf8() else fail GaveUp {}, layout) {
+    :row(specimen) => page.add(specimen)
+    :blank => {}
+    :unknown => fail GaveUp {}
+  }
+}

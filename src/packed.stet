@@ -1,0 +1,160 @@
+// A sheet in little memory: about 60 bytes for a specimen on 20 sieves.
+//
+// Each specimen is one record, which has:
+// - a byte with its kind in the high half, and in the low half the size of each weight: 2, 4 or 8
+// - the weight that's coarser than each sieve, and then the total, in any one unit
+// - its name, and then `name_end`
+//
+// A record doesn't say what its unit is, since only proportions count.
+import parallel
+import ./curves { Curve, Nanograms, Weights }
+import ./sheets { Kind, Sheet, Specimen }
+import ./sieves { Stack }
+
+// No UTF-8 text has this byte.
+pub const name_end: u8 = 0xff
+
+// A page ends with this many spare bytes, so that a vector can be read from anywhere in a record.
+pub const padding = 64
+
+// A sheet is split into pages well before a record's offset would outgrow a u32.
+pub const page_size = 1 << 30
+
+// A record's page and its offset there, as one number. They're in the order of the file.
+pub type Address = Size
+
+pub inline fn address(page: u16, at: u32) -> Address { (Int(page) << 32) + Int(at) }
+
+pub data Entry { at: u32 }
+
+// Some consecutive specimens, with an entry for each.
+pub data Page { records: List<u8> = [], entries: List<Entry> = [] }
+
+pub data PackedSheet { stack: Stack, pages: List<Page> }
+
+pub fn PackedSheet.new(sheet: Sheet) -> PackedSheet {
+  var pages = List<Page>(), page = Page {}
+  for specimen in sheet.specimens {
+    if page.records.size > page_size { pages.push(replace(edit page, Page {}).finished()) }
+    page.add(specimen)
+  }
+
+  pages.push(page.finished())
+  PackedSheet { stack: sheet.stack, pages }
+}
+
+pub inline fn first_byte(kind: Kind?, weight_size: u8) -> u8 {
+  match kind {
+    none => weight_size
+    some(:beach) => 0x10 | weight_size
+    some(:riverbed) => 0x20 | weight_size
+  }
+}
+
+pub fn Page.add(edit self, specimen: Specimen) {
+  unit = largest_unit(specimen.weights)
+  total = specimen.weights.total / unit
+  size: u8 = if total <= u16.max_value() { 2 } else if total <= u32.max_value() { 4 } else { 8 }
+
+  @entries.push(Entry { at: u32(@records.size) })
+  @records.push(first_byte(specimen.kind, size))
+  var coarser = 0
+  for fraction in specimen.weights.fractions {
+    coarser += fraction / unit
+    match size {
+      2 => @records.put_le16(u16(coarser))
+      4 => @records.put_le32(u32(coarser))
+      else => @records.put_le64(u64(coarser))
+    }
+  }
+
+  @records.extend(specimen.name)
+  @records.push(name_end)
+}
+
+// The largest power of ten that divides every fraction.
+fn largest_unit(weights: Weights) -> Int {
+  var unit = 1_000_000_000_000_000_000
+  for fraction in weights.fractions {
+    while fraction % unit != 0 { unit /= 10 }
+  }
+
+  unit
+}
+
+pub fn Page.finished(take self) -> Page {
+  @records.grow_by(padding, 0)
+  self
+}
+
+pub fn PackedSheet.count(self) -> Size { @pages.sum(page => page.entries.size) }
+
+pub fn PackedSheet.addresses(self) -> List<Address> {
+  var addresses = List<Address>()
+  addresses.reserve(@count())
+  for number, page in @pages {
+    for entry in page.entries { addresses.push(address(u16(number), entry.at)) }
+  }
+
+  addresses
+}
+
+pub fn PackedSheet.curves(self) -> List<Curve> {
+  parallel.map(@addresses(), address => Curve(@stack, @record(address).specimen().weights))
+}
+
+pub fn PackedSheet.keep_named(edit self, name: Str) {
+  sieves = @stack.sieves.size
+  for edit page in @pages {
+    page.entries.retain(entry => {
+      Record { bytes: page.records[entry.at..], sieves }.name() == name.bytes
+    })
+  }
+}
+
+// `bytes` runs from the record's start to the end of its page.
+pub data Record { bytes: [u8], sieves: Size }
+
+pub inline fn PackedSheet.record(self, address: Address) -> Record {
+  Record {
+    bytes: @pages[address >> 32].records[address & 0xffff_ffff..],
+    sieves: @stack.sieves.size,
+  }
+}
+
+pub inline fn Record.weight_size(self) -> Size { @bytes[0] & 0xf }
+
+pub inline fn Record.kind(self) -> Kind? {
+  match @bytes[0] >> 4 {
+    0 => none
+    1 => :beach
+    else => :riverbed
+  }
+}
+
+// The weight that's coarser than a sieve. One past the last sieve, it's the total.
+pub inline fn Record.coarser(self, sieve: Size) -> Int {
+  match @weight_size() {
+    2 => @bytes.load_le16(1 + 2 * sieve)
+    4 => @bytes.load_le32(1 + 4 * sieve)
+    else => Int(@bytes.load_le64(1 + 8 * sieve))
+  }
+}
+
+pub fn Record.name(self) -> [u8] {
+  rest = @bytes[1 + @weight_size() * (@sieves + 1)..]
+  rest[..rest.find_or_end(name_end)]
+}
+
+// Its weights are in the same proportions as those that were packed.
+pub fn Record.specimen(self) -> Specimen {
+  fractions = List.filled_by(@sieves + 1, i => {
+    Nanograms(@coarser(i) - if i == 0 { 0 } else { @coarser(i - 1) })
+  })
+
+  Specimen {
+    name: @name().utf8() else panic("a name was text when it was packed"),
+    kind: @kind(),
+    weights: Weights(fractions) catch _ { panic("the weights were valid when they were packed") },
+  }
+}

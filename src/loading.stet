@@ -4,6 +4,7 @@
 // or a row of several lines, and the caller then leaves that file to `sheets.parse`.
 import cores
 import io
+import ./outlines { Outliner }
 import ./packed { PackedSheet, Page }
 import ./sheets { Layout }
 
@@ -69,6 +70,7 @@ pub fn load(source: Source, size: Size, plan: Plan) -> PackedSheet {
 }
 
 fn load_part(source: Source, from: Size, to: Size, layout: Layout, buffer_size: Size) -> Page {
+  outliner = Outliner(layout.stack)
   var page = Page {}, buffer = List.filled(min(buffer_size, to - from), u8(0)), at = from
   while at < to {
     size = min(buffer.size, to - at)
@@ -77,16 +79,19 @@ fn load_part(source: Source, from: Size, to: Size, layout: Layout, buffer_size: 
     // The line that's cut off at the end of the buffer is read again with the next piece.
     whole = if at + size == to { size } else { (buffer[..size].find_last('\n') else -1) + 1 }
     if whole == 0 { buffer.grow_by(buffer.size, 0) }
-    for line in buffer[..whole].split_inclusive('\n') { add_line(edit page, line, layout) }
+    for line in buffer[..whole].split_inclusive('\n') {
+      add_line(edit page, line, layout, outliner)
+    }
+
     at += whole
   }
 
   page.finished()
 }
 
-fn add_line(edit page: Page, line: [u8], layout: Layout) {
+fn add_line(edit page: Page, line: [u8], layout: Layout, outliner: Outliner) {
   match sheets.parse_line(line.utf8() else fail GaveUp {}, layout) {
-    :row(specimen) => page.add(specimen)
+    :row(specimen) => page.add(specimen, outliner)
     :blank => {}
     :unknown => fail GaveUp {}
   }

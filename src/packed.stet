@@ -8,6 +8,7 @@
 // A record doesn't say what its unit is, since only proportions count.
 import parallel
 import ./curves { Curve, Nanograms, Weights }
+import ./outlines { Outline, Outliner }
 import ./sheets { Kind, Sheet, Specimen }
 import ./sieves { Stack }
 
@@ -25,7 +26,8 @@ pub type Address = Size
 
 pub inline fn address(page: u16, at: u32) -> Address { (Int(page) << 32) + Int(at) }
 
-pub data Entry { at: u32 }
+// `at` is the offset of a record in its page.
+pub data Entry { outline: Outline, at: u32 }
 
 // Some consecutive specimens, with an entry for each.
 pub data Page { records: List<u8> = [], entries: List<Entry> = [] }
@@ -33,10 +35,11 @@ pub data Page { records: List<u8> = [], entries: List<Entry> = [] }
 pub data PackedSheet { stack: Stack, pages: List<Page> }
 
 pub fn PackedSheet.new(sheet: Sheet) -> PackedSheet {
+  outliner = Outliner(sheet.stack)
   var pages = List<Page>(), page = Page {}
   for specimen in sheet.specimens {
     if page.records.size > page_size { pages.push(replace(edit page, Page {}).finished()) }
-    page.add(specimen)
+    page.add(specimen, outliner)
   }
 
   pages.push(page.finished())
@@ -51,12 +54,16 @@ pub inline fn first_byte(kind: Kind?, weight_size: u8) -> u8 {
   }
 }
 
-pub fn Page.add(edit self, specimen: Specimen) {
+pub fn Page.add(edit self, specimen: Specimen, outliner: Outliner) {
   unit = largest_unit(specimen.weights)
   total = specimen.weights.total / unit
   size: u8 = if total <= u16.max_value() { 2 } else if total <= u32.max_value() { 4 } else { 8 }
 
-  @entries.push(Entry { at: u32(@records.size) })
+  @entries.push(Entry {
+    outline: outliner.outline(specimen.weights.fractions),
+    at: u32(@records.size),
+  })
+
   @records.push(first_byte(specimen.kind, size))
   var coarser = 0
   for fraction in specimen.weights.fractions {

@@ -8,7 +8,7 @@ import ./made_up { Collection }
 import ./packed { PackedSheet }
 import ./ranking { Count }
 import ./reports
-import ./search
+import ./search { Rankings }
 import ./sheets { Specimen }
 
 // Finds the beaches and riverbeds whose grain sizes are most like a sieved sample's.
@@ -129,14 +129,8 @@ fn generate(collection: Collection, options: GenerateOptions) {
   print(add => made_up.write(collection, count, options.seed, add))
 }
 
-fn rank(inputs: Inputs, options: RankOptions) {
-  (references, samples) = (inputs.references.curves(), inputs.samples.curves())
-  rankings = if options.plain {
-    ranking.rank_all(references, samples, options.top)
-  } else {
-    search.rank_all(references, samples, options.top)
-  }
-
+fn rank_plainly(inputs: Inputs, count: Count) {
+  rankings = ranking.rank_all(inputs.references.curves(), inputs.samples.curves(), count)
   addresses = inputs.references.addresses()
   print_each(inputs.samples, (i, sample) => {
     reports.ranking_text(sample, rankings[i], reference => {
@@ -145,11 +139,24 @@ fn rank(inputs: Inputs, options: RankOptions) {
   })
 }
 
-fn compare(inputs: Inputs) {
-  rankings = search.rank_all(inputs.references.curves(), inputs.samples.curves(), 1)
-  addresses = inputs.references.addresses()
+fn Inputs.search(edit self, count: Count) -> Rankings {
+  depth = search.best_depth(@references.count(), @samples.count())
+  search.rank_all(edit @references, @samples, count, depth)
+}
+
+fn rank(take inputs: Inputs, options: RankOptions) {
+  if options.plain { return rank_plainly(inputs, options.top) }
+
+  rankings = inputs.search(options.top)
   print_each(inputs.samples, (i, sample) => {
-    best = inputs.references.record(addresses[rankings[i][0].reference]).specimen()
+    reports.ranking_text(sample, rankings.of(i), at => inputs.references.record(at).specimen())
+  })
+}
+
+fn compare(take inputs: Inputs) {
+  rankings = inputs.search(1)
+  print_each(inputs.samples, (i, sample) => {
+    best = inputs.references.record(rankings.of(i)[0].reference).specimen()
     reports.comparison_text(inputs.references.stack, sample, best)
   })
 }

@@ -6,7 +6,6 @@
 // - its name, and then `name_end`
 //
 // A record doesn't say what its unit is, since only proportions count.
-import parallel
 import ./curves { Curve, Nanograms, Weights }
 import ./outlines { Outline, Outliner }
 import ./sheets { Kind, Sheet, Specimen }
@@ -107,7 +106,7 @@ pub fn PackedSheet.addresses(self) -> List<Address> {
 }
 
 pub fn PackedSheet.curves(self) -> List<Curve> {
-  parallel.map(@addresses(), address => Curve(@stack, @record(address).specimen().weights))
+  @addresses().map(address => Curve(@stack, @record(address).specimen().weights))
 }
 
 pub fn PackedSheet.keep_named(edit self, name: Str) {
@@ -127,6 +126,12 @@ pub inline fn PackedSheet.record(self, address: Address) -> Record {
     bytes: @pages[address >> 32].records[address & 0xffff_ffff..],
     sieves: @stack.sieves.size,
   }
+}
+
+// Starts to fetch the record from memory. Most records lie across two cache lines.
+pub inline fn Record.prefetch(self) {
+  @bytes.prefetch(0)
+  @bytes.prefetch(2 * @sieves + 2)
 }
 
 pub inline fn Record.weight_size(self) -> Size { @bytes[0] & 0xf }

@@ -1,124 +1,218 @@
-// The fast ranking. It compares a sample with a block of 32 references at once, one in each vector
-// lane, and skips the blocks that can't hold a match.
+// The fast ranking. It compares a sample's outline with those of 32 references at once, one in each
+// vector lane, and works out a true distance only for the few that could be a match.
 //
-// A curve's total area measures its mean grain size, and two curves are never closer than their
-// totals are. So the references are sorted by total, and a search works outward from the sample's
-// until the totals alone are too far away.
+// It searches in rings of growing radius, and stops once every reference that's left is out of
+// reach of the last place in the ranking.
 import masks
-import ./curves { Curve }
+import ./areas { Lanes }
+import ./index { Index, Members, Row, Rows, lanes }
+import ./outlines { Outline, Outliner }
+import ./packed { Address, PackedSheet }
+import ./partition { Cell, Depth }
 import ./ranking { Count, Match }
+import ./sieves
 
-const lanes = 32
+// Each sample's matches, closest first. A match's `reference` is its record's address.
+pub type Rankings { length: Size, matches: List<Match>, turns: List<Size> }
 
-// One number for each of a block's references. It fills four AVX2 registers.
-type Row = [i32; lanes]
+// `sample` is a position among the samples.
+pub fn Rankings.of(self, sample: Size) -> [Match] { @matches.chunk(@turns[sample], @length) }
 
-// `members` has each lane's position among the references, and `rows` has a row of areas for each
-// sieve. The last block may have fewer members than lanes, and its spare lanes hold zeros.
-// The members' totals run from `lowest` to `highest`.
-type Block { members: List<Size>, rows: List<Row>, lowest: Int, highest: Int }
+// Smaller cells would take longer to sort out than they save, and so would more cells than samples.
+const smallest_cell = 256
 
-// Returns a ranking for each sample.
-pub fn rank_all(references: [Curve], samples: [Curve], count: Count) -> List<List<Match>> {
-  require ranking.share_sieves(references, samples)
-  tested claim same as ranking.rank_all
-
-  blocks = pack(references)
-  samples.map(sample => closest(blocks, sample, count))
+pub fn best_depth(references: Size, samples: Size) -> Depth {
+  (min(references / smallest_cell, samples).bit_width() - 1).clamp(0, partition.max_depth)
 }
 
-fn pack(references: [Curve]) -> List<Block> {
-  totals = references.map(curve => curve.areas.sum())
-  var order = List.filled_by(references.size, i => Size(i))
-  order.sort_by_int(reference => totals[reference])
-  order.chunks(lanes).map(members => Block.new(references, totals, members))
-}
+// A sample, with its position in its file and the cell that it would belong to.
+data Query { outline: Outline, home: Cell, address: Address, position: Size }
 
-fn Block.new(references: [Curve], totals: [Int], members: [Size]) -> Block {
-  require 1 <= members.size <= lanes
+// What every sample's search reads.
+data Library { sheet: read PackedSheet, index: Index, outliner: Outliner, widths: List<Lanes> }
 
-  var rows = List.filled(references[members[0]].areas.size, [i32(0); lanes])
-  for lane, member in members {
-    for sieve, area in references[member].areas { rows[sieve][lane] = i32(area) }
+// A core takes this many samples at a time.
+const batch_size = 32
+
+// It takes the entries from `references`, which keeps only its records. The answer is the same at
+// any `depth`.
+pub fn rank_all(
+  edit references: PackedSheet,
+  samples: PackedSheet,
+  count: Count,
+  depth: Depth,
+) -> Rankings {
+  require references.stack == samples.stack
+
+  length = min(count, references.count())
+  library = Library {
+    index: Index(edit references, depth),
+    sheet: references,
+    outliner: Outliner(samples.stack),
+    widths: areas.widths(samples.stack),
   }
 
-  Block { members, rows, lowest: totals[members[0]], highest: totals[members[members.size - 1]] }
-}
+  queries = in_search_order(samples, library.index)
+  var turns = List.filled(queries.size, Size(0))
+  for turn, query in queries { turns[query.position] = turn }
 
-// No member is closer than this to a sample with that total.
-fn Block.least_distance(self, total: Int) -> Int { max(@lowest - total, total - @highest) }
-
-fn closest(blocks: [Block], sample: Curve, count: Count) -> List<Match> {
-  areas = sample.areas.map(area => i32(area))
-  total = sample.areas.sum()
-  var best = Best { count }
-
-  // The blocks in low..high have been searched. Each pass adds the nearer neighbor of that range.
-  var low = blocks.partition_point(block => block.highest < total), high = low
-  while low > 0 or high < blocks.size {
-    goes_down = high == blocks.size
-      or (low > 0 and blocks[low - 1].least_distance(total) < blocks[high].least_distance(total))
-    block = blocks[if goes_down { low - 1 } else { high }]
-    if block.least_distance(total) > best.limit { break }
-    block.offer_to(edit best, areas)
-    if goes_down { low -= 1 } else { high += 1 }
+  var matches = List.filled(queries.size * length, Match { reference: 0, distance: 0 })
+  if length > 0 {
+    matches.parallel_chunks(batch_size * length, (start, edit rankings) => {
+      var search = Search { sample_areas: copy library.widths }
+      for i, query in queries[start / length..].first_items(batch_size) {
+        search.rank(library, query, samples.record(query.address), edit rankings.chunk(i, length))
+      }
+    })
   }
 
-  best.into_ranking()
+  Rankings { length, matches, turns }
 }
 
-fn Block.offer_to(self, edit best: Best, sample: [i32]) {
-  var distances = [i32(0); lanes]
-  var near = u64(measure(@rows, sample, best.limit, edit distances))
-  while near != 0 {
-    lane = masks.first_set_bit(near)
-    if lane >= @members.size { break }
-    best.offer(Match { reference: @members[lane], distance: distances[lane] })
-    near = masks.clear_first_set_bit(near)
-  }
-}
-
-// Works out each lane's distance, and returns a bit for each lane that's within `limit`.
-//
-// A curve's areas add up to at most `max_span`, and an i32 holds twice that many times over. So
-// nothing here wraps, and the wrapping operators only save a test in each lane.
-simd fn measure(rows: [Row], sample: [i32], limit: i32, edit distances: Row) -> u32 {
-  require rows.size == sample.size
-
-  var sums = [i32(0); lanes]
-  for sieve, area in sample {
-    for lane in 0..lanes {
-      other = rows[sieve][lane]
-      sums[lane] = sums[lane] +% (max(area, other) -% min(area, other))
+// Samples that are alike take their turns together, while what they need is in the cache.
+fn in_search_order(samples: PackedSheet, index: Index) -> List<Query> {
+  var queries = List<Query>()
+  queries.reserve(samples.count())
+  for number, page in samples.pages {
+    var homes = List.filled(page.entries.size, Cell(0))
+    index.partition.find_cells(edit homes, i => page.entries[i].outline)
+    for i, entry in page.entries {
+      address = packed.address(u16(number), entry.at)
+      queries.push(Query {
+        outline: entry.outline,
+        home: homes[i],
+        address,
+        position: queries.size,
+      })
     }
   }
 
-  distances = sums
-  masks.bitmask_x32(lane => sums[lane] <= limit)
+  queries.sort_by_int(query => query.home)
+  queries
 }
 
-// The best `count` matches so far, with the worst of them on top of the heap. A reference that's
-// farther than `limit` can't join them, but one at exactly that distance may win a tie.
-type Best { count: Count, kept: Heap<Match> = Heap.of([], is_worse), limit: i32 = i32.max_value() }
+// One sample's search, whose lists are used again for the next. `best` has the closest so far, with
+// the worst of them on top. A reference that's farther than `limit` can't join them, but one at
+// exactly that distance may win a tie.
+type Search {
+  sample_areas: List<Lanes>,
+  candidates: List<Address> = [],
+  best: Heap<Match> = Heap.of([], is_worse),
+  limit: Int = no_limit,
+}
+
+const no_limit = 2 * sieves.max_span
 
 fn is_worse(a: Match, b: Match) -> Bool { (a.distance, a.reference) > (b.distance, b.reference) }
 
-fn Best.offer(edit self, found: Match) {
-  if @kept.size < @count {
-    @kept.push(found, is_worse)
-  } else if is_worse(@worst(), found) {
-    @kept.replace_first(found, is_worse)
+// Candidates are gathered before they're measured, so that their records are fetched side by side.
+const enough_candidates = 64
+
+simd fn Search.rank(
+  edit self,
+  library: Library,
+  query: Query,
+  record: packed.Record,
+  edit ranking: [Match],
+) {
+  areas.fill(edit @sample_areas, record, library.widths)
+  sample = index.in_every_lane(query.outline)
+  @limit = no_limit
+
+  // The ring has the references whose outlines are from `inner` to `outer` units away.
+  var inner: u16 = 0, outer = first_radius(library.index, query.home, sample, ranking.size)
+  loop {
+    library.index.each_cell_within(sample, outer, cell => {
+      @gather(library, cell, sample, inner, outer)
+      if @candidates.size >= enough_candidates {
+        @measure(library, ranking.size)
+        outer = min(outer, library.outliner.reach(@limit))
+      }
+    })
+
+    @measure(library, ranking.size)
+    needed = library.outliner.reach(@limit)
+    if needed <= outer { break }
+    inner = outer + 1
+    outer = if @best.size == ranking.size { needed } else { inner.saturating_add(inner / 4 + 8) }
   }
 
-  if @kept.size == @count { @limit = i32(@worst().distance) }
+  for edit found in reverse ranking {
+    found = @best.pop(is_worse) else panic("there are enough references")
+  }
 }
 
-fn Best.worst(self) -> Match {
-  @kept.peek() else panic("it's only asked once the heap is full")
+// Guesses a radius that holds a few more than `length` references, from the home cell.
+inline fn first_radius(index: Index, home: Cell, sample: Rows, length: Size) -> u16 {
+  cell = index.cells[home]
+  if cell.count == 0 { return 0 }
+
+  var nearest = [u16.max_value(); lanes]
+  for block in index.blocks[cell.first_block..][..max(cell.count / lanes, 1)] {
+    apart = outline_distances(sample, block.outlines)
+    for k in 0..lanes { nearest[k] = min(nearest[k], apart[k]) }
+  }
+
+  // Each lane counts the lanes that are nearer than it.
+  var nearer = [u16(0); lanes], radius = u16(0)
+  for other in nearest {
+    for k in 0..lanes { nearer[k] = nearer[k] +% u16(other < nearest[k]) }
+  }
+
+  wanted = u16(min(length + 1, lanes))
+  for k in 0..lanes {
+    radius = max(radius, if nearer[k] < wanted { nearest[k] } else { 0 })
+  }
+
+  radius
 }
 
-fn Best.into_ranking(take self) -> List<Match> {
-  var matches = (take @kept).into_list()
-  matches.sort_with((a, b) => is_worse(b, a))
-  matches
+inline fn outline_distances(sample: Rows, others: Rows) -> Row {
+  index.gaps(sample, others, others)
+}
+
+// Adds the cell's references that are in the ring to the candidates.
+inline fn Search.gather(
+  edit self,
+  library: Library,
+  cell: Members,
+  sample: Rows,
+  inner: u16,
+  outer: u16,
+) {
+  for i, block in library.index.blocks[cell.first_block..][..cell.count.ceil_div(lanes)] {
+    apart = outline_distances(sample, block.outlines)
+    var found = u64(masks.bitmask_x32(k => (inner <= apart[k]) & (apart[k] <= outer)))
+    while found != 0 {
+      lane = masks.first_set_bit(found)
+      if i * lanes + lane >= cell.count { break }
+      address = block.address(lane)
+      library.sheet.record(address).prefetch()
+      @candidates.push(address)
+      found = masks.clear_first_set_bit(found)
+    }
+  }
+}
+
+// Offers each candidate a place among the `length` best.
+simd fn Search.measure(edit self, library: Library, length: Size) {
+  for reference in @candidates {
+    distance = areas.distance(@sample_areas, library.sheet.record(reference), library.widths)
+    if distance > @limit { continue }
+
+    found = Match { reference, distance }
+    if @best.size < length {
+      @best.push(found, is_worse)
+    } else if is_worse(@worst(), found) {
+      @best.replace_first(found, is_worse)
+    }
+
+    if @best.size == length { @limit = @worst().distance }
+  }
+
+  @candidates.clear()
+}
+
+fn Search.worst(self) -> Match {
+  @best.peek() else panic("it's only asked once the heap is full")
 }

@@ -1,79 +1,129 @@
 import random { Rng }
-import ./curves { Weights }
-import ./sieves { Stack, max_span }
+import ./curves { Nanograms, Weights }
+import ./sheets { Sheet, Specimen }
+import ./sieves { Millimeters, Stack }
 
-fn expect_agreement(references: [Curve], samples: [Curve], count: Count) {
-  expect rank_all(references, samples, count) == ranking.rank_all(references, samples, count)
+type Sand = List<Nanograms>
+
+fn sheet_of(stack: Stack, sands: [Sand]) -> Sheet {
+  Sheet {
+    stack,
+    specimens: sands.map(sand => Specimen { name: "a", kind: none, weights: Weights(sand) }),
+  }
 }
 
-fn random_curves(edit rng: Rng, count: Size, sieves: Size, largest_area: Int) -> List<Curve> {
-  List.filled_by(count, _ => Curve {
-    areas: List.filled_by(sieves, _ => rng.between(0, largest_area)),
-  })
+// Returns the fast rankings, with each reference's position in place of its address.
+fn ranked(references: Sheet, samples: Sheet, count: Count, depth: Depth) -> List<List<Match>> {
+  // The references are on two pages, as if two cores had read them.
+  half = references.specimens.size / 2
+  var sheet = PackedSheet(Sheet { ..references, specimens: references.specimens[..half] })
+  sheet.pages.append(
+    PackedSheet(Sheet { ..references, specimens: references.specimens[half..] }).pages
+  )
+  addresses = sheet.addresses()
+  rankings = rank_all(edit sheet, PackedSheet(samples), count, depth)
+  List.filled_by(samples.specimens.size, sample => rankings.of(sample).map(found => Match {
+    ..found,
+    reference: addresses.find(found.reference) else panic("a match is a reference"),
+  }))
 }
 
-// With areas of at most 2, nearly every distance is a tie.
-test "it agrees with the plain ranking" (
-  seed: Int,
-  size: u8,
-  sieves: u8,
-  count: u8,
-  has_ties: Bool,
-) {
+fn ranked_sands(
+  stack: Stack,
+  references: [Sand],
+  samples: [Sand],
+  count: Count,
+  depth: Depth,
+) -> List<List<Match>> {
+  ranked(sheet_of(stack, references), sheet_of(stack, samples), count, depth)
+}
+
+fn expect_agreement(references: Sheet, samples: Sheet, count: Count, depth: Depth) {
+  expect ranked(references, samples, count, depth)
+    == ranking.rank_all(references.curves(), samples.curves(), count)
+}
+
+// Each fraction is from `least` to `most`, and the first has one more.
+fn random_sheet(edit rng: Rng, count: Size, sieves: Size, least: Int, most: Int) -> Sheet {
+  stack = Stack(List.filled_by(sieves, i => Millimeters.units((sieves - i).pow(4))))
+  sheet_of(stack, List.filled_by(count, _ => {
+    List.filled_by(sieves + 1, i => Nanograms(rng.between(least, most) + Int(i == 0)))
+  }))
+}
+
+// With weights of 0 or 1, distances often tie. With nearly equal ones, only rounding tells the
+// outlines apart. The rest take each size of weight.
+const weight_ranges = [(0, 1), (50_000, 50_009), (0, 2000), (0, 500_000), (0, 1 << 50)]
+
+test "it agrees with the plain ranking" (seed: Int, size: u8, sieves: u8, count: u8) {
   var rng = random.new(seed)
   sieve_count = 1 + Int(sieves) % 24
-  largest_area = if has_ties { 2 } else { max_span / sieve_count }
-  references = random_curves(edit rng, size, sieve_count, largest_area)
-  samples = random_curves(edit rng, 2, sieve_count, largest_area)
-  expect_agreement(references, samples, 1 + Int(count))
+  (least, most) = weight_ranges[rng.below(weight_ranges.size)]
+  references = random_sheet(edit rng, size, sieve_count, least, most)
+  samples = random_sheet(edit rng, 2, sieve_count, least, most)
+  expect_agreement(references, samples, 1 + (Int(count) >> rng.below(8)), rng.below(7))
 }
 
 test "it agrees at each edge of a block" {
   var rng = random.new(1)
-  references = random_curves(edit rng, each(0, 1, 31, 32, 33, 64, 65, 200), 3, each(0, 3, 1000))
-  expect_agreement(
-    references,
-    random_curves(edit rng, 4, 3, 5),
-    each(1, 5, 32, 33, Int.max_value()),
-  )
+  references = random_sheet(edit rng, each(0, 1, 31, 32, 33, 64, 65, 200), 3, 0, each(3, 1000))
+  samples = random_sheet(edit rng, 4, 3, 0, 5)
+  expect_agreement(references, samples, each(1, 5, 32, 33, Int.max_value()), each(0, 2))
 }
 
-test "a spare lane's zeros aren't taken for a reference" {
-  expect rank_all([Curve { areas: [7] }], [Curve { areas: [0] }], 3)
+// At this depth there's more than one block of the groups' boxes.
+test "it agrees with thousands of cells" {
+  var rng = random.new(2)
+  references = random_sheet(edit rng, 3000, 2, 0, 1000)
+  expect_agreement(references, random_sheet(edit rng, batch_size + 1, 2, 0, 1000), 5, 11)
+}
+
+test "a spare lane isn't taken for a reference" {
+  expect ranked_sands(Stack([1]), [[7, 999_993]], [[0, 1]], 3, 0)
     == [[Match { reference: 0, distance: 7 }]]
 }
 
-// On one sieve, a distance is just the gap between totals. So the first reference, which wins the
-// tie, is in a block that's exactly at the limit.
-test "a block that can only tie is still searched" {
-  (first, others) = each((4, 6), (6, 4))
-  references =
-    List.filled_by(3 * lanes, i => Curve { areas: [if i < lanes { first } else { others }] })
-  expect rank_all(references, [Curve { areas: [5] }], 1) == [[Match { reference: 0, distance: 1 }]]
+// The first reference, which wins the tie, is exactly at the limit, and may be in the farther cell.
+test "a cell that can only tie is still searched" {
+  gap = each(1, 7, 1000, 300_000)
+  (first, others) = each((500_000 - gap, 500_000 + gap), (500_000 + gap, 500_000 - gap))
+  references = List.filled_by(3 * lanes, i => {
+    coarse = if i < lanes { first } else { others }
+    copy [Nanograms(coarse), Nanograms(1_000_000 - coarse)][..]
+  })
+
+  expect ranked_sands(Stack([1]), references, [[1, 1]], 1, 2)
+    == [[Match { reference: 0, distance: gap }]]
 }
 
-test "the best match is found beyond blocks of references with the sample's own mean" {
-  var references = List.filled(4 * lanes, Curve { areas: [0, 200] })
-  references.push(Curve { areas: [each(90, 110), 100] })
-  references.append(List.filled(2 * lanes, Curve { areas: [each(0, 900), 0] }))
-  expect rank_all(references, [Curve { areas: [100, 100] }], 1)
-    == [[Match { reference: 4 * lanes, distance: 10 }]]
+// The first two sieves share a dimension, where the decoys' gaps cancel.
+test "the best match is found beyond blocks of references with the sample's own outline" {
+  stack = Stack(List.filled_by(9, i => Millimeters.units(1 << (9 - i))))
+  var references = List.filled(4 * lanes, coarse_sand(0, 200))
+  references.push(coarse_sand(100, 10))
+  references.append(List.filled(2 * lanes, coarse_sand(each(0, 900), 0)))
+  expect ranked_sands(stack, references, [coarse_sand(100, 0)], 1, each(0, 3))
+    == [[Match { reference: 4 * lanes, distance: 10_000 }]]
+}
+
+// A kilogram of sand on nine sieves, with the rest of it on the third.
+fn coarse_sand(first: Nanograms, second: Nanograms) -> Sand {
+  [first, second, 1000 - first - second, 0, 0, 0, 0, 0, 0, 0]
 }
 
 test "the largest distance fits in a lane" {
-  extremes = [Curve { areas: [max_span, 0] }, Curve { areas: [0, max_span] }]
-  expect rank_all(extremes, extremes, 2)[0][1].distance == 2 * max_span
-  expect_agreement(extremes, extremes, 2)
+  stack = Stack([Millimeters.units(Int.max_value()), Millimeters.units(1)])
+  extremes = sheet_of(stack, [[1, 0, 0], [0, 0, 1]])
+  expect ranked(extremes, extremes, 2, 1)[0][1].distance == 64_000_000
+  expect_agreement(extremes, extremes, 2, 1)
 }
 
 test "each reference is at distance zero from itself, and from its double" (seed: Int) {
   var rng = random.new(seed)
   stack = Stack([4, 1, 0.71, 0.125])
-  weights =
-    List.filled_by(70, _ => List.filled_by(5, _ => curves.Nanograms(1 + rng.below(1 << 40))))
-  references = weights.map(fractions => Curve(stack, Weights(fractions)))
-  doubles = weights.map(fractions => Curve(stack, Weights(fractions.map(weight => 2 * weight))))
+  references = List.filled_by(70, _ => List.filled_by(5, _ => Nanograms(1 + rng.below(1 << 40))))
+  doubles = references.map(fractions => fractions.map(weight => Nanograms(2 * weight)))
   expected = List.filled_by(70, i => copy [Match { reference: i, distance: 0 }][..])
-  expect rank_all(references, references, 1) == expected
-  expect rank_all(references, doubles, 1) == expected
+  expect ranked_sands(stack, references, references, 1, 2) == expected
+  expect ranked_sands(stack, references, doubles, 1, 2) == expected
 }

@@ -6,6 +6,7 @@ import cores
 import io
 import ./outlines { Outliner }
 import ./packed { PackedSheet, Page }
+import ./scanning { Scanner, margin_after, margin_before }
 import ./sheets { Layout }
 
 pub data GaveUp {}
@@ -71,22 +72,32 @@ pub fn load(source: Source, size: Size, plan: Plan) -> PackedSheet {
 
 fn load_part(source: Source, from: Size, to: Size, layout: Layout, buffer_size: Size) -> Page {
   outliner = Outliner(layout.stack)
-  var page = Page {}, buffer = List.filled(min(buffer_size, to - from), u8(0)), at = from
+  var scanner = Scanner(layout, outliner), page = Page {}
+  var room = min(buffer_size, to - from), buffer = List<u8>(), at = from
   while at < to {
-    size = min(buffer.size, to - at)
-    source.read(at, edit buffer[..size])
+    size = min(room, to - at)
+    buffer.grow_to(margin_before + size + margin_after, 0)
+    edit piece = buffer[margin_before..margin_before + size]
+    source.read(at, edit piece)
 
-    // The line that's cut off at the end of the buffer is read again with the next piece.
-    whole = if at + size == to { size } else { (buffer[..size].find_last('\n') else -1) + 1 }
-    if whole == 0 { buffer.grow_by(buffer.size, 0) }
-    for line in buffer[..whole].split_inclusive('\n') {
-      add_line(edit page, line, layout, outliner)
-    }
+    // The line that's cut off at the end of the piece is read again with the next.
+    whole = if at + size == to { size } else { (piece.find_last('\n') else -1) + 1 }
+    if whole == 0 { room *= 2 }
+    scanner.add_lines(edit page, buffer, margin_before + whole, (edit same_page, line) => {
+      add_line(edit same_page, line, layout, outliner)
+    })
 
+    if at == from and whole > 0 { reserve_rest(edit page, (to - from) / whole) }
     at += whole
   }
 
   page.finished()
+}
+
+// Makes room for `pieces` more like the page's first, and a little over, so that it seldom moves.
+fn reserve_rest(edit page: Page, pieces: Size) {
+  page.records.reserve_exact(page.records.size * (pieces + pieces / 10) + packed.padding)
+  page.entries.reserve_exact(page.entries.size * (pieces + pieces / 32))
 }
 
 fn add_line(edit page: Page, line: [u8], layout: Layout, outliner: Outliner) {

@@ -32,7 +32,8 @@ test loads_rows {
   "b,beach,0.00,0.00\n"           => false
   "b,beach,1.00\n"                => false
   " \n"                           => false
-  "\u{feff}b,beach,1.00,2.00\n"   => false
+  "\u{feff}b,beach,1.00,2.00\n"   => true
+  "\u{feff}b,beach,1.00,2e0\n"    => false
   "\"b\nc\",beach,1.00,2.00\n"    => false
 }
 

@@ -1,11 +1,13 @@
 // The `sand` command. It exits with 1 for a mistake in the data, with 2 for a wrong option or a
 // file that can't be read, and with 3 if output was lost.
 import cli
+import cores
 import io
 import system
 import ./loading { Plan }
 import ./made_up { Collection }
 import ./packed { PackedSheet }
+import ./quick_reports { Chart, Figures }
 import ./ranking { Count }
 import ./reports
 import ./search { Rankings }
@@ -108,19 +110,30 @@ fn read_inputs(
   Inputs { references, samples }
 }
 
-fn print(fill: fn(fn([u8]) fails io.Error) fails io.Error) {
-  io.with_stdout(fill) catch e {
-    fail Failure.write_failed("the output is incomplete: {e.text()}")
-  }
+fn incomplete(error: io.Error) -> Failure {
+  :write_failed("the output is incomplete: {error.text()}")
 }
 
-// Prints the text for each sample, with a blank line between them.
-fn print_each(samples: PackedSheet, describe: fn(Int, Specimen) -> Text) {
-  print(
-    add => for i, address in samples.addresses() {
-      if i > 0 { add("\n") }
-      add(describe(i, samples.record(address).specimen()))
-    }
+fn print(fill: fn(fn([u8]) fails io.Error) fails io.Error) {
+  io.with_stdout(fill) catch e { fail incomplete(e) }
+}
+
+// A core writes about this many lines at a time, which stay in its cache until they're printed.
+const batch_lines = 2048
+
+// Prints a report of about `lines` lines for each of `count` samples. `write(from, to)` returns the
+// text for those in `from..to`, and is called on all cores.
+fn print_reports(count: Size, lines: Size, write: concurrent fn(Size, Size) -> List<u8>) {
+  batch = batch_lines / lines + 1
+  if count <= batch { return print(add => add(write(0, count))) }
+
+  starts = List.filled_by(count.ceil_div(batch), i => Size(i * batch))
+  _ = cores.fold(
+    starts,
+    :in_order,
+    0,
+    start => write(start, min(start + batch, count)),
+    (edit _, take text) => print(add => add(text)),
   )
 }
 
@@ -132,11 +145,16 @@ fn generate(collection: Collection, options: GenerateOptions) {
 fn rank_plainly(inputs: Inputs, count: Count) {
   rankings = ranking.rank_all(inputs.references.curves(), inputs.samples.curves(), count)
   addresses = inputs.references.addresses()
-  print_each(inputs.samples, (i, sample) => {
-    reports.ranking_text(sample, rankings[i], reference => {
-      inputs.references.record(addresses[reference]).specimen()
-    })
-  })
+  print(
+    add => for i, address in inputs.samples.addresses() {
+      if i > 0 { add("\n") }
+      add(
+        reports.ranking_text(inputs.samples.record(address).specimen(), rankings[i], reference => {
+          inputs.references.record(addresses[reference]).specimen()
+        })
+      )
+    }
+  )
 }
 
 fn Inputs.search(edit self, count: Count) -> Rankings {
@@ -148,16 +166,36 @@ fn rank(take inputs: Inputs, options: RankOptions) {
   if options.plain { return rank_plainly(inputs, options.top) }
 
   rankings = inputs.search(options.top)
-  print_each(inputs.samples, (i, sample) => {
-    reports.ranking_text(sample, rankings.of(i), at => inputs.references.record(at).specimen())
+  samples = inputs.samples.addresses()
+  print_reports(samples.size, rankings.length + 2, (from, to) => {
+    var text = List<u8>()
+    for i in from..to {
+      if i > 0 { text.push('\n') }
+      rankings.prefetch(i, inputs.references)
+      sample = inputs.samples.record(samples[i])
+      quick_reports.add_ranking(edit text, sample, rankings.of(i), inputs.references)
+    }
+
+    text
   })
 }
 
 fn compare(take inputs: Inputs) {
   rankings = inputs.search(1)
-  print_each(inputs.samples, (i, sample) => {
-    best = inputs.references.record(rankings.of(i)[0].reference).specimen()
-    reports.comparison_text(inputs.references.stack, sample, best)
+  samples = inputs.samples.addresses()
+  chart = Chart(inputs.samples.stack)
+  print_reports(samples.size, inputs.samples.stack.sieves.size + 6, (from, to) => {
+    var text = List<u8>(), figures = Figures(chart)
+    for i in from..to {
+      if i > 0 { text.push('\n') }
+      rankings.prefetch(i, inputs.references)
+      best = rankings.of(i)[0]
+      (sample, reference) =
+        (inputs.samples.record(samples[i]), inputs.references.record(best.reference))
+      chart.add_comparison(edit text, sample, reference, best.distance, edit figures)
+    }
+
+    text
   })
 }
 

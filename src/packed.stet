@@ -6,6 +6,7 @@
 // - its name, and then `name_end`
 //
 // A record doesn't say what its unit is, since only proportions count.
+import masks
 import ./curves { Curve, Nanograms, Weights }
 import ./outlines { Outline, Outliner }
 import ./sheets { Kind, Sheet, Specimen }
@@ -153,9 +154,21 @@ pub inline fn Record.coarser(self, sieve: Size) -> Int {
   }
 }
 
-pub fn Record.name(self) -> [u8] {
-  rest = @bytes[1 + @weight_size() * (@sieves + 1)..]
-  rest[..rest.find_or_end(name_end)]
+inline fn Record.after_weights(self) -> [u8] { @bytes[1 + @weight_size() * (@sieves + 1)..] }
+
+pub fn Record.name(self) -> [u8] { @after_weights().cut(name_end).0 }
+
+// Returns the name, if it's all printable ASCII.
+pub inline fn Record.printable_name(self) -> [u8]? {
+  rest = @after_weights()
+  var size: Size = 0, others = u32(0)
+  while others == 0 {
+    window = rest[size..size + 32]
+    others = masks.bitmask_x32(k => window[k] -% ' ' > '~' - ' ')
+    size += others.trailing_zeros()
+  }
+
+  if rest[size] == name_end { rest[..size] } else { none }
 }
 
 // Its weights are in the same proportions as those that were packed.

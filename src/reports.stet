@@ -10,8 +10,8 @@ type PhiUnits = Decimal(6)
 type Percent = Decimal(1)
 
 // In characters.
-const curve_width = 20
-const gap_width = 10
+pub const curve_width = 20
+pub const gap_width = 10
 
 // The sample's name, and then a line for each match. `look_up` gives a match's reference.
 pub fn ranking_text(sample: Specimen, matches: [Match], look_up: fn(Size) -> Specimen) -> Text {

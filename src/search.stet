@@ -13,10 +13,19 @@ import ./ranking { Count, Match }
 import ./sieves
 
 // Each sample's matches, closest first. A match's `reference` is its record's address.
-pub type Rankings { length: Size, matches: List<Match>, turns: List<Size> }
+pub type Rankings { pub readonly length: Size, matches: List<Match>, turns: List<Size> }
 
 // `sample` is a position among the samples.
 pub fn Rankings.of(self, sample: Size) -> [Match] { @matches.chunk(@turns[sample], @length) }
+
+// For a caller that goes through the samples in order. It starts to fetch the matches of a sample
+// that's well ahead of this one, and the records of one that's half as far.
+pub fn Rankings.prefetch(self, sample: Size, references: PackedSheet) {
+  if sample + 8 >= @turns.size { return }
+
+  @matches.prefetch(@turns[sample + 8] * @length)
+  for found in @of(sample + 4) { references.record(found.reference).prefetch() }
+}
 
 // Smaller cells would take longer to sort out than they save, and so would more cells than samples.
 const smallest_cell = 256

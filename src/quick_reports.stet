@@ -1,0 +1,270 @@
+// The same text as `reports`, written from packed records with tables of ready-made pieces.
+//
+// The columns only have fixed widths if the names are printable ASCII and the distances are under
+// 10 phi. Any other report is left to `reports`.
+import arrays
+import ./areas { Lanes, lanes }
+import ./packed { PackedSheet, Record }
+import ./ranking { Match }
+import ./reports { curve_width, gap_width }
+import ./sheets { Kind }
+import ./sieves { Stack, one_phi }
+
+const too_far = 10 * one_phi
+
+const three_digits: List<u32> =
+  List.filled_by(1000, n => u32(n.zero_pad(3).bytes.load_le64_padded()))
+
+// The eight characters of a distance such as 0.275000, with the first in the lowest byte.
+inline fn phi_word(millionths: Int) -> u64 {
+  require 0 <= millionths < too_far
+
+  thousandths = u32(millionths) / 1000
+  u64('0' + thousandths / 1000)
+    | (u64('.') << 8)
+    | (u64(three_digits[thousandths % 1000]) << 16)
+    | (u64(three_digits[u32(millionths) % 1000]) << 40)
+}
+
+// Adds the text of `reports.ranking_text`.
+pub simd fn add_ranking(
+  edit out: List<u8>,
+  sample: Record,
+  matches: [Match],
+  references: PackedSheet,
+) {
+  start = out.size
+  if not add_usual_ranking(edit out, sample, matches, references) {
+    out.truncate(start)
+    out.extend(
+      reports.ranking_text(sample.specimen(), matches, at => references.record(at).specimen())
+    )
+  }
+}
+
+inline fn kind_size(kind: Kind?) -> Size { (kind?.name else "").size }
+
+// May leave part of the text, if it returns false.
+inline fn add_usual_ranking(
+  edit out: List<u8>,
+  sample: Record,
+  matches: [Match],
+  references: PackedSheet,
+) -> Bool {
+  out.extend(sample.printable_name() else return false)
+  out.push('\n')
+
+  var kind_width: Size = 0
+  for found in matches {
+    kind_width = max(kind_width, kind_size(references.record(found.reference).kind()))
+  }
+
+  place_width = max(matches.size, 1).ilog10() + 1
+
+  for i, found in matches {
+    reference = references.record(found.reference)
+    name = reference.printable_name() else return false
+    if found.distance >= too_far { return false }
+
+    // The line is "  PLACE.  DISTANCE phi  KIND  NAME", and it starts out as spaces.
+    start = out.size
+    name_at = place_width + 21 + kind_width
+    out.grow_by(name_at, ' ')
+    edit line = out[start..]
+    var place = i + 1, digit_at = place_width + 1
+    while place > 0 {
+      line[digit_at] = '0' + u8(place % 10)
+      (place, digit_at) = (place / 10, digit_at - 1)
+    }
+
+    edit rest = line[place_width + 2..]
+    rest[0] = '.'
+    rest.store_le64(3, phi_word(found.distance))
+    rest[12..15].copy_from("phi")
+    match reference.kind() {
+      some(:beach) => rest[17..22].copy_from("beach")
+      some(:riverbed) => rest[17..25].copy_from("riverbed")
+      none => {}
+    }
+
+    out.extend(name)
+    out.push('\n')
+  }
+
+  true
+}
+
+// A piece of a chart's line, with the spaces that separate it from its neighbors.
+type Piece = [u8; 24]
+
+fn piece(text: Str) -> Piece {
+  var bytes = [u8(0); 24]
+  bytes[..text.size].copy_from(text)
+  bytes
+}
+
+// By tenths of a percent.
+const percent_words: List<u64> =
+  List.filled_by(1001, n => "{n / 10}.{n % 10}".pad_start(8).bytes.load_le64(0))
+
+// By the bar's length. A gap's runs from `-gap_width` to `gap_width`, and ends the line.
+const curve_bars: List<Piece> =
+  List.filled_by(curve_width + 1, n => piece("  {"#".repeat(n).pad_end(curve_width, '.')}  "))
+
+const gap_bars: List<Piece> = List.filled_by(2 * gap_width + 1, n => {
+  (left, right) = (max(gap_width - n, 0), max(n - gap_width, 0))
+  piece("  {"<".repeat(left).pad_start(gap_width)}|{">".repeat(right)}\n")
+})
+
+// After its label, a chart's line takes at most this many bytes.
+const line_room = 72
+
+// What all the comparisons on one stack have in common. `labels` has each sieve's, and `margins`
+// has them again, each padded to `label_width`. With `half_permilles` for widths, an area is a
+// share in halves of a tenth of a percent.
+pub type Chart {
+  stack: Stack,
+  labels: List<Text>,
+  label_width: Size,
+  margins: List<Piece>,
+  headings: Text,
+  widths: List<Lanes>,
+  half_permilles: List<Lanes>,
+}
+
+pub fn Chart.new(stack: Stack) -> Chart {
+  labels = stack.sieves.map(sieve => sieve.label())
+  width = max(labels.map(label => label.size).max() else 0, "sieve".size)
+  widths = areas.widths(stack)
+  Chart {
+    stack,
+    labels,
+    label_width: width,
+    margins: labels.map(label => piece(label.pad_start(width))),
+    headings: """
+
+      {"sieve".pad_start(width)}  sample   match  sample's curve            adds      the sample is
+      {"mm".pad_start(width)}  % over  % over                             phi      finer | coarser
+
+      """,
+    widths,
+    half_permilles: widths.map(run => arrays.map(run, lane => if lane > 0.0 {
+      2000.0
+    } else {
+      0.0
+    })),
+  }
+}
+
+// The numbers behind one comparison, in lists that are used again for the next.
+pub type Figures {
+  own: List<Lanes>,
+  other: List<Lanes>,
+  gaps: List<i32>,
+  bars: List<i32>,
+  own_percents: List<i32>,
+  other_percents: List<i32>,
+}
+
+pub fn Figures.new(chart: Chart) -> Figures {
+  zeros = List.filled(lanes * chart.widths.size, i32(0))
+  Figures {
+    own: chart.widths,
+    other: chart.widths,
+    gaps: zeros,
+    bars: zeros,
+    own_percents: zeros,
+    other_percents: zeros,
+  }
+}
+
+inline fn whole(number: F64) -> i32 { i32(number.to_int_clamped(i32.min_value(), i32.max_value())) }
+
+// Rounds to the nearest whole number, given twice the amount, rounded down.
+inline fn from_halves(halves: F64) -> i32 { whole(0.5 * halves + 0.5) }
+
+// Returns the size of the widest gap.
+inline fn Figures.fill(edit self, chart: Chart, sample: Record, reference: Record) -> u32 {
+  areas.fill(edit @own, sample, chart.half_permilles)
+  areas.fill(edit @other, reference, chart.half_permilles)
+  for run, own in @own {
+    for k in 0..lanes { @own_percents.chunk(run, lanes)[k] = from_halves(own[k]) }
+    for k in 0..lanes {
+      @other_percents.chunk(run, lanes)[k] = from_halves(@other[run][k])
+    }
+  }
+
+  areas.fill(edit @own, sample, chart.widths)
+  areas.fill(edit @other, reference, chart.widths)
+  for run, own in @own {
+    for k in 0..lanes { @gaps.chunk(run, lanes)[k] = whole(own[k] - @other[run][k]) }
+  }
+
+  var widest = u32(0)
+  for gap in @gaps { widest = max(widest, gap.abs()) }
+  inverse = 1.0 / F64(max(widest, 1))
+  for i, gap in @gaps {
+    length = from_halves(areas.floor_of_ratio(F64(gap).abs() * F64(2 * gap_width), inverse))
+    @bars[i] = if gap < 0 { -length } else { length }
+  }
+
+  widest
+}
+
+// Adds the text of `reports.comparison_text`. `distance` is between the two records.
+pub simd fn Chart.add_comparison(
+  self,
+  edit out: List<u8>,
+  sample: Record,
+  reference: Record,
+  distance: Int,
+  edit figures: Figures,
+) {
+  (some(own_name), some(other_name), true) = (
+    sample.printable_name(),
+    reference.printable_name(),
+    distance < too_far,
+  ) else {
+    out.extend(reports.comparison_text(@stack, sample.specimen(), reference.specimen()))
+    return
+  }
+
+  out.extend(own_name)
+  out.extend(" is closest to ")
+  out.extend(other_name)
+  if reference.kind() is some(kind) {
+    out.extend(if kind is :beach { " (beach)" } else { " (riverbed)" })
+  }
+
+  out.extend(", at ")
+  out.put_le64(phi_word(distance))
+  out.extend(" phi.\n")
+
+  widest = figures.fill(self, sample, reference)
+  if widest == 0 {
+    out.extend("Their curves are the same.\n")
+  } else {
+    sieve = figures.gaps.find_where(gap => gap.abs() == widest) else panic("a gap is the widest")
+    out.extend("The ")
+    out.extend(@labels[sieve])
+    out.extend(" mm sieve adds most to that, and there the sample is ")
+    out.extend(if figures.gaps[sieve] > 0 { "coarser.\n" } else { "finer.\n" })
+  }
+
+  out.extend(@headings)
+  var at = out.size
+  out.grow_by(@margins.size * (@label_width + line_room), 0)
+  for i, margin in @margins {
+    out[at..at + 24].copy_from(margin)
+    edit line = out[at + @label_width..][..line_room]
+    (percent, bar) = (figures.own_percents[i], figures.bars[i])
+    line.store_le64(0, percent_words[percent])
+    line.store_le64(8, percent_words[figures.other_percents[i]])
+    line[16..40].copy_from(curve_bars[(percent * curve_width + 500) / 1000])
+    line.store_le64(40, phi_word(figures.gaps[i].abs()))
+    line[48..].copy_from(gap_bars[gap_width + bar])
+    at += @label_width + line_room - gap_width + max(bar, 0)
+  }
+
+  out.truncate(at)
+}

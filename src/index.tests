@@ -1,35 +1,52 @@
 import arrays
-import random
+import random { Rng }
 import ./packed { Page }
 import ./sieves { Stack }
 
 // The index reads no records, so these pages have none.
-test "every outline within the radius is in a cell that's visited, just once" (seed: Int) {
-  var rng = random.new(seed)
-  largest = 1 << rng.below(14)
-  pages = List.filled_by(1 + rng.below(3), _ => Page {
-    entries: List.filled_by(rng.below(50), at => Entry {
+fn random_pages(edit rng: Rng, sizes: [Int], largest: Int) -> List<Page> {
+  List.filled_by(sizes.size, number => Page {
+    number: u16(number),
+    entries: List.filled_by(sizes[number], i => Entry {
       outline: arrays.map([0; dimensions], _ => u16(rng.below(largest))),
-      at: u32(at),
+      page: u16(number),
+      at: u32(70_001 * i),
     }),
   })
+}
 
-  var sheet = PackedSheet { stack: Stack([1]), pages }
-  index = Index(edit sheet, rng.below(8))
-  (middle, radius) = (rng.below(largest), rng.below(3 * largest))
-  var found = List<Address>()
-  index.each_cell_within(in_every_lane([u16(middle); dimensions]), u16(radius), cell => {
-    for i in 0..cell.count {
-      found.push(index.blocks[cell.first_block + i / lanes].address(i % lanes))
-    }
-  })
+// Two rings, one around the other, have to find each outline within `radius` once, with its gap.
+fn expect_all_found(pages: List<Page>, depth: Depth, middle: u16, radius: u16) {
+  var sheet = PackedSheet { stack: Stack([1]), pages }, blocks = List<Size>()
+  index = Index(edit sheet, depth)
+  sample = in_every_lane([middle; dimensions])
+  index.find_blocks(sample, Ring { inner: 0, outer: radius / 2 }, edit blocks)
+  index.find_blocks(sample, Ring { inner: radius / 2 + 1, outer: radius }, edit blocks)
 
-  expect Set.of(found).size == found.size
-  for number, page in pages {
-    for entry in page.entries {
-      if entry.outline.sum(area => (area - middle).abs()) <= radius {
-        expect found.has(packed.address(u16(number), entry.at))
-      }
+  var found = List<(Address, Int)>(), expected = List<(Address, Int)>()
+  for block in blocks {
+    for lane, gap in index.block(block).gaps(sample) {
+      if gap <= radius and index.block(block).address(lane) is some(at) { found.push((at, gap)) }
     }
   }
+
+  for entry in pages.flat_map(page => page.entries) {
+    gap = entry.outline.sum(area => (Int(area) - middle).abs())
+    if gap <= radius { expected.push((entry.address(), gap)) }
+  }
+
+  expect found.sorted() == expected
+}
+
+test "every outline within the radius is found, just once" (seed: Int) {
+  var rng = random.new(seed)
+  largest = 1 << rng.below(14)
+  sizes = List.filled_by(1 + rng.below(3), _ => rng.below(50))
+  pages = random_pages(edit rng, sizes, largest)
+  expect_all_found(pages, rng.below(8), u16(rng.below(largest)), u16(rng.below(3 * largest)))
+}
+
+test "so it is with more than one batch, and with cells of several shelves" {
+  var rng = random.new(1)
+  expect_all_found(random_pages(edit rng, [batch_size + 1, 5], 1000), 2, 500, 600)
 }

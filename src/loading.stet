@@ -54,25 +54,29 @@ pub fn load(source: Source, size: Size, plan: Plan) -> PackedSheet {
   source.read(0, edit header)
   layout = sheets.parse_layout(header.utf8() else fail GaveUp {}) else fail GaveUp {}
 
-  var parts = List<(Size, Size)>(), from = header.size
-  for part in 1..=plan.parts {
-    to = source.next_line(max(from, size.ceil_div(plan.parts) * part), size)
-    parts.push((from, to))
+  var parts = List<Part>(), from = header.size
+  for number in 0..plan.parts {
+    to = source.next_line(max(from, size.ceil_div(plan.parts) * (number + 1)), size)
+    parts.push(Part { number: u16(number), from, to })
     from = to
   }
 
-  pages = if parts is [(start, end)] {
-    [load_part(source, start, end, layout, plan.buffer_size)].list()
+  pages = if parts is [only] {
+    [load_part(source, only, layout, plan.buffer_size)].list()
   } else {
-    cores.map(parts, ((start, end)) => load_part(source, start, end, layout, plan.buffer_size))
+    cores.map(parts, part => load_part(source, part, layout, plan.buffer_size))
   }
 
   PackedSheet { stack: layout.stack, pages }
 }
 
-fn load_part(source: Source, from: Size, to: Size, layout: Layout, buffer_size: Size) -> Page {
+// The whole lines in `from..to`, which become the page with this number.
+data Part { number: u16, from: Size, to: Size }
+
+fn load_part(source: Source, part: Part, layout: Layout, buffer_size: Size) -> Page {
+  Part { number, from, to } = part
   outliner = Outliner(layout.stack)
-  var scanner = Scanner(layout, outliner), page = Page {}
+  var scanner = Scanner(layout, outliner), page = Page { number }
   var room = min(buffer_size, to - from), buffer = List<u8>(), at = from
   while at < to {
     size = min(room, to - at)

@@ -10,8 +10,9 @@ import ./packed { PackedSheet }
 import ./quick_reports { Chart, Figures }
 import ./ranking { Count }
 import ./reports
-import ./search { Rankings }
-import ./sheets { Specimen }
+import ./search { Library }
+import ./sheets
+import ./sieves { Stack }
 
 // Finds the beaches and riverbeds whose grain sizes are most like a sieved sample's.
 type Command =
@@ -44,9 +45,6 @@ RankOptions is cli.Cli { top as "-n --top N", sample as "--sample NAME" }
 
 // Each case holds the message for the user.
 type Failure = bad_data(Text) | read_failed(Text) | write_failed(Text)
-
-// References and samples that went through the same sieves. There's at least one of each.
-data Inputs { references: PackedSheet, samples: PackedSheet }
 
 // Reads a regular file a piece at a time. If anything is amiss it returns none, and leaves the
 // answer or the message to `load_whole`.
@@ -85,29 +83,29 @@ fn read_sheet(file: cli.File, is_plain: Bool) -> PackedSheet {
   sheet
 }
 
-fn read_inputs(
-  references_file: cli.File,
-  samples_file: cli.File,
-  only: Text?,
-  is_plain: Bool = false,
-) -> Inputs {
-  references = read_sheet(references_file, is_plain)
-  var samples = read_sheet(samples_file, is_plain)
-  if samples.stack != references.stack {
-    labels = references.stack.sieves.map(sieve => sieve.label()).join(",")
-    fail Failure.bad_data(
-      "{samples_file.text()}: the header needs the references' sieves: {labels}"
-    )
+// Returns at least one sample, on the references' `stack`.
+fn read_samples(file: cli.File, stack: Stack, only: Text?, is_plain: Bool = false) -> PackedSheet {
+  var samples = read_sheet(file, is_plain)
+  if samples.stack != stack {
+    labels = stack.sieves.map(sieve => sieve.label()).join(",")
+    fail Failure.bad_data("{file.text()}: the header needs the references' sieves: {labels}")
   }
 
   if only is some(name) {
     samples.keep_named(name)
     if samples.count() == 0 {
-      fail Failure.bad_data("{samples_file.text()}: no sample is named \"{name}\"")
+      fail Failure.bad_data("{file.text()}: no sample is named \"{name}\"")
     }
   }
 
-  Inputs { references, samples }
+  samples
+}
+
+// This comes before the samples are read, so that they can use the memory that it frees.
+fn read_library(file: cli.File) -> Library {
+  references = read_sheet(file, false)
+  depth = search.best_depth(references.count())
+  Library(references, depth)
 }
 
 fn incomplete(error: io.Error) -> Failure {
@@ -142,56 +140,52 @@ fn generate(collection: Collection, options: GenerateOptions) {
   print(add => made_up.write(collection, count, options.seed, add))
 }
 
-fn rank_plainly(inputs: Inputs, count: Count) {
-  rankings = ranking.rank_all(inputs.references.curves(), inputs.samples.curves(), count)
-  addresses = inputs.references.addresses()
+fn rank_plainly(references_file: cli.File, samples_file: cli.File, options: RankOptions) {
+  references = read_sheet(references_file, true)
+  samples = read_samples(samples_file, references.stack, options.sample, is_plain: true)
+  rankings = ranking.rank_all(references.curves(), samples.curves(), options.top)
+  addresses = references.addresses()
   print(
-    add => for i, address in inputs.samples.addresses() {
+    add => for i, address in samples.addresses() {
       if i > 0 { add("\n") }
-      add(
-        reports.ranking_text(inputs.samples.record(address).specimen(), rankings[i], reference => {
-          inputs.references.record(addresses[reference]).specimen()
-        })
-      )
+      add(reports.ranking_text(samples.record(address).specimen(), rankings[i], reference => {
+        references.record(addresses[reference]).specimen()
+      }))
     }
   )
 }
 
-fn Inputs.search(edit self, count: Count) -> Rankings {
-  depth = search.best_depth(@references.count(), @samples.count())
-  search.rank_all(edit @references, @samples, count, depth)
-}
-
-fn rank(take inputs: Inputs, options: RankOptions) {
-  if options.plain { return rank_plainly(inputs, options.top) }
-
-  rankings = inputs.search(options.top)
-  samples = inputs.samples.addresses()
+fn rank(references_file: cli.File, samples_file: cli.File, options: RankOptions) {
+  library = read_library(references_file)
+  class = read_samples(samples_file, library.sheet.stack, options.sample)
+  rankings = library.rank_all(class, options.top)
+  samples = class.addresses()
   print_reports(samples.size, rankings.length + 2, (from, to) => {
     var text = List<u8>()
     for i in from..to {
       if i > 0 { text.push('\n') }
-      rankings.prefetch(i, inputs.references)
-      sample = inputs.samples.record(samples[i])
-      quick_reports.add_ranking(edit text, sample, rankings.of(i), inputs.references)
+      rankings.prefetch(i, library.sheet)
+      sample = class.record(samples[i])
+      quick_reports.add_ranking(edit text, sample, rankings.of(i), library.sheet)
     }
 
     text
   })
 }
 
-fn compare(take inputs: Inputs) {
-  rankings = inputs.search(1)
-  samples = inputs.samples.addresses()
-  chart = Chart(inputs.samples.stack)
-  print_reports(samples.size, inputs.samples.stack.sieves.size + 6, (from, to) => {
+fn compare(references_file: cli.File, samples_file: cli.File, options: CompareOptions) {
+  library = read_library(references_file)
+  class = read_samples(samples_file, library.sheet.stack, options.sample)
+  rankings = library.rank_all(class, 1)
+  samples = class.addresses()
+  chart = Chart(class.stack)
+  print_reports(samples.size, class.stack.sieves.size + 6, (from, to) => {
     var text = List<u8>(), figures = Figures(chart)
     for i in from..to {
       if i > 0 { text.push('\n') }
-      rankings.prefetch(i, inputs.references)
+      rankings.prefetch(i, library.sheet)
       best = rankings.of(i)[0]
-      (sample, reference) =
-        (inputs.samples.record(samples[i]), inputs.references.record(best.reference))
+      (sample, reference) = (class.record(samples[i]), library.sheet.record(best.reference))
       chart.add_comparison(edit text, sample, reference, best.distance, edit figures)
     }
 
@@ -201,10 +195,10 @@ fn compare(take inputs: Inputs) {
 
 fn run(command: Command) {
   match command {
-    :rank(references, samples, options) =>
-      rank(read_inputs(references, samples, options.sample, options.plain), options)
-    :compare(references, samples, options) =>
-      compare(read_inputs(references, samples, options.sample))
+    :rank(references, samples, options) if options.plain =>
+      rank_plainly(references, samples, options)
+    :rank(references, samples, options) => rank(references, samples, options)
+    :compare(references, samples, options) => compare(references, samples, options)
     :generate(collection, options) => generate(collection, options)
   }
 }

@@ -5,7 +5,7 @@
 // apart than their curves, except by rounding. `Outliner.reach` allows for that.
 import ./sieves { Stack }
 
-pub const dimensions = 7
+pub const dimensions = 5
 
 pub type Outline = [u16; dimensions]
 

@@ -27,18 +27,26 @@ pub type Address = Size
 pub inline fn address(page: u16, at: u32) -> Address { (Int(page) << 32) + Int(at) }
 
 // `at` is the offset of a record in its page.
-pub data Entry { outline: Outline, at: u32 }
+pub data Entry { outline: Outline, page: u16, at: u32 }
+
+pub const blank_entry = Entry { outline: [0; outlines.dimensions], page: 0, at: 0 }
+
+pub inline fn Entry.address(self) -> Address { address(@page, @at) }
 
 // Some consecutive specimens, with an entry for each.
-pub data Page { records: List<u8> = [], entries: List<Entry> = [] }
+pub data Page { number: u16, records: List<u8> = [], entries: List<Entry> = [] }
 
 pub data PackedSheet { stack: Stack, pages: List<Page> }
 
-pub fn PackedSheet.new(sheet: Sheet) -> PackedSheet {
+pub fn PackedSheet.new(sheet: Sheet, full_size: Size = page_size) -> PackedSheet {
   outliner = Outliner(sheet.stack)
-  var pages = List<Page>(), page = Page {}
+  var pages = List<Page>(), page = Page { number: 0 }
   for specimen in sheet.specimens {
-    if page.records.size > page_size { pages.push(replace(edit page, Page {}).finished()) }
+    if page.records.size > full_size {
+      next = Page { number: page.number + 1 }
+      pages.push(replace(edit page, next).finished())
+    }
+
     page.add(specimen, outliner)
   }
 
@@ -61,6 +69,7 @@ pub fn Page.add(edit self, specimen: Specimen, outliner: Outliner) {
 
   @entries.push(Entry {
     outline: outliner.outline(specimen.weights.fractions),
+    page: @number,
     at: u32(@records.size),
   })
 
@@ -99,8 +108,8 @@ pub fn PackedSheet.count(self) -> Size { @pages.sum(page => page.entries.size) }
 pub fn PackedSheet.addresses(self) -> List<Address> {
   var addresses = List<Address>()
   addresses.reserve(@count())
-  for number, page in @pages {
-    for entry in page.entries { addresses.push(address(u16(number), entry.at)) }
+  for page in @pages {
+    for entry in page.entries { addresses.push(entry.address()) }
   }
 
   addresses

@@ -2,6 +2,7 @@
 //
 // No answer depends on it. A poor partition only makes the search slower.
 import ./outlines { Outline, dimensions }
+import ./packed { Entry }
 
 // How many outlines are enough to place each cell.
 pub const examples_per_cell = 8
@@ -34,25 +35,37 @@ fn grow(edit splits: [Split], node: Size, edit examples: [Outline], edit values:
   grow(edit splits, 2 * node + 1, edit examples[left..], edit values)
 }
 
+// The dimension in which some outlines are most spread out, and their range there.
+data Spread { dimension: Size where it < dimensions, low: u16, high: u16 }
+
+// It only looks at a few of the `count` outlines, so others may lie outside the range.
+inline fn widest_spread(count: Size, outline: fn(Size) -> read Outline) -> Spread {
+  var lows = [u16.max_value(); 8], highs = [u16(0); 8]
+  for i in 0..count by 1 + count / 24 {
+    var row = [u16(0); 8]
+    for d in 0..dimensions { row[d] = outline(i)[d] }
+    for k in 0..8 { lows[k] = min(lows[k], row[k]) }
+    for k in 0..8 { highs[k] = max(highs[k], row[k]) }
+  }
+
+  // The dimension rides in the low bits, which saves a branch for each.
+  var widest = 0
+  for d in 0..dimensions {
+    widest = max(widest, 8 * Int(highs[d].saturating_sub(lows[d])) + d)
+  }
+
+  Spread { dimension: widest % 8, low: lows[widest % 8], high: highs[widest % 8] }
+}
+
 // Splits the examples at the median of their widest dimension, and puts those that go left first.
 // Also returns how many do. `values` is scratch space.
 simd fn halve(edit examples: [Outline], edit values: [u16]) -> (Split, Size) {
   require values.size == examples.size
 
-  var lows = [u16.max_value(); dimensions], highs = [u16(0); dimensions]
-  for i in 0..examples.size by 1 + examples.size / 32 {
-    for d in 0..dimensions {
-      (lows[d], highs[d]) = (min(lows[d], examples[i][d]), max(highs[d], examples[i][d]))
-    }
-  }
-
-  var widest = 0
-  for d in 1..dimensions {
-    if Int(highs[d]) - lows[d] > Int(highs[widest]) - lows[widest] { widest = d }
-  }
-
+  spread = widest_spread(examples.size, i => examples[i])
+  widest = spread.dimension
   for i, example in examples { values[i] = example[widest] }
-  var low = Int(lows[widest]), high = Int(highs[widest])
+  var low = Int(spread.low), high = Int(spread.high)
   while low < high {
     middle = u16((low + high) / 2)
     is_enough = 2 * values.count(value => value <= middle) >= values.size
@@ -68,19 +81,76 @@ simd fn halve(edit examples: [Outline], edit values: [u16]) -> (Split, Size) {
   (Split { dimension: u8(widest), threshold: u16(high) }, left)
 }
 
-// Sets each of `cells` to the cell of `outline(i)`.
-pub inline fn Partition.find_cells(self, edit cells: [Cell], outline: fn(Size) -> read Outline) {
-  // Each step down waits for the one before it, so several outlines go down side by side.
-  for start in 0..cells.size by 32 {
-    count = min(32, cells.size - start)
-    var nodes = [u32(1); 32]
+pub fn Partition.cells_of(self, entries: [Entry]) -> List<Cell> {
+  var cells = List<Cell>()
+  cells.reserve_exact(entries.size)
+
+  // Each step down waits for the one before it, so several entries go down side by side.
+  var at: Size = 0
+  while at + 8 <= entries.size {
+    eight = entries[at..at + 8]
+    var nodes = [Size(1); 8]
     for _ in 0..@depth {
-      for k in 0..count {
-        split = @splits[nodes[k]]
-        nodes[k] = 2 * nodes[k] + u32(outline(start + k)[split.dimension] > split.threshold)
-      }
+      for k in 0..8 { nodes[k] = @child(nodes[k], eight[k]) }
     }
 
-    for k in 0..count { cells[start + k] = Cell(nodes[k] - @splits.size) }
+    for node in nodes { cells.push(Cell(node - @splits.size)) }
+    at += 8
   }
+
+  for entry in entries[at..] {
+    var node: Size = 1
+    for _ in 0..@depth { node = @child(node, entry) }
+    cells.push(Cell(node - @splits.size))
+  }
+
+  cells
+}
+
+inline fn Partition.child(self, node: Size, entry: Entry) -> Size {
+  split = @splits[node]
+  2 * node + Int(entry.outline[split.dimension] > split.threshold)
+}
+
+// A run is cut into at most this many slices along one dimension, before another is chosen.
+const max_slices = 6
+const bins = 64
+
+// Reorders a cell's entries so that each run of `run_size` is close together. `scratch` has to be
+// at least as long.
+pub simd fn arrange(edit entries: [Entry], run_size: Size, edit scratch: [Entry]) {
+  require run_size > 0
+
+  runs = entries.size.ceil_div(run_size)
+  if runs <= 1 { return }
+
+  sort_roughly(edit entries, edit scratch[..entries.size])
+  if runs <= max_slices { return }
+
+  slice_size = run_size * runs.ceil_div(min((runs - 1).isqrt() + 1, max_slices))
+  for start in 0..entries.size by slice_size {
+    arrange(edit entries[start..].first_items(slice_size), run_size, edit scratch)
+  }
+}
+
+// A counting sort, by which of `bins` equal steps along the widest dimension each entry is in.
+inline fn sort_roughly(edit entries: [Entry], edit scratch: [Entry]) {
+  require scratch.size == entries.size
+
+  spread = widest_spread(entries.size, i => entries[i].outline)
+  shift = (spread.high.saturating_sub(spread.low) / bins).bit_width()
+  scratch.copy_from(entries)
+
+  var starts = [Size(0); bins], start: Size = 0
+  for entry in scratch { starts[spread.bin(entry, shift)] += 1 }
+  for edit slot in starts { (slot, start) = (start, start + slot) }
+  for entry in scratch {
+    edit next = starts[spread.bin(entry, shift)]
+    entries[next] = entry
+    next += 1
+  }
+}
+
+inline fn Spread.bin(self, entry: Entry, shift: Int) -> Int {
+  ((Int(entry.outline[@dimension]) - @low) >> shift).clamp(0, bins - 1)
 }

@@ -247,6 +247,7 @@ simd fn Scanner.pack_rows(
 
     page.entries.push(Entry {
       outline: outlines.from_sums(sums),
+      page: page.number,
       at: u32(page.records.size + size),
     })
 

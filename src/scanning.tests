@@ -3,7 +3,9 @@
 // Returns the lines that are handed back.
 fn others(header: Str, lines: Str) -> List<Text> {
   layout = sheets.parse_layout(header) else panic("it's a header")
-  var scanner = Scanner(layout, Outliner(layout.stack)), page = Page {}, found = List<Text>()
+  var scanner = Scanner(layout, Outliner(layout.stack))
+  var page = Page { number: 0 }
+  var found = List<Text>()
   text = concat(["1".repeat(margin_before), lines, ",1\n".repeat(margin_after)])
   scanner.add_lines(edit page, text, margin_before + lines.size, (edit _, line) => {
     found.push(line.utf8_lossy())

@@ -3,225 +3,290 @@
 //
 // It searches in rings of growing radius, and stops once every reference that's left is out of
 // reach of the last place in the ranking.
-import masks
+import parallel
 import ./areas { Lanes }
-import ./index { Index, Members, Row, Rows, lanes }
+import ./index { Index, Ring, Row, in_every_lane, lanes }
 import ./outlines { Outline, Outliner }
-import ./packed { Address, PackedSheet }
-import ./partition { Cell, Depth }
+import ./packed { Address, Entry, PackedSheet, Record }
+import ./partition { Cell, Depth, Partition }
 import ./ranking { Count, Match }
 import ./sieves
 
-// Each sample's matches, closest first. A match's `reference` is its record's address.
-pub type Rankings { pub readonly length: Size, matches: List<Match>, turns: List<Size> }
+// The references, ready to be searched. Their sheet keeps only its records.
+pub type Library {
+  pub readonly sheet: PackedSheet,
+  count: Size,
+  index: Index,
+  outliner: Outliner,
+  widths: List<Lanes>,
+}
+
+// On average, a cell has from one to two times this many references.
+const smallest_cell = 768
+
+pub fn best_depth(references: Size) -> Depth {
+  ((references / smallest_cell).bit_width() - 1).clamp(0, partition.max_depth)
+}
+
+// The answers are the same at any `depth`.
+pub fn Library.new(take sheet: PackedSheet, depth: Depth) -> Library {
+  Library {
+    count: sheet.count(),
+    index: Index(edit sheet, depth),
+    outliner: Outliner(sheet.stack),
+    widths: areas.widths(sheet.stack),
+    sheet,
+  }
+}
+
+// A core takes at most this many samples at a time.
+const largest_batch = 256
+
+// Each sample's matches, closest first. A match's `reference` is its record's address. They're kept
+// in the order that the samples took their turns, in a list for each batch.
+pub type Rankings {
+  pub readonly length: Size,
+  batch_size: Size,
+  batches: List<List<Match>>,
+  turns: List<Size>,
+}
 
 // `sample` is a position among the samples.
-pub fn Rankings.of(self, sample: Size) -> [Match] { @matches.chunk(@turns[sample], @length) }
+pub fn Rankings.of(self, sample: Size) -> [Match] {
+  @batches[@turns[sample] / @batch_size].chunk(@turns[sample] % @batch_size, @length)
+}
 
 // For a caller that goes through the samples in order. It starts to fetch the matches of a sample
 // that's well ahead of this one, and the records of one that's half as far.
 pub fn Rankings.prefetch(self, sample: Size, references: PackedSheet) {
   if sample + 8 >= @turns.size { return }
 
-  @matches.prefetch(@turns[sample + 8] * @length)
+  @of(sample + 8).prefetch(0)
+  @of(sample + 8).prefetch(@length - 1)
   for found in @of(sample + 4) { references.record(found.reference).prefetch() }
 }
 
-// Smaller cells would take longer to sort out than they save, and so would more cells than samples.
-const smallest_cell = 256
+// A sample, and the cell that it would belong to.
+data Query { entry: Entry, home: Cell }
 
-pub fn best_depth(references: Size, samples: Size) -> Depth {
-  (min(references / smallest_cell, samples).bit_width() - 1).clamp(0, partition.max_depth)
+pub fn Library.rank_all(self, samples: PackedSheet, count: Count) -> Rankings {
+  require samples.stack == @sheet.stack
+
+  length = min(count, @count)
+  (queries, turns) = in_search_order(samples, @index.partition)
+  batch_size = (queries.size / 16).clamp(1, largest_batch)
+  batches = parallel.map(queries.chunks(batch_size).list(), batch => {
+    @rank_batch(samples, batch, length)
+  })
+
+  Rankings { length, batch_size, batches, turns }
 }
 
-// A sample, with its position in its file and the cell that it would belong to.
-data Query { outline: Outline, home: Cell, address: Address, position: Size }
+// This many searches take turns on a core, so that each one's records arrive from memory while the
+// others work.
+const side_by_side = 4
 
-// What every sample's search reads.
-data Library { sheet: read PackedSheet, index: Index, outliner: Outliner, widths: List<Lanes> }
-
-// A core takes this many samples at a time.
-const batch_size = 32
-
-// It takes the entries from `references`, which keeps only its records. The answer is the same at
-// any `depth`.
-pub fn rank_all(
-  edit references: PackedSheet,
+// Returns `length` matches for each of the batch, one after another.
+simd fn Library.rank_batch(
+  self,
   samples: PackedSheet,
-  count: Count,
-  depth: Depth,
-) -> Rankings {
-  require references.stack == samples.stack
+  batch: [Query],
+  length: Size,
+) -> List<Match> {
+  var matches = List<Match>()
+  if length == 0 { return matches }
 
-  length = min(count, references.count())
-  library = Library {
-    index: Index(edit references, depth),
-    sheet: references,
-    outliner: Outliner(samples.stack),
-    widths: areas.widths(samples.stack),
-  }
+  matches.reserve_exact(batch.size * length)
+  var searches = List.filled_by(side_by_side, _ => Search { length, sample_areas: copy @widths })
+  for query in batch { samples.record(query.entry.address()).prefetch() }
+  for group in batch.chunks(side_by_side) {
+    edit active = searches[..group.size]
+    for i, edit search in active {
+      search.start(self, group[i], samples.record(group[i].entry.address()))
+    }
 
-  queries = in_search_order(samples, library.index)
-  var turns = List.filled(queries.size, Size(0))
-  for turn, query in queries { turns[query.position] = turn }
-
-  var matches = List.filled(queries.size * length, Match { reference: 0, distance: 0 })
-  if length > 0 {
-    matches.parallel_chunks(batch_size * length, (start, edit rankings) => {
-      var search = Search { sample_areas: copy library.widths }
-      for i, query in queries[start / length..].first_items(batch_size) {
-        search.rank(library, query, samples.record(query.address), edit rankings.chunk(i, length))
+    while active.any(search => not search.is_done) {
+      for edit search in active {
+        if not search.is_done { search.advance(self) }
       }
-    })
+    }
+
+    for search in active { matches.extend(search.best) }
   }
 
-  Rankings { length, matches, turns }
+  matches
 }
 
-// Samples that are alike take their turns together, while what they need is in the cache.
-fn in_search_order(samples: PackedSheet, index: Index) -> List<Query> {
-  var queries = List<Query>()
-  queries.reserve(samples.count())
+// Samples of one cell take their turns together, while what they need is in the cache. This also
+// returns each sample's turn.
+fn in_search_order(samples: PackedSheet, tree: Partition) -> (List<Query>, List<Size>) {
+  homes = parallel.map(samples.pages, page => tree.cells_of(page.entries))
+  var next_turns = List.filled(tree.cell_count(), Size(0)), count: Size = 0
+  for page in homes {
+    for home in page { next_turns[home] += 1 }
+  }
+
+  for edit turn in next_turns { (turn, count) = (count, count + turn) }
+  var queries = List.filled(count, Query { entry: packed.blank_entry, home: 0 })
+  var turns = List<Size>()
+  turns.reserve_exact(count)
   for number, page in samples.pages {
-    var homes = List.filled(page.entries.size, Cell(0))
-    index.partition.find_cells(edit homes, i => page.entries[i].outline)
-    for i, entry in page.entries {
-      address = packed.address(u16(number), entry.at)
-      queries.push(Query {
-        outline: entry.outline,
-        home: homes[i],
-        address,
-        position: queries.size,
-      })
+    for i, home in homes[number] {
+      queries[next_turns[home]] = Query { entry: page.entries[i], home }
+      turns.push(next_turns[home])
+      next_turns[home] += 1
     }
   }
 
-  queries.sort_by_int(query => query.home)
-  queries
+  (queries, turns)
 }
 
-// One sample's search, whose lists are used again for the next. `best` has the closest so far, with
-// the worst of them on top. A reference that's farther than `limit` can't join them, but one at
-// exactly that distance may win a tie.
+// One sample's search for its `length` best matches. Its lists are used again for the next sample.
+// - `blocks` has every block whose box is within `horizon`, and `gaps` has the gaps to their
+//   outlines.
+// - Everything inside `ring` has been tried. So has what's in it, in the first `gathered` blocks,
+//   except the `candidates`, which are waiting to be measured.
+// - `best` has the closest so far. A reference that's farther than `limit` can't join them, but one
+//   at exactly that distance may win a tie.
 type Search {
+  length: Size,
   sample_areas: List<Lanes>,
-  candidates: List<Address> = [],
-  best: Heap<Match> = Heap.of([], is_worse),
+  outline: Outline = [0; outlines.dimensions],
+  horizon: u16 = 0,
+  blocks: List<Size> = [],
+  gaps: List<Row> = [],
+  ring: Ring = Ring { inner: 0, outer: 0 },
+  gathered: Size = 0,
+  candidates: List<Match> = [],
+  best: List<Match> = [],
   limit: Int = no_limit,
+  is_done: Bool = false,
 }
 
 const no_limit = 2 * sieves.max_span
 
-fn is_worse(a: Match, b: Match) -> Bool { (a.distance, a.reference) > (b.distance, b.reference) }
+// The first horizon and the first ring are guesses, which aim for this many outlines more than the
+// ranking needs. A poor guess only costs time.
+const spare_guesses = 5
 
-// Candidates are gathered before they're measured, so that their records are fetched side by side.
-const enough_candidates = 64
-
-simd fn Search.rank(
-  edit self,
-  library: Library,
-  query: Query,
-  record: packed.Record,
-  edit ranking: [Match],
-) {
+simd fn Search.start(edit self, library: Library, query: Query, record: Record) {
   areas.fill(edit @sample_areas, record, library.widths)
-  sample = index.in_every_lane(query.outline)
-  @limit = no_limit
+  @blocks.clear()
+  @gaps.clear()
+  @best.clear()
+  (@outline, @limit, @gathered, @is_done) = (query.entry.outline, no_limit, 0, false)
 
-  // The ring has the references whose outlines are from `inner` to `outer` units away.
-  var inner: u16 = 0, outer = first_radius(library.index, query.home, sample, ranking.size)
-  loop {
-    library.index.each_cell_within(sample, outer, cell => {
-      @gather(library, cell, sample, inner, outer)
-      if @candidates.size >= enough_candidates {
-        @measure(library, ranking.size)
-        outer = min(outer, library.outliner.reach(@limit))
-      }
-    })
-
-    @measure(library, ranking.size)
-    needed = library.outliner.reach(@limit)
-    if needed <= outer { break }
-    inner = outer + 1
-    outer = if @best.size == ranking.size { needed } else { inner.saturating_add(inner / 4 + 8) }
+  sample = in_every_lane(@outline)
+  wanted = @length + spare_guesses
+  @horizon = 0
+  if library.index.nearest_block(query.home, sample) is some(block) {
+    @horizon = nth_smallest(library.index.block(block).gaps(sample), wanted)
   }
 
-  for edit found in reverse ranking {
-    found = @best.pop(is_worse) else panic("there are enough references")
-  }
-}
-
-// Guesses a radius that holds a few more than `length` references, from the home cell.
-inline fn first_radius(index: Index, home: Cell, sample: Rows, length: Size) -> u16 {
-  cell = index.cells[home]
-  if cell.count == 0 { return 0 }
-
+  @open_blocks(library.index, Ring { inner: 0, outer: @horizon })
   var nearest = [u16.max_value(); lanes]
-  for block in index.blocks[cell.first_block..][..max(cell.count / lanes, 1)] {
-    apart = outline_distances(sample, block.outlines)
-    for k in 0..lanes { nearest[k] = min(nearest[k], apart[k]) }
+  for gaps in @gaps {
+    for k in 0..lanes { nearest[k] = min(nearest[k], gaps[k]) }
   }
 
-  // Each lane counts the lanes that are nearer than it.
-  var nearer = [u16(0); lanes], radius = u16(0)
-  for other in nearest {
-    for k in 0..lanes { nearer[k] = nearer[k] +% u16(other < nearest[k]) }
+  @ring = Ring { inner: 0, outer: min(nth_smallest(nearest, wanted), @horizon) }
+  @gather(library)
+}
+
+// Counts from 1, and leaves out the lanes that are as far off as a spare one.
+inline fn nth_smallest(gaps: Row, n: Size) -> u16 {
+  var smaller = [u16(0); lanes], found = u16(0)
+  for other in gaps {
+    for k in 0..lanes { smaller[k] = smaller[k] +% u16(other < gaps[k]) }
   }
 
-  wanted = u16(min(length + 1, lanes))
+  wanted = u16(min(n, lanes))
   for k in 0..lanes {
-    radius = max(radius, if nearer[k] < wanted { nearest[k] } else { 0 })
+    found = max(found, if (smaller[k] < wanted) & (gaps[k] < 0x7000) { gaps[k] } else { 0 })
   }
 
-  radius
+  found
 }
 
-inline fn outline_distances(sample: Rows, others: Rows) -> Row {
-  index.gaps(sample, others, others)
+// Measures the candidates, and then gathers more or finds that the search is done.
+simd fn Search.advance(edit self, library: Library) {
+  @measure(library)
+  is_ring_done = @gathered == @blocks.size
+  if is_ring_done or @best.size >= 2 * @length { @trim() }
+
+  needed = library.outliner.reach(@limit)
+  if not is_ring_done {
+    @ring.outer = min(@ring.outer, needed)
+  } else if needed <= @ring.outer {
+    @is_done = true
+    return
+  } else {
+    inner = @ring.outer + 1
+    outer = if @best.size == @length { needed } else { inner.saturating_add(inner / 4 + 8) }
+    (@ring, @gathered) = (Ring { inner, outer }, 0)
+    if outer > @horizon {
+      @open_blocks(library.index, Ring { inner: @horizon + 1, outer })
+      @horizon = outer
+    }
+  }
+
+  @gather(library)
 }
 
-// Adds the cell's references that are in the ring to the candidates.
-inline fn Search.gather(
-  edit self,
-  library: Library,
-  cell: Members,
-  sample: Rows,
-  inner: u16,
-  outer: u16,
-) {
-  for i, block in library.index.blocks[cell.first_block..][..cell.count.ceil_div(lanes)] {
-    apart = outline_distances(sample, block.outlines)
-    var found = u64(masks.bitmask_x32(k => (inner <= apart[k]) & (apart[k] <= outer)))
-    while found != 0 {
-      lane = masks.first_set_bit(found)
-      if i * lanes + lane >= cell.count { break }
-      address = block.address(lane)
-      library.sheet.record(address).prefetch()
-      @candidates.push(address)
-      found = masks.clear_first_set_bit(found)
+// Adds the blocks whose boxes are in the ring.
+simd fn Search.open_blocks(edit self, index: Index, ring: Ring) {
+  sample = in_every_lane(@outline)
+  index.find_blocks(sample, ring, edit @blocks)
+  for block in @blocks[@gaps.size..] { @gaps.push(index.block(block).gaps(sample)) }
+}
+
+// After this many blocks their candidates are measured, which may narrow the ring for the rest.
+const blocks_per_step = 64
+
+// Makes candidates of what the next few blocks have in the ring, and starts to fetch their records.
+// The processor can't predict which blocks and lanes those are, so neither loop branches on it.
+simd fn Search.gather(edit self, library: Library) {
+  var hits = [(Size(0), u32(0)); blocks_per_step], hit_count: Size = 0
+  end = min(@gathered + blocks_per_step, @blocks.size)
+  for i in @gathered..end {
+    found = @ring.lanes_in(@gaps[i])
+    hits[hit_count] = (@blocks[i], found)
+    hit_count += Int(found != 0)
+  }
+
+  @gathered = end
+  var at: Size = 0
+  while at < hit_count {
+    (block, found) = hits[at]
+    rest = found & (found -% 1)
+    hits[at].1 = rest
+    at += Int(rest == 0)
+    if library.index.block(block).address(found.trailing_zeros()) is some(reference) {
+      library.sheet.record(reference).prefetch()
+      @candidates.push(Match { reference, distance: 0 })
     }
   }
 }
 
-// Offers each candidate a place among the `length` best.
-simd fn Search.measure(edit self, library: Library, length: Size) {
-  for reference in @candidates {
+// Moves the candidates that are within the limit to `best`, and drops the others.
+inline fn Search.measure(edit self, library: Library) {
+  var kept: Size = 0
+  for i in 0..@candidates.size {
+    reference = @candidates[i].reference
     distance = areas.distance(@sample_areas, library.sheet.record(reference), library.widths)
-    if distance > @limit { continue }
-
-    found = Match { reference, distance }
-    if @best.size < length {
-      @best.push(found, is_worse)
-    } else if is_worse(@worst(), found) {
-      @best.replace_first(found, is_worse)
-    }
-
-    if @best.size == length { @limit = @worst().distance }
+    @candidates[kept] = Match { reference, distance }
+    kept += Int(distance <= @limit)
   }
 
+  @best.extend(@candidates[..kept])
   @candidates.clear()
 }
 
-fn Search.worst(self) -> Match {
-  @best.peek() else panic("it's only asked once the heap is full")
+// Once there are enough matches, it puts them in order and keeps only the best.
+fn Search.trim(edit self) {
+  if @best.size < @length { return }
+
+  @best.sort_with((a, b) => (a.distance, a.reference) < (b.distance, b.reference))
+  @best.truncate(@length)
+  @limit = @best[@length - 1].distance
 }

@@ -14,14 +14,10 @@ fn sheet_of(stack: Stack, sands: [Sand]) -> Sheet {
 
 // Returns the fast rankings, with each reference's position in place of its address.
 fn ranked(references: Sheet, samples: Sheet, count: Count, depth: Depth) -> List<List<Match>> {
-  // The references are on two pages, as if two cores had read them.
-  half = references.specimens.size / 2
-  var sheet = PackedSheet(Sheet { ..references, specimens: references.specimens[..half] })
-  sheet.pages.append(
-    PackedSheet(Sheet { ..references, specimens: references.specimens[half..] }).pages
-  )
+  // Small pages stand for the parts that several cores would read.
+  sheet = PackedSheet(references, 2000)
   addresses = sheet.addresses()
-  rankings = rank_all(edit sheet, PackedSheet(samples), count, depth)
+  rankings = Library(sheet, depth).rank_all(PackedSheet(samples, 100), count)
   List.filled_by(samples.specimens.size, sample => rankings.of(sample).map(found => Match {
     ..found,
     reference: addresses.find(found.reference) else panic("a match is a reference"),
@@ -75,7 +71,13 @@ test "it agrees at each edge of a block" {
 test "it agrees with thousands of cells" {
   var rng = random.new(2)
   references = random_sheet(edit rng, 3000, 2, 0, 1000)
-  expect_agreement(references, random_sheet(edit rng, batch_size + 1, 2, 0, 1000), 5, 11)
+  expect_agreement(references, random_sheet(edit rng, 70, 2, 0, 1000), 5, 11)
+}
+
+test "it agrees when a ring takes several steps" {
+  var rng = random.new(3)
+  references = random_sheet(edit rng, lanes * blocks_per_step + 500, 2, 0, each(1, 1000))
+  expect_agreement(references, random_sheet(edit rng, 2, 2, 0, 9), each(1, 300, 2000), 1)
 }
 
 test "a spare lane isn't taken for a reference" {

@@ -61,8 +61,9 @@ pub fn load(source: Source, size: Size, plan: Plan) -> PackedSheet {
     from = to
   }
 
-  pages = if parts is [only] {
-    [load_part(source, only, layout, plan.buffer_size)].list()
+  // A small file needs no threads.
+  pages = if parts.size == 1 {
+    parts.map(part => load_part(source, part, layout, plan.buffer_size))
   } else {
     cores.map(parts, part => load_part(source, part, layout, plan.buffer_size))
   }
@@ -91,17 +92,27 @@ fn load_part(source: Source, part: Part, layout: Layout, buffer_size: Size) -> P
       add_line(edit same_page, line, layout, outliner)
     })
 
-    if at == from and whole > 0 { reserve_rest(edit page, (to - from) / whole) }
+    if at == from and whole > 0 {
+      reserve_rest(edit page.records, 1, (to - from) / whole)
+      reserve_rest(edit page.entries, 16, (to - from) / whole)
+    }
+
     at += whole
   }
 
   page.finished()
 }
 
-// Makes room for `pieces` more like the page's first, and a little over, so that it seldom moves.
-fn reserve_rest(edit page: Page, pieces: Size) {
-  page.records.reserve_exact(page.records.size * (pieces + pieces / 10) + packed.padding)
-  page.entries.reserve_exact(page.entries.size * (pieces + pieces / 32))
+const huge_page = 2 << 20
+
+// Makes room for `pieces` more like the list's first, and a little over, so that it seldom moves.
+fn reserve_rest<T>(edit list: List<T>, item_size: Size, pieces: Size) {
+  bytes = list.size * item_size * (pieces + pieces / 10)
+
+  // The runtime only puts a list in huge pages if it's several long, and never puts its end in one.
+  // Room that's never used costs nothing.
+  extra = if bytes > huge_page / 2 { 2 * huge_page } else { packed.padding }
+  list.reserve_exact((bytes + extra) / item_size)
 }
 
 fn add_line(edit page: Page, line: [u8], layout: Layout, outliner: Outliner) {

@@ -103,6 +103,8 @@ fn read_samples(file: cli.File, stack: Stack, only: Text?, is_plain: Bool = fals
 
 // This comes before the samples are read, so that they can use the memory that it frees.
 fn read_library(file: cli.File) -> Library {
+  // They save a large run about 6% of its time, and a small one doesn't get any.
+  cores.use_huge_pages()
   references = read_sheet(file, false)
   depth = search.best_depth(references.count())
   Library(references, depth)
@@ -117,20 +119,29 @@ fn print(fill: fn(fn([u8]) fails io.Error) fails io.Error) {
 }
 
 // A core writes about this many lines at a time, which stay in its cache until they're printed.
-const batch_lines = 2048
+const batch_lines = 1024
+const usual_line_size = 72
 
-// Prints a report of about `lines` lines for each of `count` samples. `write(from, to)` returns the
-// text for those in `from..to`, and is called on all cores.
-fn print_reports(count: Size, lines: Size, write: concurrent fn(Size, Size) -> List<u8>) {
+// Prints a report of about `lines` lines for each of `count` samples. `write(text, from, to)` adds
+// the text for those in `from..to`, and is called on all cores.
+fn print_reports(count: Size, lines: Size, write: concurrent fn(edit List<u8>, Size, Size)) {
   batch = batch_lines / lines + 1
-  if count <= batch { return print(add => add(write(0, count))) }
+  if count <= batch {
+    var text = List<u8>()
+    write(edit text, 0, count)
+    return print(add => add(text))
+  }
 
-  starts = List.filled_by(count.ceil_div(batch), i => Size(i * batch))
   _ = cores.fold(
-    starts,
+    List.filled_by(count.ceil_div(batch), i => Size(i * batch)),
     :in_order,
     0,
-    start => write(start, min(start + batch, count)),
+    start => {
+      var text = List<u8>()
+      text.reserve_exact(batch * lines * usual_line_size)
+      write(edit text, start, min(start + batch, count))
+      text
+    },
     (edit _, take text) => print(add => add(text)),
   )
 }
@@ -160,16 +171,13 @@ fn rank(references_file: cli.File, samples_file: cli.File, options: RankOptions)
   class = read_samples(samples_file, library.sheet.stack, options.sample)
   rankings = library.rank_all(class, options.top)
   samples = class.addresses()
-  print_reports(samples.size, rankings.length + 2, (from, to) => {
-    var text = List<u8>()
+  print_reports(samples.size, rankings.length + 2, (edit text, from, to) => {
     for i in from..to {
       if i > 0 { text.push('\n') }
       rankings.prefetch(i, library.sheet)
       sample = class.record(samples[i])
       quick_reports.add_ranking(edit text, sample, rankings.of(i), library.sheet)
     }
-
-    text
   })
 }
 
@@ -179,8 +187,8 @@ fn compare(references_file: cli.File, samples_file: cli.File, options: CompareOp
   rankings = library.rank_all(class, 1)
   samples = class.addresses()
   chart = Chart(class.stack)
-  print_reports(samples.size, class.stack.sieves.size + 6, (from, to) => {
-    var text = List<u8>(), figures = Figures(chart)
+  print_reports(samples.size, class.stack.sieves.size + 6, (edit text, from, to) => {
+    var figures = Figures(chart)
     for i in from..to {
       if i > 0 { text.push('\n') }
       rankings.prefetch(i, library.sheet)
@@ -188,8 +196,6 @@ fn compare(references_file: cli.File, samples_file: cli.File, options: CompareOp
       (sample, reference) = (class.record(samples[i]), library.sheet.record(best.reference))
       chart.add_comparison(edit text, sample, reference, best.distance, edit figures)
     }
-
-    text
   })
 }
 

@@ -54,6 +54,9 @@ pub fn PackedSheet.new(sheet: Sheet, full_size: Size = page_size) -> PackedSheet
   PackedSheet { stack: sheet.stack, pages }
 }
 
+// By the number in the high half of a record's first byte.
+pub const kinds: [Kind?; 3] = [none, :beach, :riverbed]
+
 pub inline fn first_byte(kind: Kind?, weight_size: u8) -> u8 {
   match kind {
     none => weight_size
@@ -146,13 +149,9 @@ pub inline fn Record.prefetch(self) {
 
 pub inline fn Record.weight_size(self) -> Size { @bytes[0] & 0xf }
 
-pub inline fn Record.kind(self) -> Kind? {
-  match @bytes[0] >> 4 {
-    0 => none
-    1 => :beach
-    else => :riverbed
-  }
-}
+pub inline fn Record.kind_number(self) -> Size { @bytes[0] >> 4 }
+
+pub inline fn Record.kind(self) -> Kind? { kinds[@kind_number()] }
 
 // The weight that's coarser than a sieve. One past the last sieve, it's the total.
 pub inline fn Record.coarser(self, sieve: Size) -> Int {

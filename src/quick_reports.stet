@@ -7,7 +7,6 @@ import ./areas { Lanes, lanes }
 import ./packed { PackedSheet, Record }
 import ./ranking { Match }
 import ./reports { curve_width, gap_width }
-import ./sheets { Kind }
 import ./sieves { Stack, one_phi }
 
 const too_far = 10 * one_phi
@@ -42,7 +41,9 @@ pub simd fn add_ranking(
   }
 }
 
-inline fn kind_size(kind: Kind?) -> Size { (kind?.name else "").size }
+// By a record's `kind_number`.
+const kind_names: List<Text> = packed.kinds.map(kind => Text(kind?.name else ""))
+const kind_words: List<u64> = kind_names.map(name => name.pad_end(8).bytes.load_le64(0))
 
 // May leave part of the text, if it returns false.
 inline fn add_usual_ranking(
@@ -56,7 +57,7 @@ inline fn add_usual_ranking(
 
   var kind_width: Size = 0
   for found in matches {
-    kind_width = max(kind_width, kind_size(references.record(found.reference).kind()))
+    kind_width = max(kind_width, kind_names[references.record(found.reference).kind_number()].size)
   }
 
   place_width = max(matches.size, 1).ilog10() + 1
@@ -66,10 +67,9 @@ inline fn add_usual_ranking(
     name = reference.printable_name() else return false
     if found.distance >= too_far { return false }
 
-    // The line is "  PLACE.  DISTANCE phi  KIND  NAME", and it starts out as spaces.
+    // The line is "  PLACE.  DISTANCE phi  KIND  NAME". What's before the name starts as spaces.
     start = out.size
-    name_at = place_width + 21 + kind_width
-    out.grow_by(name_at, ' ')
+    out.extend([u8(' '); 48])
     edit line = out[start..]
     var place = i + 1, digit_at = place_width + 1
     while place > 0 {
@@ -77,16 +77,12 @@ inline fn add_usual_ranking(
       (place, digit_at) = (place / 10, digit_at - 1)
     }
 
-    edit rest = line[place_width + 2..]
+    edit rest = line[place_width + 2..][..25]
     rest[0] = '.'
     rest.store_le64(3, phi_word(found.distance))
     rest[12..15].copy_from("phi")
-    match reference.kind() {
-      some(:beach) => rest[17..22].copy_from("beach")
-      some(:riverbed) => rest[17..25].copy_from("riverbed")
-      none => {}
-    }
-
+    rest.store_le64(17, kind_words[reference.kind_number()])
+    out.truncate(start + place_width + 21 + kind_width)
     out.extend(name)
     out.push('\n')
   }

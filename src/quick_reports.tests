@@ -1,6 +1,6 @@
 import random { Rng }
 import ./curves { Curve, Nanograms, Weights }
-import ./sheets { Sheet, Specimen }
+import ./sheets { Kind, Sheet, Specimen }
 import ./sieves { Millimeters }
 
 // The last few need the plain reports.

@@ -48,12 +48,6 @@ pub type Index {
   first_shelves: List<Size>,
 }
 
-// This many entries are sorted at a time, which keeps them in a core's own cache.
-const batch_size = 16 * 1024
-
-// A batch of a page's entries, sorted by cell. Cell c has those in `starts[c]..starts[c + 1]`.
-data Batch { page: Size, starts: List<u32> }
-
 // A core fills this many cells at a time.
 const cells_per_job = 4
 
@@ -61,19 +55,13 @@ const cells_per_job = 4
 pub fn Index.new(edit references: PackedSheet, depth: Depth) -> Index {
   var examples = pick_examples(references, partition.examples_per_cell << depth)
   tree = Partition(edit examples, depth)
-
-  var entries = List<List<Entry>>()
-  for edit page in references.pages { entries.push(page.entries.take()) }
-  bounds = List.filled_by(entries.size + 1, page => page)
-  batches = parallel
-    .map_parts(edit entries, bounds, (page, edit own) => { sort_by_cell(edit own[0], page, tree) })
-    .flatten()
+  sorted = Sorted(edit references, tree)
 
   var job_starts = List<Int>(), first_shelves = List<Size>(), block_count = 0, shelf_count = 0
   for cell in 0..tree.cell_count() {
     if cell % cells_per_job == 0 { job_starts.push(block_count * block_size) }
     first_shelves.push(shelf_count)
-    own = batches.sum(batch => Int(batch.starts[cell + 1] - batch.starts[cell])).ceil_div(lanes)
+    own = sorted.count_in(cell).ceil_div(lanes)
     block_count += own
     shelf_count += max(own.ceil_div(lanes), 1)
   }
@@ -81,26 +69,12 @@ pub fn Index.new(edit references: PackedSheet, depth: Depth) -> Index {
   job_starts.push(block_count * block_size)
   first_shelves.push(shelf_count)
   var blocks = List.filled(block_count * block_size, u16(0))
-  shelves = parallel
-    .map_parts(edit blocks, job_starts, (job, edit own) => {
-      var made = List<Shelf>(), members = List<Entry>(), scratch = List<Entry>(), filled = 0
-      for cell in job * cells_per_job..min((job + 1) * cells_per_job, tree.cell_count()) {
-        members.clear()
-        for batch in batches {
-          members.extend(entries[batch.page][batch.starts[cell]..batch.starts[cell + 1]])
-        }
+  shelves_by_job = parallel.map_parts(edit blocks, job_starts, (job, edit own) => {
+    (from, to) = (job * cells_per_job, min((job + 1) * cells_per_job, tree.cell_count()))
+    fill_cells(edit own, job_starts[job] / block_size, sorted, from, to)
+  })
 
-        scratch.grow_to(members.size, spare_entry)
-        partition.arrange(edit members, lanes, edit scratch)
-        first_block = job_starts[job] / block_size + filled
-        fill_cell(edit own[filled * block_size..], edit members, first_block, edit made)
-        filled += members.size / lanes
-      }
-
-      made
-    })
-    .flatten()
-
+  shelves = shelves_by_job.flatten()
   groups = boxes_around(shelves.size, i => shelves[i].boxes)
   top = boxes_around(groups.size, i => groups[i])
   Index { partition: tree, blocks, shelves, groups, top, first_shelves }
@@ -114,6 +88,30 @@ fn pick_examples(references: PackedSheet, count: Size) -> List<Outline> {
   }
 
   examples
+}
+
+// This many entries are sorted at a time, which keeps them in a core's own cache.
+const batch_size = 16 * 1024
+
+// A batch of a page's entries, sorted by cell. Cell c has those in `starts[c]..starts[c + 1]`.
+data Batch { page: Size, starts: List<u32> }
+
+// Each page's entries, in sorted batches.
+type Sorted { entries: List<List<Entry>>, batches: List<Batch> }
+
+fn Sorted.new(edit references: PackedSheet, tree: Partition) -> Sorted {
+  var entries = List<List<Entry>>()
+  for edit page in references.pages { entries.push(page.entries.take()) }
+  one_each = List.filled_by(entries.size + 1, page => page)
+  batches = parallel.map_parts(edit entries, one_each, (page, edit own) => {
+    sort_by_cell(edit own[0], page, tree)
+  })
+
+  Sorted { entries, batches: batches.flatten() }
+}
+
+fn Sorted.count_in(self, cell: Size) -> Int {
+  @batches.sum(batch => Int(batch.starts[cell + 1] - batch.starts[cell]))
 }
 
 simd fn sort_by_cell(edit entries: [Entry], page: Size, tree: Partition) -> List<Batch> {
@@ -142,7 +140,30 @@ simd fn sort_by_cell(edit entries: [Entry], page: Size, tree: Partition) -> List
   batches
 }
 
-const spare_entry = Entry { outline: [0; dimensions], page: 0, at: spare }
+// Puts the cells in `from..to` in `blocks`, which start at `first_block` in the index, and returns
+// their shelves.
+fn fill_cells(
+  edit blocks: [u16],
+  first_block: Size,
+  sorted: Sorted,
+  from: Size,
+  to: Size,
+) -> List<Shelf> {
+  var shelves = List<Shelf>(), members = List<Entry>(), scratch = List<Entry>(), filled: Size = 0
+  for cell in from..to {
+    members.clear()
+    for batch in sorted.batches {
+      members.extend(sorted.entries[batch.page][batch.starts[cell]..batch.starts[cell + 1]])
+    }
+
+    scratch.grow_to(members.size, packed.blank_entry)
+    partition.arrange(edit members, lanes, edit scratch)
+    fill_cell(edit blocks[filled * block_size..], edit members, first_block + filled, edit shelves)
+    filled += members.size / lanes
+  }
+
+  shelves
+}
 
 // Pads `members` to whole blocks, puts them at the start of `blocks`, and adds the cell's shelves.
 // `first_block` is where `blocks` starts in the index.
@@ -156,10 +177,7 @@ simd fn fill_cell(
 
   // A spare lane repeats an outline at first, so that it doesn't stretch the block's box.
   if count > 0 {
-    members.grow_to(count.round_up(lanes), Entry {
-      ..spare_entry,
-      outline: members[count - 1].outline,
-    })
+    members.grow_to(count.round_up(lanes), Entry { ..members[count - 1], at: spare })
   }
 
   shelves.push(Shelf { first_block })

@@ -146,8 +146,7 @@ fn in_search_order(samples: PackedSheet, tree: Partition) -> (List<Query>, List<
 //   outlines.
 // - Everything inside `ring` has been tried. So has what's in it, in the first `gathered` blocks,
 //   except the `candidates`, which are waiting to be measured.
-// - `best` has the closest so far. A reference that's farther than `limit` can't join them, but one
-//   at exactly that distance may win a tie.
+// - `best` has the closest so far, and a reference has to beat `last_place` to join them.
 type Search {
   length: Size,
   sample_areas: List<Lanes>,
@@ -159,11 +158,12 @@ type Search {
   gathered: Size = 0,
   candidates: List<Match> = [],
   best: List<Match> = [],
-  limit: Int = no_limit,
+  last_place: Match = nobody,
   is_done: Bool = false,
 }
 
-const no_limit = 2 * sieves.max_span
+// Every reference beats this.
+const nobody = Match { reference: 0, distance: 2 * sieves.max_span }
 
 // The first horizon and the first ring are guesses, which aim for this many outlines more than the
 // ranking needs. A poor guess only costs time.
@@ -174,7 +174,7 @@ simd fn Search.start(edit self, library: Library, query: Query, record: Record) 
   @blocks.clear()
   @gaps.clear()
   @best.clear()
-  (@outline, @limit, @gathered, @is_done) = (query.entry.outline, no_limit, 0, false)
+  (@outline, @last_place, @gathered, @is_done) = (query.entry.outline, nobody, 0, false)
 
   sample = in_every_lane(@outline)
   wanted = @length + spare_guesses
@@ -214,7 +214,7 @@ simd fn Search.advance(edit self, library: Library) {
   is_ring_done = @gathered == @blocks.size
   if is_ring_done or @best.size >= 2 * @length { @trim() }
 
-  needed = library.outliner.reach(@limit)
+  needed = library.outliner.reach(@last_place.distance)
   if not is_ring_done {
     @ring.outer = min(@ring.outer, needed)
   } else if needed <= @ring.outer {
@@ -268,14 +268,14 @@ simd fn Search.gather(edit self, library: Library) {
   }
 }
 
-// Moves the candidates that are within the limit to `best`, and drops the others.
+// Moves the candidates that beat the last place to `best`, and drops the others.
 inline fn Search.measure(edit self, library: Library) {
   var kept: Size = 0
   for i in 0..@candidates.size {
     reference = @candidates[i].reference
     distance = areas.distance(@sample_areas, library.sheet.record(reference), library.widths)
     @candidates[kept] = Match { reference, distance }
-    kept += Int(distance <= @limit)
+    kept += Int(is_before(Match { reference, distance }, @last_place))
   }
 
   @best.extend(@candidates[..kept])
@@ -286,7 +286,12 @@ inline fn Search.measure(edit self, library: Library) {
 fn Search.trim(edit self) {
   if @best.size < @length { return }
 
-  @best.sort_with((a, b) => (a.distance, a.reference) < (b.distance, b.reference))
+  @best.sort_with(is_before)
   @best.truncate(@length)
-  @limit = @best[@length - 1].distance
+  @last_place = @best[@length - 1]
+}
+
+// It has no branches, since which of two matches is closer can't be predicted.
+inline fn is_before(a: Match, b: Match) -> Bool {
+  a.distance < b.distance + Int(a.reference < b.reference)
 }

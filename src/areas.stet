@@ -1,5 +1,4 @@
 // A packed record's curve, worked out eight sieves at a time. It's exactly `Curve.new`'s.
-import hint
 import ./packed { Record }
 import ./sieves { Stack }
 
@@ -11,11 +10,13 @@ pub type Lanes = [F64; lanes]
 // `floor_of_ratio` is exact below this total.
 pub const max_quick_total = 1 << 24
 
-pub fn widths(stack: Stack) -> List<Lanes> {
-  var widths = List.filled(stack.sieves.size.ceil_div(lanes), [0.0; lanes])
-  for i, sieve in stack.sieves { widths[i / lanes][i % lanes] = F64(sieve.width) }
-  widths
+pub fn in_lanes(numbers: [Int]) -> List<Lanes> {
+  var runs = List.filled(numbers.size.ceil_div(lanes), [0.0; lanes])
+  for i, number in numbers { runs[i / lanes][i % lanes] = F64(number) }
+  runs
 }
+
+pub fn widths(stack: Stack) -> List<Lanes> { in_lanes(stack.sieves.map(sieve => Int(sieve.width))) }
 
 // Divides one whole number by another, given the other's inverse. Adding a half to the dividend
 // puts the quotient at least 1 / (2 * divisor) from a whole number, and the two roundings move it
@@ -43,7 +44,6 @@ inline fn each_run(record: Record, widths: [Lanes], visit: fn(Int, Lanes)) {
 }
 
 simd fn heavy_run(record: Record, run: Size, widths: Lanes) -> Lanes {
-  hint.no_inline()
   var areas = [0.0; lanes]
   total = record.coarser(record.sieves)
   if record.weight_size() == 4 and total < max_quick_total {

@@ -1,14 +1,19 @@
-import arrays
 import random { Rng }
 import ./packed { Page }
 import ./sieves { Stack }
+
+fn random_outline(edit rng: Rng, largest: Int) -> Outline {
+  var outline = [u16(0); dimensions]
+  for edit area in outline { area = u16(rng.below(largest)) }
+  outline
+}
 
 // The index reads no records, so these pages have none.
 fn random_pages(edit rng: Rng, sizes: [Int], largest: Int) -> List<Page> {
   List.filled_by(sizes.size, number => Page {
     number: u16(number),
     entries: List.filled_by(sizes[number], i => Entry {
-      outline: arrays.map([0; dimensions], _ => u16(rng.below(largest))),
+      outline: random_outline(edit rng, largest),
       page: u16(number),
       at: u32(70_001 * i),
     }),

@@ -1,4 +1,3 @@
-import arrays
 import random
 
 fn cell_sizes(outlines: [Outline], depth: Depth) -> List<Int> {
@@ -10,7 +9,11 @@ fn cell_sizes(outlines: [Outline], depth: Depth) -> List<Int> {
 
 test "the cells are about the same size" (seed: Int) {
   var rng = random.new(seed)
-  outlines = List.filled_by(200, _ => arrays.map([0; dimensions], _ => u16(rng.below(1 << 16))))
+  var outlines = List.filled(200, [u16(0); dimensions])
+  for edit outline in outlines {
+    for edit area in outline { area = u16(rng.below(1 << 16)) }
+  }
+
   expect cell_sizes(outlines, 3).all(size => 22 <= size <= 28)
 }
 

@@ -2,7 +2,6 @@
 //
 // The columns only have fixed widths if the names are printable ASCII and the distances are under
 // 10 phi. Any other report is left to `reports`.
-import arrays
 import ./areas { Lanes, lanes }
 import ./packed { PackedSheet, Record }
 import ./ranking { Match }
@@ -131,7 +130,6 @@ pub type Chart {
 pub fn Chart.new(stack: Stack) -> Chart {
   labels = stack.sieves.map(sieve => sieve.label())
   width = max(labels.map(label => label.size).max() else 0, "sieve".size)
-  widths = areas.widths(stack)
   Chart {
     stack,
     labels,
@@ -143,12 +141,8 @@ pub fn Chart.new(stack: Stack) -> Chart {
       {"mm".pad_start(width)}  % over  % over                             phi      finer | coarser
 
       """,
-    widths,
-    half_permilles: widths.map(run => arrays.map(run, lane => if lane > 0.0 {
-      2000.0
-    } else {
-      0.0
-    })),
+    widths: areas.widths(stack),
+    half_permilles: areas.in_lanes(stack.sieves.map(_ => 2000)),
   }
 }
 

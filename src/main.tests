@@ -80,6 +80,23 @@ test "what generate prints can be ranked" with scenarios {
   })
 }
 
+test "a class that's printed in several batches comes out in order" with scenarios {
+  with_tool(() => {
+    var class = "name,2,1,0.25,pan\n"
+    for i in 0..batch_lines / 4 { class.add("s{i},{i},3,{i % 7},1\n") }
+    write_file("many", class)
+    expect run_command("rank refs many") == run_command("rank refs many --plain")
+  })
+}
+
+test "a file that the quick loader gives up on is still read" with scenarios {
+  with_tool(() => {
+    write_file("folded", "\nname,1,pan\n\"a\nb\",1,1\nc,1,3")
+    expect run_command("rank folded folded --sample c")
+      == printed("c\n  1.  0.000000 phi    c\n  2.  0.250000 phi    a\u{fffd}b")
+  })
+}
+
 test "a name can't send escapes to the terminal" with scenarios {
   with_tool(() => {
     write_file("odd", "name,1,pan\na\u{1b}b,1,1")

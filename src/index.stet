@@ -294,7 +294,7 @@ pub inline fn Index.find_blocks(self, sample: Rows, ring: Ring, edit found: List
 // The cell's block whose box is nearest to the sample, unless the cell is empty.
 pub inline fn Index.nearest_block(self, cell: Cell, sample: Rows) -> Size? {
   var nearest: Size? = none, nearest_gap = u16.max_value()
-  for shelf in @shelves[@first_shelves[cell]..@first_shelves[cell + 1]] {
+  for shelf in @shelves[@first_shelves[cell]..@first_shelves[Int(cell) + 1]] {
     gaps = shelf.boxes.gaps(sample)
     var least = u16.max_value()
     for k in 0..lanes { least = min(least, gaps[k]) }

@@ -55,3 +55,10 @@ test "so it is with more than one batch, and with cells of several shelves" {
   var rng = random.new(1)
   expect_all_found(random_pages(edit rng, [batch_size + 1, 5], 1000), 2, 500, 600)
 }
+
+test "the last cell of the deepest partition can be asked for its nearest block" {
+  var rng = random.new(1), sheet = PackedSheet { stack: Stack([1]), pages: [] }
+  sheet.pages = random_pages(edit rng, [1], 9)
+  index = Index(edit sheet, partition.max_depth)
+  expect index.nearest_block(Cell.max_value(), in_every_lane([0; dimensions])) is none
+}

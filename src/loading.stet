@@ -109,8 +109,8 @@ const huge_page = 2 << 20
 fn reserve_rest<T>(edit list: List<T>, item_size: Size, pieces: Size) {
   bytes = list.size * item_size * (pieces + pieces / 10)
 
-  // The runtime only puts a list in huge pages if it's several long, and never puts its end in one.
-  // Room that's never used costs nothing.
+  // The runtime maps a list of several huge pages by itself, which wastes less than sharing a
+  // core's heap does. Room that's never used costs nothing.
   extra = if bytes > huge_page / 2 { 2 * huge_page } else { packed.padding }
   list.reserve_exact((bytes + extra) / item_size)
 }

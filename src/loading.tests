@@ -37,6 +37,11 @@ test loads_rows {
   "\"b\nc\",beach,1.00,2.00\n"    => false
 }
 
+test "a row is packed rightly on each side of a limit on its total" {
+  weights = each("655.34,0.01", "655.35,0.01", "9999999,6777216", "9999999,6777217")
+  expect loads("name,1,pan\na,{weights}\n")
+}
+
 test "it gives up on a bad header, and on bytes that aren't text" {
   expect not loads(each("", "name,1", "\nname,1,pan", "name,1,pan\r"))
   expect not loads(concat(["name,1,pan\na", [0xff], ",1.00,2.00\n"]))

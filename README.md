@@ -42,28 +42,53 @@ each fraction's grains at its middle. It's the sum of the gaps between the two c
 each times the spacing at its sieve. Each curve is rounded to a millionth of a phi at each sieve,
 and all that follows is exact. A tie goes to the reference that's first in its file.
 
-src/search.stet compares a sample with 32 references at once, in vector lanes. It sorts them by mean
-size, and skips the blocks whose mean alone puts them too far away. `rank --plain` checks one
-reference at a time instead. These are whole runs against 20,000 references, on one core of a Xeon:
+## Speed
 
-| Samples | `rank` | `rank --plain` |
-|-|-|-|
-| 300 | 36 ms, nearly all of it loading | 360 ms |
-| 20,000 | 0.15 s | 20 s |
+These are whole runs on the made-up data, on four cores of a Xeon, with the output thrown away.
+`STET_CORES=1` keeps it to one core, where the larger runs take about 0.1 s.
+
+| References | Samples | `rank` | `compare` | Memory |
+|-|-|-|-|-|
+| 20,000 | 300 | 2.8 ms | 2.7 ms | 5 MB |
+| 500,000 | 30,000 | 33 ms | 32 ms | 57 MB |
+
+`rank --plain` uses the plain parser and reports, and checks one reference at a time. It takes
+220 ms on the smaller data. The quick way has four stages, and each uses every core:
+
+1. **Loading** (`loading`, `scanning`, `packed`). Each core reads a part of the file, converts its
+   numbers in vector lanes, and packs each row into about 60 bytes.
+2. **Indexing** (`outlines`, `partition`, `index`). Each curve gets an outline of five small numbers,
+   which set a lower bound on its distance from another. Close outlines are kept together, in blocks
+   of 32.
+3. **Searching** (`search`, `areas`). A sample's outline is compared with a block at a time, in
+   vector lanes. Of 500,000 references, about 30 need their exact distance worked out.
+4. **Printing** (`quick_reports`), from tables of ready-made pieces.
+
+Other input gets the same answers, more slowly:
+- A file takes about five times as long if its rows have quotes, spare spaces, weights of over seven
+  characters, or mixed numbers of decimals, as in `1.5,2.25`.
+- A file with a mistake, or with a line break inside a name, is read again by the plain parser, on
+  one core.
+- Every reference that ties for a place is measured, so thousands of copies of one sand are slow.
 
 ## What's proved
+
+These hold for the plain code, which defines the right answers.
 
 - A curve holds the share of the weight that's coarser than each sieve, times that sieve's spacing.
 - Doubling all the weights, or multiplying them by any other positive whole number, gives the same
   curve.
 - The distance is the sum of the gaps between two curves. It's zero from a curve to itself, and to
-  no other curve. The gaps that `compare` draws add up to it.
+  no other curve. The gaps that the plain comparison draws add up to it.
 - The plain ranking lists as many references as were asked for, or all of them, with their true
   distances, in order and none twice. None that it leaves out is closer, or should have won a tie.
 
 ## What's only tested
 
-- The vector search gives exactly the plain ranking. That's tried on generated curves, with many
-  ties, and by the built program on all the made-up data.
+- The quick code, which `rank` and `compare` run, gives exactly the plain code's answers. Its rows,
+  curves, distances, rankings and reports are each compared with the plain ones on generated input,
+  with many ties and damaged files. The built program is checked against `--plain` on all the usual
+  made-up data, and on 40 samples against 500,000 references.
+- Packing a row keeps its name, its kind and its proportions. `rank --plain` relies on that too.
 - The sieves' spacing is right, so that the distance matches a model that really moves the sand.
 - Reading the files and refusing their mistakes, the printed reports, and the made-up data.

@@ -52,8 +52,9 @@ These are whole runs on the made-up data, on four cores of a Xeon, with the outp
 | 20,000 | 300 | 2.8 ms | 2.7 ms | 5 MB |
 | 500,000 | 30,000 | 33 ms | 32 ms | 57 MB |
 
-`rank --plain` uses the plain parser and reports, and checks one reference at a time. It takes
-220 ms on the smaller data. The quick way has four stages, and each uses every core:
+With `--plain`, `rank` and `compare` use the plain parser and reports, and check one reference at a
+time. That takes 220 ms on the smaller data. The quick way has four stages, and each uses every
+core:
 
 1. **Loading** (`loading`, `scanning`, `packed`). Each core reads a part of the file, converts its
    numbers in vector lanes, and packs each row into about 60 bytes.
@@ -89,6 +90,6 @@ These hold for the plain code, which defines the right answers.
   curves, distances, rankings and reports are each compared with the plain ones on generated input,
   with many ties and damaged files. The built program is checked against `--plain` on all the usual
   made-up data, and on 40 samples against 500,000 references.
-- Packing a row keeps its name, its kind and its proportions. `rank --plain` relies on that too.
+- Packing a row keeps its name, its kind and its proportions.
 - The sieves' spacing is right, so that the distance matches a model that really moves the sand.
 - Reading the files and refusing their mistakes, the printed reports, and the made-up data.

@@ -11,7 +11,7 @@ import ./quick_reports { Chart, Figures }
 import ./ranking { Count }
 import ./reports
 import ./search { Library }
-import ./sheets
+import ./sheets { Sheet }
 import ./sieves { Stack }
 
 // Finds the beaches and riverbeds whose grain sizes are most like a sieved sample's.
@@ -31,6 +31,7 @@ data RankOptions {
 
 data CompareOptions {
   sample: Text?,  // only the sample with this name
+  plain: Bool,    // check one reference at a time, which is slower and gives the same answer
 }
 
 data GenerateOptions {
@@ -62,40 +63,69 @@ fn load_in_pieces(path: Path) -> PackedSheet? {
   }
 }
 
-// With `is_plain`, only the plain parser is used.
-fn load_whole(file: cli.File, is_plain: Bool) -> PackedSheet {
-  text = io.read_text(file.path()) catch e { fail Failure.read_failed("{e.unquoted()}") }
-  if not is_plain {
-    quick = some(loading.load(:bytes(text), text.size, Plan.for_size(text.size))) catch _ { none }
-    if take quick is some(sheet) { return sheet }
-  }
-
-  PackedSheet(sheets.parse(text) catch e { fail Failure.bad_data("{file.text()}: {e}") })
+fn read_text(file: cli.File) -> Text {
+  io.read_text(file.path()) catch e { fail Failure.read_failed("{e.unquoted()}") }
 }
 
-fn read_sheet(file: cli.File, is_plain: Bool) -> PackedSheet {
-  quick = if is_plain { none } else { load_in_pieces(file.path()) }
-  sheet = quick else load_whole(file, is_plain)
-  if sheet.count() == 0 {
+fn parse(file: cli.File, text: Str) -> Sheet {
+  sheets.parse(text) catch e { fail Failure.bad_data("{file.text()}: {e}") }
+}
+
+fn check_has_rows(file: cli.File, rows: Size) {
+  if rows == 0 {
     fail Failure.bad_data("{file.text()}: there are no rows below the header")
   }
+}
 
+fn check_same_sieves(file: cli.File, own: Stack, references: Stack) {
+  if own != references {
+    labels = references.sieves.map(sieve => sieve.label()).join(",")
+    fail Failure.bad_data("{file.text()}: the header needs the references' sieves: {labels}")
+  }
+}
+
+fn check_name_was_found(file: cli.File, name: Str, rows: Size) {
+  if rows == 0 {
+    fail Failure.bad_data("{file.text()}: no sample is named \"{name}\"")
+  }
+}
+
+fn load_whole(file: cli.File) -> PackedSheet {
+  text = read_text(file)
+  quick = some(loading.load(:bytes(text), text.size, Plan.for_size(text.size))) catch _ { none }
+  quick else PackedSheet(parse(file, text))
+}
+
+fn read_sheet(file: cli.File) -> PackedSheet {
+  sheet = load_in_pieces(file.path()) else load_whole(file)
+  check_has_rows(file, sheet.count())
   sheet
 }
 
 // Returns at least one sample, on the references' `stack`.
-fn read_samples(file: cli.File, stack: Stack, only: Text?, is_plain: Bool = false) -> PackedSheet {
-  var samples = read_sheet(file, is_plain)
-  if samples.stack != stack {
-    labels = stack.sieves.map(sieve => sieve.label()).join(",")
-    fail Failure.bad_data("{file.text()}: the header needs the references' sieves: {labels}")
-  }
-
+fn read_samples(file: cli.File, stack: Stack, only: Text?) -> PackedSheet {
+  var samples = read_sheet(file)
+  check_same_sieves(file, samples.stack, stack)
   if only is some(name) {
     samples.keep_named(name)
-    if samples.count() == 0 {
-      fail Failure.bad_data("{file.text()}: no sample is named \"{name}\"")
-    }
+    check_name_was_found(file, name, samples.count())
+  }
+
+  samples
+}
+
+fn read_sheet_plainly(file: cli.File) -> Sheet {
+  sheet = parse(file, read_text(file))
+  check_has_rows(file, sheet.specimens.size)
+  sheet
+}
+
+fn read_samples_plainly(file: cli.File, stack: Stack, only: Text?) -> Sheet {
+  var samples = read_sheet_plainly(file)
+  check_same_sieves(file, samples.stack, stack)
+  if only is some(name) {
+    samples.specimens.retain(specimen => specimen.name == name)
+    check_name_was_found(file, name, samples.specimens.size)
   }
 
   samples
@@ -105,7 +135,7 @@ fn read_samples(file: cli.File, stack: Stack, only: Text?, is_plain: Bool = fals
 fn read_library(file: cli.File) -> Library {
   // They save a large run about 6% of its time, and a small one doesn't get any.
   cores.use_huge_pages()
-  references = read_sheet(file, false)
+  references = read_sheet(file)
   depth = search.best_depth(references.count())
   Library(references, depth)
 }
@@ -151,17 +181,28 @@ fn generate(collection: Collection, options: GenerateOptions) {
   print(add => made_up.write(collection, count, options.seed, add))
 }
 
+// The two plain commands are what the quick ones are tested against, so they pack nothing.
 fn rank_plainly(references_file: cli.File, samples_file: cli.File, options: RankOptions) {
-  references = read_sheet(references_file, true)
-  samples = read_samples(samples_file, references.stack, options.sample, is_plain: true)
+  references = read_sheet_plainly(references_file)
+  samples = read_samples_plainly(samples_file, references.stack, options.sample)
   rankings = ranking.rank_all(references.curves(), samples.curves(), options.top)
-  addresses = references.addresses()
   print(
-    add => for i, address in samples.addresses() {
+    add => for i, sample in samples.specimens {
       if i > 0 { add("\n") }
-      add(reports.ranking_text(samples.record(address).specimen(), rankings[i], reference => {
-        references.record(addresses[reference]).specimen()
-      }))
+      add(reports.ranking_text(sample, rankings[i], at => references.specimens[at]))
+    }
+  )
+}
+
+fn compare_plainly(references_file: cli.File, samples_file: cli.File, options: CompareOptions) {
+  references = read_sheet_plainly(references_file)
+  samples = read_samples_plainly(samples_file, references.stack, options.sample)
+  rankings = ranking.rank_all(references.curves(), samples.curves(), 1)
+  print(
+    add => for i, sample in samples.specimens {
+      if i > 0 { add("\n") }
+      best = references.specimens[rankings[i][0].reference]
+      add(reports.comparison_text(references.stack, sample, best))
     }
   )
 }
@@ -204,6 +245,8 @@ fn run(command: Command) {
     :rank(references, samples, options) if options.plain =>
       rank_plainly(references, samples, options)
     :rank(references, samples, options) => rank(references, samples, options)
+    :compare(references, samples, options) if options.plain =>
+      compare_plainly(references, samples, options)
     :compare(references, samples, options) => compare(references, samples, options)
     :generate(collection, options) => generate(collection, options)
   }

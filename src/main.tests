@@ -68,6 +68,7 @@ test "compare shows where a sample differs from its best match" with scenarios {
       Otter Ford is closest to Bo, at 0.350000 phi.
       The 1 mm sieve adds most to that, and there the sample is coarser.
       """)
+    expect run_command("compare refs class --plain") == run_command("compare refs class")
   })
 }
 
@@ -110,11 +111,15 @@ test "bad data is refused, and nothing is ranked" with scenarios {
     write_file("late", "{samples}\nCy,0,0,0,0")
     write_file("other", "name,2,1,0.5,pan\nAnn,1,1,1,1")
     write_file("bare", "name,2,1,0.25,pan")
-    expect run_command("rank refs late") == refused(1, "late: line 4: every weight is zero")
-    expect run_command("rank refs other")
+    command = each("rank", "rank --plain", "compare", "compare --plain")
+    expect run_command("{command} refs late") == refused(1, "late: line 4: every weight is zero")
+    expect run_command("{command} refs late --sample Ann")
+      == refused(1, "late: line 4: every weight is zero")
+    expect run_command("{command} refs other")
       == refused(1, "other: the header needs the references' sieves: 2,1,0.25")
-    expect run_command("rank bare class") == refused(1, "bare: there are no rows below the header")
-    expect run_command("rank refs class --sample Cy")
+    expect run_command("{command} bare class")
+      == refused(1, "bare: there are no rows below the header")
+    expect run_command("{command} refs class --sample Cy")
       == refused(1, `class: no sample is named "Cy"`)
   })
 }

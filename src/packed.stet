@@ -7,7 +7,7 @@
 //
 // A record doesn't say what its unit is, since only proportions count.
 import masks
-import ./curves { Curve, Nanograms, Weights }
+import ./curves { Nanograms, Weights }
 import ./outlines { Outline, Outliner }
 import ./sheets { Kind, Sheet, Specimen }
 import ./sieves { Stack }
@@ -116,10 +116,6 @@ pub fn PackedSheet.addresses(self) -> List<Address> {
   }
 
   addresses
-}
-
-pub fn PackedSheet.curves(self) -> List<Curve> {
-  @addresses().map(address => Curve(@stack, @record(address).specimen().weights))
 }
 
 pub fn PackedSheet.keep_named(edit self, name: Str) {

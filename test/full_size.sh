@@ -20,6 +20,10 @@ test "$(grep -c ' phi ' fast)" -eq 150000
 expect_same_as_plain --top 20000 --sample student-123
 test "$(grep -c ' phi ' fast)" -eq 20000
 
+# So is the comparison with the best match.
+"$PROGRAM" compare references.csv samples.csv > fast
+"$PROGRAM" compare references.csv samples.csv --plain | cmp - fast
+
 # Every reference is at distance zero from itself.
 "$PROGRAM" rank references.csv references.csv --top 1 > own
 test "$(grep -c '^  1\.  0\.000000 phi ' own)" -eq 20000

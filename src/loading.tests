@@ -11,12 +11,20 @@ fn contents(sheet: PackedSheet) -> List<(Text, Kind?, List<Int>)> {
   })
 }
 
+fn outline_areas(sheet: PackedSheet) -> List<Int> {
+  sheet.pages.flat_map(page => page.entries).flat_map(entry => entry.outline.map(area => Int(area)))
+}
+
 // Returns whether the text was loaded, having checked that the plain parser reads it the same way.
 fn loads(text: [u8], plan: Plan = Plan { parts: 1 }) -> Bool {
   loaded = load(:bytes(text), text.size, plan) catch GaveUp {} { return false }
   plain = PackedSheet(sheets.parse(text.utf8() else panic("bad UTF-8 was loaded")))
   expect loaded.stack == plain.stack
   expect contents(loaded) == contents(plain)
+
+  // The scanner adds up in another order, so it may round an area to the next unit.
+  expected = outline_areas(plain)
+  for i, area in outline_areas(loaded) { expect (area - expected[i]).abs() <= 1 }
   true
 }
 

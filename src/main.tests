@@ -1,4 +1,5 @@
 // These tests run the real main on a simulated machine.
+import random { Rng }
 import server/scenarios { CommandResult, run_command, start_command, write_file }
 
 const references = """
@@ -87,6 +88,42 @@ test "a class that's printed in several batches comes out in order" with scenari
     for i in 0..batch_lines / 4 { class.add("s{i},{i},3,{i % 7},1\n") }
     write_file("many", class)
     expect run_command("rank refs many") == run_command("rank refs many --plain")
+  })
+}
+
+// Rows as one balance would print them, with weights below `heaviest` in its last decimal place.
+// A few names are quoted, so that the scanner's rows are mixed with the plain parser's.
+fn any_rows(edit rng: Rng, count: Size, sieves: Size, heaviest: Int) -> Text {
+  decimals = rng.below(6)
+  var text = "name,{List.filled_by(sieves, i => "{(sieves - i).pow(2)}").join(",")},pan\n"
+  for row in 0..count {
+    text.add(if rng.chance(0.1) { "\"row {row}\"" } else { "row {row}" })
+    for cell in 0..=sieves {
+      digits = (rng.below(heaviest) + Int(cell == 0)).zero_pad(decimals + 1)
+      point = digits.size - decimals
+      text.add(if decimals == 0 { ",{digits}" } else { ",{digits[..point]}.{digits[point..]}" })
+    }
+
+    text.push('\n')
+  }
+
+  text
+}
+
+// From sands that often tie, through each size of packed weight. No row is over 9,000 tonnes.
+const weight_limits = [2, 2000, 100_000, 999_999, 430_000_000]
+
+test "any two files get the plain ranking and comparison" (seed: Int) with scenarios {
+  var rng = random.new(seed)
+  sieves = [1, 3, 8, 20][rng.below(4)]
+  with_tool(() => {
+    write_file("places", any_rows(edit rng, 70, sieves, weight_limits[rng.below(5)]))
+    write_file("students", any_rows(edit rng, 3, sieves, weight_limits[rng.below(5)]))
+    for command in ["rank -n {1 + rng.below(6)}", "compare"] {
+      quick = run_command("{command} places students")
+      expect quick.exit_code == 0
+      expect quick == run_command("{command} places students --plain")
+    }
   })
 }
 

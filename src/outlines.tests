@@ -6,6 +6,13 @@ fn apart(a: Outline, b: Outline) -> Int {
   List.filled_by(dimensions, d => (Int(a[d]) - Int(b[d])).abs()).sum()
 }
 
+// How far apart two sands' outlines are, and how far `reach` says that they can be.
+fn apart_and_reach(stack: Stack, first: List<Nanograms>, second: List<Nanograms>) -> (Int, Int) {
+  outliner = Outliner(stack)
+  distance = curves.distance(Curve(stack, Weights(first)), Curve(stack, Weights(second)))
+  (apart(outliner.outline(first), outliner.outline(second)), outliner.reach(distance))
+}
+
 test "an outline has the curve's area across each run of sieves" {
   outliner = Outliner(Stack([2, 1]))
   expect outliner.unit == 31
@@ -26,9 +33,40 @@ test "outlines are within the reach of their curves' distance" (seed: Int) {
   second[sieves] -= moved
   second[rng.below(sieves)] += moved
 
-  outliner = Outliner(stack)
-  distance = curves.distance(Curve(stack, Weights(first)), Curve(stack, Weights(second)))
-  found = apart(outliner.outline(first), outliner.outline(second))
-  expect found <= outliner.reach(distance)
-  expect found >= Int(outliner.reach(distance)) - 2 * (dimensions + 2 + sieves / 8)
+  (found, reach) = apart_and_reach(stack, first, second)
+  expect found <= reach
+  expect found >= reach - 2 * (dimensions + 2 + sieves / 8)
+}
+
+// Each of the next three makes one kind of rounding as bad as it can be.
+test "the reach allows for areas that are just on each side of a unit, in every dimension" {
+  stack = Stack([16, 8, 4, 2, 1])
+  unit = Outliner(stack).unit
+  sand = [1000 * unit - 3, unit, unit, unit, unit, 1_000_000 - 1004 * unit + 3]
+  shifted = [sand[0] + 6, unit, unit, unit, unit, sand[5] - 6]
+  (found, reach) =
+    apart_and_reach(stack, sand.map(n => Nanograms(n)), shifted.map(n => Nanograms(n)))
+  expect found == dimensions
+  expect found <= reach
+}
+
+// The inner sieves are a millionth of a phi wide, so both curves are rounded down to zero there.
+test "the reach allows for curves that are the same only by rounding" {
+  stack = Stack(List.filled_by(600, i => Millimeters.units(1_000_000_000_000 - 700_000 * i)))
+  var first = List.filled(601, Nanograms(0)), second = copy first
+  first[599] = 1
+  (second[1], second[599]) = (99, 1)
+  (found, reach) = apart_and_reach(stack, first, second)
+  expect found >= 30
+  expect found <= reach
+}
+
+// Added to the first weight in an F32, each 64 is lost, and each 65 counts as 128.
+test "the reach allows for sums that are rounded the same way at every sieve" {
+  stack = Stack(List.filled_by(3000, i => Millimeters.units(Int((62.0 - F64(i) / 60.0).exp2()))))
+  var first = List.filled(3001, Nanograms(64)), second = List.filled(3001, Nanograms(65))
+  (first[0], second[0]) = (1 << 30, 1 << 30)
+  (found, reach) = apart_and_reach(stack, first, second)
+  expect found >= 15
+  expect found <= reach
 }

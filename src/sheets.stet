@@ -102,6 +102,14 @@ fn parse_header(cells: [Text]) -> Layout {
 }
 
 fn parse_specimen(cells: [Text], layout: Layout) -> Specimen {
+  claim if succeeds {
+    result.weights.fractions.size == layout.stack.sieves.size + 1
+      and cells.size == label_count(layout.has_kind) + result.weights.fractions.size
+      and every i, weight in result.weights.fractions {
+        nanograms_in(cells[label_count(layout.has_kind) + i]) == weight
+      }
+  }
+
   labels = label_count(layout.has_kind)
   expected = labels + layout.stack.sieves.size + 1
   if cells.size != expected { fail Problem.wrong_cell_count(cells.size, expected) }
@@ -125,7 +133,39 @@ fn parse_kind(cell: Str) -> Kind {
 }
 
 // A weight is never rounded, since doubling it could then change the proportions.
-fn parse_weight(cell: Str) -> Nanograms? { Nanograms.of((try Grams.read(cell.trim())).units) }
+fn parse_weight(cell: Str) -> Nanograms? {
+  claim (result is not none) == (nanograms_in(cell) is some(exact) and exact >= 0)
+  claim if result is some(weight) { nanograms_in(cell) == weight }
+  claim every weight: Nanograms {
+    if cell.trim().bytes == fixed_point_text(weight, 9) { result == weight }
+  }
+
+  Nanograms.of((try Grams.read(cell.trim())).units)
+}
+
+// The number that's written in a cell, times a billion. std proves that `read` is exact.
+spec fn nanograms_in(cell: Str) -> Int? { (try Grams.read(cell.trim())).units }
+
+// Only the proportions of the numbers in a row count, however they're written.
+pub proof fn scaling_a_row_changes_nothing(
+  layout: Layout,
+  light: [Text],
+  heavy: [Text],
+  factor: Int,
+) {
+  require factor > 0, heavy.size == light.size
+  require every i in label_count(layout.has_kind)..light.size {
+    nanograms_in(light[i]) is some(weight) and nanograms_in(heavy[i]) == factor * weight
+  }
+
+  claim if parse_specimen(light, layout) returns a and parse_specimen(heavy, layout) returns b {
+    Curve(layout.stack, a.weights) == Curve(layout.stack, b.weights)
+  }
+
+  if parse_specimen(light, layout) returns a and parse_specimen(heavy, layout) returns b {
+    curves.scaling_changes_nothing(layout.stack, a.weights, b.weights, factor)
+  }
+}
 
 pub fn Sheet.curves(self) -> List<Curve> {
   @specimens.map(specimen => Curve(@stack, specimen.weights))

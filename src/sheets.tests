@@ -44,6 +44,14 @@ test parse_weight {
   "nan"                  => none
 }
 
+test "a weight is read exactly, with any number of decimals" (digits: u32) {
+  decimals = each(0..=9)
+  (whole, rest) = (Int(digits) / 10.pow(decimals), Int(digits) % 10.pow(decimals))
+  expected = Int(digits) * 10.pow(9 - decimals)
+  expect parse_weight("{whole}.{rest.zero_pad(decimals)}") == expected
+  expect parse_weight(" {digits}e-{decimals} ") == expected
+}
+
 test "a mistake in the header is refused" {
   for text in ["", "name", "mine,1,2", "name,2,1", "2,1,pan"] {
     expect mistake_in(text) == "line 1: expected a header such as name,2,0.5,0.125,pan"

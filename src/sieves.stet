@@ -30,6 +30,30 @@ pub table StackError | message: Str {
 }
 
 pub fn Stack.new(openings: [Millimeters]) -> Stack {
+  // Only a stack that can't exist is refused.
+  claim succeeds
+    == (openings.size > 0
+      and (every opening in openings { opening > 0 })
+      and every i in 1..openings.size { phi_of(openings[i - 1]) < phi_of(openings[i]) })
+
+  claim if succeeds {
+    result.sieves.size == openings.size and every i, sieve in result.sieves {
+      sieve.opening == openings[i] and sieve.phi == phi_of(openings[i])
+    }
+  }
+
+  // A sieve's width is the way between the middles of the fractions on each side, rounded down.
+  claim if succeeds {
+    every i, sieve in result.sieves {
+      sieve.width == twice_between_middles(result.sieves.map(each => each.phi), i, i + 1) / 2
+    }
+  }
+
+  // Every sieve counts for something.
+  claim if succeeds {
+    every sieve in result.sieves { sieve.width > 0 }
+  }
+
   if openings.is_empty() { fail StackError.empty }
   if openings.any(opening => opening <= 0) { fail StackError.not_positive }
 
@@ -54,6 +78,10 @@ spec fn twice_middle(phis: [Phi], fraction: Int) -> Int {
   if fraction <= 0 { return 2 * phis[0] - one_phi }
   if fraction >= phis.size { return 2 * phis[phis.size - 1] + one_phi }
   phis[fraction - 1] + phis[fraction]
+}
+
+spec fn twice_between_middles(phis: [Phi], from: Int, to: Int) -> Int {
+  twice_middle(phis, to) - twice_middle(phis, from)
 }
 
 fn phi_of(opening: Millimeters) -> Phi {

@@ -2,21 +2,22 @@ import random { Rng }
 import ./curves { Curve, Nanograms, Weights }
 import ./packed { PackedSheet }
 import ./sheets { Sheet, Specimen }
-import ./sieves { Millimeters }
+import ./sieves { Millimeters, Stack }
 
 fn expect_plain_answers(stack: Stack, first: Weights, second: Weights) {
   specimens = [first, second].map(weights => Specimen { name: "a", kind: none, weights })
   sheet = PackedSheet(Sheet { stack, specimens })
   addresses = sheet.addresses()
-  var areas = widths(stack)
-  fill(edit areas, sheet.record(addresses[0]), widths(stack))
+  widths = Widths(stack.widths())
+  var areas = copy widths.runs
+  fill(edit areas, sheet.record(addresses[0]), widths)
 
   curve = Curve(stack, first)
   for i in 0..areas.size * lanes {
     expect areas[i / lanes][i % lanes] == F64(curve.areas.get(i) else 0)
   }
 
-  expect distance(areas, sheet.record(addresses[1]), widths(stack))
+  expect distance(areas, sheet.record(addresses[1]), widths)
     == curves.distance(curve, Curve(stack, second))
 }
 
@@ -35,13 +36,13 @@ test "the areas and the distance are the plain ones" (seed: Int) {
 // Rounding is likeliest to show where an area is large, and is whole or only just not.
 test "the widest sieves round as they should, at each size of weight" {
   stack = Stack([Millimeters.units(Int.max_value()), Millimeters.units(1)])
-  total = each(3, 49, 0xffff, 0x10000, max_quick_total - 1, max_quick_total, 0xffff_ffff, 1 << 32)
+  limit = Widths(stack.widths()).max_quick_total
+  total = each(3, 49, 0xffff, 0x10000, limit, limit + 1, 0xff_ffff, 1 << 24, 0xffff_ffff, 1 << 32)
   expect_plain_answers(stack, Weights([total - 1, 1, 0]), Weights([1, total - 2, 1]))
 }
 
-test "a ratio is rounded down exactly, next to a whole number" (divisor: u32, quotient: u32) {
-  by = 1 + Int(divisor) % (max_quick_total - 1)
-  whole = sieves.max_span - Int(quotient) % sieves.max_span
-  expect floor_of_ratio(F64(whole * by), 1.0 / F64(by)) == F64(whole)
-  expect floor_of_ratio(F64(whole * by - 1), 1.0 / F64(by)) == F64(whole - 1)
+test "so do the usual sieves, at the heaviest total that's divided in F64s" {
+  stack = Stack([2, 1.4, 1])
+  total = Widths(stack.widths()).max_quick_total + each(-1, 0, 1)
+  expect_plain_answers(stack, Weights([total - 1, 1, 0, 0]), Weights([1, total - 3, 1, 1]))
 }

@@ -2,7 +2,8 @@
 //
 // The columns only have fixed widths if the names are printable ASCII and the distances are under
 // 10 phi. Any other report is left to `reports`.
-import ./areas { Lanes, lanes }
+import ./areas { Lanes, Widths, lanes }
+import ./floats
 import ./packed { PackedSheet, Record }
 import ./ranking { Match }
 import ./reports { curve_width, gap_width }
@@ -123,8 +124,8 @@ pub type Chart {
   label_width: Size,
   margins: List<Piece>,
   headings: Text,
-  widths: List<Lanes>,
-  half_permilles: List<Lanes>,
+  widths: Widths,
+  half_permilles: Widths,
 }
 
 pub fn Chart.new(stack: Stack) -> Chart {
@@ -141,8 +142,8 @@ pub fn Chart.new(stack: Stack) -> Chart {
       {"mm".pad_start(width)}  % over  % over                             phi      finer | coarser
 
       """,
-    widths: areas.widths(stack),
-    half_permilles: areas.in_lanes(stack.sieves.map(_ => 2000)),
+    widths: Widths(stack.widths()),
+    half_permilles: Widths(stack.sieves.map(_ => 2000)),
   }
 }
 
@@ -157,10 +158,10 @@ pub type Figures {
 }
 
 pub fn Figures.new(chart: Chart) -> Figures {
-  zeros = List.filled(lanes * chart.widths.size, i32(0))
+  zeros = List.filled(lanes * chart.widths.runs.size, i32(0))
   Figures {
-    own: chart.widths,
-    other: chart.widths,
+    own: chart.widths.runs,
+    other: chart.widths.runs,
     gaps: zeros,
     bars: zeros,
     own_percents: zeros,
@@ -194,7 +195,7 @@ inline fn Figures.fill(edit self, chart: Chart, sample: Record, reference: Recor
   for gap in @gaps { widest = max(widest, gap.abs()) }
   inverse = 1.0 / F64(max(widest, 1))
   for i, gap in @gaps {
-    length = from_halves(areas.floor_of_ratio(F64(gap).abs() * F64(2 * gap_width), inverse))
+    length = from_halves(floats.floor_of_ratio(F64(gap).abs() * F64(2 * gap_width), inverse))
     @bars[i] = if gap < 0 { -length } else { length }
   }
 

@@ -9,7 +9,6 @@ import masks
 import ./outlines { Outliner, Sums, total_lane }
 import ./packed { Entry, Page }
 import ./sheets { Layout }
-import ./areas
 
 // The text needs this many bytes before and after its lines, and it doesn't matter what they are.
 pub const margin_before = 8
@@ -23,7 +22,10 @@ const batch_cells = 1536
 const step = 64
 const cell_room = batch_cells + 2 * step
 
-// What a cell converts to if it isn't a weight in the batch's format. It's over `max_quick_total`.
+// Below this, an F32 holds a row's total exactly.
+const max_total = 1 << 24
+
+// What a cell converts to if it isn't a weight in the batch's format. It's over `max_total`.
 const not_a_weight: u64 = 0x0909_0909_0909_0909
 
 // A line feed's offset from the start of the batch, and the number of the cell that it ends.
@@ -234,7 +236,7 @@ simd fn Scanner.pack_rows(
     total = sums[total_lane]
     var weight_size: u8 = 2
     if not (0.0 < total < 65_536.0) {
-      if not (0.0 < total < F32(areas.max_quick_total)) { break }
+      if not (0.0 < total < F32(max_total)) { break }
       weight_size = 4
       add_up_heavy(@cells.values[start.cell + labels..][..@fractions], edit record[1..])
     }

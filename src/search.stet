@@ -4,7 +4,7 @@
 // It searches in rings of growing radius, and stops once every reference that's left is out of
 // reach of the last place in the ranking.
 import parallel
-import ./areas { Lanes }
+import ./areas { Lanes, Widths }
 import ./index { Index, Ring, Row, in_every_lane, lanes }
 import ./outlines { Outline, Outliner }
 import ./packed { Address, Entry, PackedSheet, Record }
@@ -18,7 +18,7 @@ pub type Library {
   count: Size,
   index: Index,
   outliner: Outliner,
-  widths: List<Lanes>,
+  widths: Widths,
 }
 
 // On average, a cell has from one to two times this many references.
@@ -34,7 +34,7 @@ pub fn Library.new(take sheet: PackedSheet, depth: Depth) -> Library {
     count: sheet.count(),
     index: Index(edit sheet, depth),
     outliner: Outliner(sheet.stack),
-    widths: areas.widths(sheet.stack),
+    widths: Widths(sheet.stack.widths()),
     sheet,
   }
 }
@@ -97,7 +97,8 @@ simd fn Library.rank_batch(
   if length == 0 { return matches }
 
   matches.reserve_exact(batch.size * length)
-  var searches = List.filled_by(side_by_side, _ => Search { length, sample_areas: copy @widths })
+  var searches =
+    List.filled_by(side_by_side, _ => Search { length, sample_areas: copy @widths.runs })
   for query in batch { samples.record(query.entry.address()).prefetch() }
   for group in batch.chunks(side_by_side) {
     edit active = searches[..group.size]

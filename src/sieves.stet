@@ -73,6 +73,8 @@ pub fn Stack.new(openings: [Millimeters]) -> Stack {
   Stack { sieves }
 }
 
+pub fn Stack.widths(self) -> List<Span> { @sieves.map(sieve => sieve.width) }
+
 spec fn twice_middle(phis: [Phi], fraction: Int) -> Int {
   if phis.size == 0 { return 0 }
   if fraction <= 0 { return 2 * phis[0] - one_phi }

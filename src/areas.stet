@@ -1,60 +1,141 @@
 // A packed record's curve, worked out eight sieves at a time. It's exactly `Curve.new`'s.
-import ./floats { floor_of_ratio }
+part proofs/areas
+
+import ./curves { apart }
+import ./floats { floor_of_ratio, is_whole }
 import ./packed { Record }
-import ./sieves { Span }
+import ./sieves { Span, max_span }
 
 pub const lanes = 8
 
 // A whole number for each of eight sieves. Lanes past the last sieve hold zero.
 pub type Lanes = [F64; lanes]
 
+spec fn padded(numbers: [Int], i: Int) -> Int {
+  if 0 <= i < numbers.size { numbers[i] } else { 0 }
+}
+
+spec fn is_run(values: Lanes, numbers: [Int], run: Int) -> Bool {
+  every k in 0..lanes { is_whole(values[k], padded(numbers, lanes * run + k)) }
+}
+
+pub spec fn are_lanes(runs: [Lanes], numbers: [Int]) -> Bool {
+  runs.size == numbers.size.ceil_div(lanes)
+    and every run in 0..runs.size { is_run(runs[run], numbers, run) }
+}
+
 // The sieves' widths. The areas of a record can be worked out in F64s if its total is at most
 // `max_quick_total`.
-pub type Widths { pub readonly runs: List<Lanes>, max_quick_total: Int }
+pub type Widths {
+  pub readonly numbers: List<Span>,
+  pub readonly runs: List<Lanes>,
+  max_quick_total: Int,
+}
+  claim are_lanes(@runs, @numbers)
+  claim @max_quick_total >= u16.max_value()
+  claim every width in @numbers { @max_quick_total * width <= floats.max_dividend }
 
 pub fn Widths.new(numbers: [Span]) -> Widths {
-  var runs = List.filled(numbers.size.ceil_div(lanes), [0.0; lanes]), widest = 1
+  claim result.numbers == numbers
+
+  var widest = 1
   for i, number in numbers {
-    runs[i / lanes][i % lanes] = F64(number)
+    invariant 1 <= widest <= max_span and every j in 0..i { numbers[j] <= widest }
+
     widest = max(widest, number)
   }
 
-  Widths { runs, max_quick_total: floats.max_dividend / widest }
+  runs = List.filled_by(numbers.size.ceil_div(lanes), run => in_lanes(numbers, run))
+  Widths { numbers, runs, max_quick_total: floats.max_dividend / widest }
+}
+
+fn in_lanes(numbers: [Span], run: Size) -> Lanes {
+  claim is_run(result, numbers, run)
+
+  var values = [0.0; lanes]
+  for k in 0..lanes { values[k] = F64(numbers.get(lanes * run + k) else 0) }
+  values
+}
+
+// Whether the record has a curve on these sieves.
+pub spec fn Widths.suit(self, record: Record) -> Bool {
+  record.sieves == @numbers.size and record.has_shares()
 }
 
 // Passes `visit` the number and the areas of each run of eight sieves.
 inline fn each_run(record: Record, widths: Widths, visit: fn(Int, Lanes)) {
-  var areas = [0.0; lanes]
   if record.weight_size() == 2 {
     weights = record.bytes[1..1 + 2 * lanes * widths.runs.size]
-    inverse = 1.0 / F64(record.bytes.load_le16(1 + 2 * record.sieves))
-    for run, width in widths.runs {
-      for k in 0..lanes {
-        areas[k] = floor_of_ratio(F64(weights.load_le16(2 * (lanes * run + k))) * width[k], inverse)
-      }
-
-      visit(run, areas)
-    }
+    inverse = 1.0 / F64(record.coarser(record.sieves))
+    for run in 0..widths.runs.size { visit(run, light_run(record, weights, inverse, run, widths)) }
   } else {
-    for run, width in widths.runs {
-      visit(run, heavy_run(record, run, width, widths.max_quick_total))
-    }
+    for run in 0..widths.runs.size { visit(run, heavy_run(record, run, widths)) }
   }
 }
 
-simd fn heavy_run(record: Record, run: Size, widths: Lanes, max_quick_total: Int) -> Lanes {
+inline fn light_run(
+  record: Record,
+  weights: [u8],
+  inverse: F64,
+  run: Size,
+  widths: Widths,
+) -> Lanes {
+  proved require record.bytes.size > 0 and record.weight_size() == 2
+  proved require weights.size < record.bytes.size and weights == record.bytes[1..1 + weights.size]
+  proved require identical(inverse, 1.0 / F64(record.weight(record.sieves)))
+  claim if widths.suit(record) { is_run(result, record.areas(widths.numbers), run) }
+
+  var areas = [0.0; lanes]
+  for k in 0..lanes {
+    invariant if widths.suit(record) {
+      every j in 0..k {
+        is_whole(areas[j], padded(record.areas(widths.numbers), lanes * run + j))
+      }
+    }
+
+    weight = weights.load_le16(2 * (lanes * run + k))
+    areas[k] = floor_of_ratio(F64(Int(weight)) * widths.runs[run][k], inverse)
+    prove weight == record.weight(lanes * run + k)
+    proof lane_is_exact(record, widths, run, k, weight)
+  }
+
+  areas
+}
+
+simd fn heavy_run(record: Record, run: Size, widths: Widths) -> Lanes {
+  proved require run < widths.runs.size
+  claim if widths.suit(record) { is_run(result, record.areas(widths.numbers), run) }
+
   var areas = [0.0; lanes]
   total = record.coarser(record.sieves)
-  if record.weight_size() == 4 and total <= max_quick_total {
+  if record.weight_size() == 4 and total <= widths.max_quick_total {
     weights = record.bytes[1 + 4 * lanes * run..][..4 * lanes]
     inverse = 1.0 / F64(total)
     for k in 0..lanes {
-      areas[k] = floor_of_ratio(F64(weights.load_le32(4 * k)) * widths[k], inverse)
+      invariant if widths.suit(record) {
+        every j in 0..k {
+          is_whole(areas[j], padded(record.areas(widths.numbers), lanes * run + j))
+        }
+      }
+
+      weight = weights.load_le32(4 * k)
+      areas[k] = floor_of_ratio(F64(Int(weight)) * widths.runs[run][k], inverse)
+      prove weight == record.weight(lanes * run + k)
+      proof lane_is_exact(record, widths, run, k, weight)
     }
   } else {
     for k in 0..min(lanes, record.sieves - lanes * run) {
-      width = widths[k].to_int() else panic("a width is a whole number")
-      area = record.coarser(lanes * run + k).mul_div(width, total, :floor)
+      invariant if widths.suit(record) {
+        every j in 0..lanes {
+          is_whole(
+            areas[j],
+            if j < k { padded(record.areas(widths.numbers), lanes * run + j) } else { 0 },
+          )
+        }
+      }
+
+      sieve = lanes * run + k
+      area = record.coarser(sieve).mul_div(widths.numbers[sieve], total, :floor)
       areas[k] = F64(area else panic("a share is at most 1"))
     }
   }
@@ -64,20 +145,63 @@ simd fn heavy_run(record: Record, run: Size, widths: Lanes, max_quick_total: Int
 
 pub inline fn fill(edit areas: [Lanes], record: Record, widths: Widths) {
   require areas.size == widths.runs.size
+  claim if widths.suit(record) { are_lanes(areas, record.areas(widths.numbers)) }
 
-  each_run(record, widths, (run, found) => { areas[run] = found })
+  spec var done = 0
+  each_run(record, widths, (run, found) => {
+    invariant if widths.suit(record) {
+      every before in 0..done { is_run(areas[before], record.areas(widths.numbers), before) }
+    }
+
+    areas[run] = found
+    spec done += 1
+  })
 }
 
-// The distance from a record's curve to one with these areas. The sums are of whole numbers below
-// 2^53, so they're exact in any order.
-pub inline fn distance(areas: [Lanes], record: Record, widths: Widths) -> Int {
+// The distance from a record's curve to the one that `fill` put in `areas`, which is `own`'s.
+pub inline fn distance(
+  areas: [Lanes],
+  own: ProofOnly<List<Int>>,
+  record: Record,
+  widths: Widths,
+) -> Int {
   require areas.size == widths.runs.size
+  spec other = record.areas(widths.numbers)
+  spec is_usable = widths.suit(record)
+    and are_lanes(areas, own)
+    and own.size == other.size
+    and apart(own, other) <= max_span
+  claim if is_usable { result == apart(own, other) }
 
-  var sums = [0.0; lanes], halves = [0.0; lanes / 2]
+  var sums = [0.0; lanes]
+  spec var done = 0
   each_run(record, widths, (run, found) => {
-    for k in 0..lanes { sums[k] += (found[k] - areas[run][k]).abs() }
+    invariant if is_usable { are_lane_sums(sums, own, other, done) }
+
+    spec before = sums
+    add_gaps(edit sums, areas[run], found)
+    prove if is_usable { are_lane_sums(sums, own, other, run + 1) } by {
+      gaps_are_added(before, sums, areas[run], found, own, other, run)
+    }
+
+    spec done += 1
   })
 
+  prove if is_usable { add_lanes(sums).to_int() == apart(own, other) } by {
+    lanes_are_added(sums, own, other, areas.size)
+  }
+
+  add_lanes(sums).to_int() else panic("a distance is whole")
+}
+
+inline fn add_gaps(edit sums: Lanes, a: Lanes, b: Lanes) {
+  claim every k in 0..lanes { identical(sums[k], (old sums)[k] + (a[k] - b[k]).abs()) }
+
+  for k in 0..lanes { sums[k] += (a[k] - b[k]).abs() }
+}
+
+inline fn add_lanes(sums: Lanes) -> F64 {
+  var halves = [0.0; lanes / 2]
   for k in 0..lanes / 2 { halves[k] = sums[k] + sums[k + lanes / 2] }
-  ((halves[0] + halves[2]) + (halves[1] + halves[3])).to_int() else panic("a distance is whole")
+  (halves[0] + halves[2]) + (halves[1] + halves[3])
 }

@@ -17,7 +17,7 @@ fn expect_plain_answers(stack: Stack, first: Weights, second: Weights) {
     expect areas[i / lanes][i % lanes] == F64(curve.areas.get(i) else 0)
   }
 
-  expect distance(areas, sheet.record(addresses[1]), widths)
+  expect distance(areas, proof_only([]), sheet.record(addresses[1]), widths)
     == curves.distance(curve, Curve(stack, second))
 }
 

@@ -66,10 +66,20 @@ pub fn distance(a: Curve, b: Curve) -> Int {
   require a.areas.size == b.areas.size
   claim (result == 0) == (a == b)
   claim result == range_list(0, a.areas.size).sum(i => (a.areas[i] - b.areas[i]).abs())
+  claim result == apart(a.areas, b.areas)
 
   var total = 0
   for i, area_of_a in a.areas { total += (area_of_a - b.areas[i]).abs() }
   total
+}
+
+// The same, for proofs about any two lists of areas.
+pub spec fn apart(a: [Int], b: [Int]) -> Int {
+  opaque
+
+  claim result >= 0
+
+  range_list(0, min(a.size, b.size)).sum(i => (a[i] - b[i]).abs())
 }
 
 // Each sieve's part of the distance. It's positive where more of `a` is coarser than that sieve.

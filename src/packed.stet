@@ -10,7 +10,7 @@ import masks
 import ./curves { Nanograms, Weights }
 import ./outlines { Outline, Outliner }
 import ./sheets { Kind, Sheet, Specimen }
-import ./sieves { Stack }
+import ./sieves { Span, Stack }
 
 // No UTF-8 text has this byte.
 pub const name_end: u8 = 0xff
@@ -151,11 +151,45 @@ pub inline fn Record.kind(self) -> Kind? { kinds[@kind_number()] }
 
 // The weight that's coarser than a sieve. One past the last sieve, it's the total.
 pub inline fn Record.coarser(self, sieve: Size) -> Int {
+  claim result == @weight(sieve)
+
   match @weight_size() {
     2 => @bytes.load_le16(1 + 2 * sieve)
     4 => @bytes.load_le32(1 + 4 * sieve)
     else => Int(@bytes.load_le64(1 + 8 * sieve))
   }
+}
+
+// The same for proofs, where it's 0 outside the page.
+pub spec fn Record.weight(self, sieve: Int) -> Int {
+  opaque
+  if @bytes.size == 0 or sieve < 0 { return 0 }
+  match @bytes[0] & 0xf {
+    2 => if 3 + 2 * sieve <= @bytes.size { Int(@bytes.load_le16(1 + 2 * sieve)) } else { 0 }
+    4 => if 5 + 4 * sieve <= @bytes.size { Int(@bytes.load_le32(1 + 4 * sieve)) } else { 0 }
+    else => if 9 + 8 * sieve <= @bytes.size { Int(@bytes.load_le64(1 + 8 * sieve)) } else { 0 }
+  }
+}
+
+// It has some sand, and no more than all of it is coarser than any sieve.
+pub spec fn Record.has_shares(self) -> Bool {
+  @weight(@sieves) > 0 and every i in 0..@sieves { 0 <= @weight(i) <= @weight(@sieves) }
+}
+
+// The areas of its curve, on sieves of these widths.
+pub spec fn Record.areas(self, widths: [Span]) -> [Int] {
+  opaque
+
+  claim result.size == widths.size
+  claim if @has_shares() and widths.size == @sieves {
+    every i in 0..widths.size { result[i] == @weight(i) * widths[i] / @weight(@sieves) }
+  }
+
+  claim if @has_shares() and widths.size == @sieves {
+    every i in 0..widths.size { 0 <= result[i] <= widths[i] }
+  }
+
+  range_list(0, widths.size).map(i => @weight(i) * widths[i] / max(@weight(@sieves), 1))
 }
 
 inline fn Record.after_weights(self) -> [u8] { @bytes[1 + @weight_size() * (@sieves + 1)..] }

@@ -274,7 +274,8 @@ inline fn Search.measure(edit self, library: Library) {
   var kept: Size = 0
   for i in 0..@candidates.size {
     reference = @candidates[i].reference
-    distance = areas.distance(@sample_areas, library.sheet.record(reference), library.widths)
+    distance =
+      areas.distance(@sample_areas, proof_only([]), library.sheet.record(reference), library.widths)
     @candidates[kept] = Match { reference, distance }
     kept += Int(is_before(Match { reference, distance }, @last_place))
   }

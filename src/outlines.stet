@@ -3,7 +3,10 @@
 // The sieves are split into `dimensions` runs of neighbors, and the outline has the curve's area
 // across each run. Gaps of opposite signs cancel within a run, so two outlines are never farther
 // apart than their curves, except by rounding. `Outliner.reach` allows for that.
-import ./sieves { Stack }
+part proofs/outlines
+
+import ./curves
+import ./sieves { Span, Stack }
 
 pub const dimensions = 5
 
@@ -18,21 +21,30 @@ const units_in_span = 65_000
 
 // `unit` is an outline's unit, in millionths of a phi. `factors` has, for each fraction, what one
 // gram of it adds to the sums.
-pub type Outliner { unit: Int where it >= 1, pub readonly factors: List<Sums> }
+pub type Outliner {
+  pub readonly widths: List<Span>,
+  unit: Int where it >= 1,
+  pub readonly factors: List<Sums>,
+}
+  claim @unit == unit_of(@widths)
+  claim @factors.size == @widths.size + 1
 
 pub fn Outliner.new(stack: Stack) -> Outliner {
-  count = stack.sieves.size
-  unit = stack.sieves.sum(sieve => sieve.width) / units_in_span + 1
-  var factors = List.filled(count + 1, [F32(0); 8]), widths = [0; dimensions]
+  claim result.widths == stack.widths()
+
+  widths = stack.widths()
+  count = widths.size
+  unit = widths.sum() / units_in_span + 1
+  var factors = List.filled(count + 1, [F32(0); 8]), below = [0; dimensions]
 
   // A fraction is coarser than its own sieve and all those below it.
-  for i, sieve in reverse stack.sieves {
-    widths[i * dimensions / count] += sieve.width
-    for d in 0..dimensions { factors[i][d] = F32(F64(widths[d]) / F64(unit)) }
+  for i, width in reverse widths {
+    below[i * dimensions / count] += width
+    for d in 0..dimensions { factors[i][d] = F32(F64(below[d]) / F64(unit)) }
   }
 
   for edit sums in factors { sums[total_lane] = 1.0 }
-  Outliner { unit, factors }
+  Outliner { widths, unit, factors }
 }
 
 // `fractions` may be in any unit, and can't all be zero.
@@ -57,12 +69,86 @@ pub inline fn from_sums(sums: Sums) -> Outline {
   outline
 }
 
+// The sum of the numbers that belong to the sieves in dimension `d`.
+spec fn in_dimension(numbers: [Int], d: Int) -> Int {
+  opaque
+  range_list(0, numbers.size)
+    .sum(i => if i * dimensions / max(numbers.size, 1) == d { numbers[i] } else { 0 })
+}
+
+spec fn unit_of(widths: [Span]) -> Int {
+  claim result >= 1
+
+  widths.sum() / units_in_span + 1
+}
+
+// F32 arithmetic may move an area by this many parts in `drift_scale` of its dimension's width.
+spec fn drift_of(widths: [Span]) -> Int { widths.size + 17 }
+
+const drift_scale = 6_500_000
+
+// Whether an outline is right for the curve with these areas. It's rounded down by up to a unit in
+// each dimension, and the curve by up to a millionth of a phi at each sieve.
+pub spec fn is_close(widths: [Span], outline: Outline, areas: [Int]) -> Bool {
+  opaque
+  areas.size == widths.size and every d in 0..dimensions {
+    excess = outline[d] * unit_of(widths) - in_dimension(areas, d)
+    drift = in_dimension(widths, d) * drift_of(widths)
+    sieves = in_dimension(widths.map(_ => 1), d)
+    drift_scale * (excess - sieves) <= drift and drift_scale * (-excess - unit_of(widths)) < drift
+  }
+}
+
+// How far apart two outlines are, as far as a u16 can say.
+pub spec fn gap(a: Outline, b: Outline) -> Int {
+  opaque
+
+  claim 0 <= result <= 0xffff
+
+  min(
+    gap_in(a, b, 0) + gap_in(a, b, 1) + gap_in(a, b, 2) + gap_in(a, b, 3) + gap_in(a, b, 4),
+    0xffff,
+  )
+}
+
+spec fn gap_in(a: Outline, b: Outline, d: Int) -> Int {
+  require 0 <= d < dimensions
+
+  (Int(a[d]) - Int(b[d])).abs()
+}
+
+// Whether `radius` is enough to take in the outline of each curve within `distance` of a sample's.
+pub spec fn is_enough(widths: [Span], radius: Int, distance: Int) -> Bool {
+  radius >= 0xffff or 50 * distance <= farthest(widths, radius)
+}
+
+// In fiftieths of a millionth of a phi.
+spec fn farthest(widths: [Span], radius: Int) -> Int {
+  opaque
+  unit_of(widths) * (50 * (radius + 1 - dimensions) - drift_of(widths)) - 50 * widths.size
+}
+
+// Such a radius really is enough.
+pub proof fn is_taken_in(
+  widths: [Span],
+  a: Outline,
+  b: Outline,
+  own: [Int],
+  other: [Int],
+  radius: Int,
+) {
+  require is_close(widths, a, own), is_close(widths, b, other)
+  require is_enough(widths, radius, curves.apart(own, other))
+  claim gap(a, b) <= radius
+
+  if radius < 0xffff { gaps_add_up(widths, a, b, own, other) }
+}
+
 // If two curves are within `distance` of each other, their outlines are within this many units.
 pub fn Outliner.reach(self, distance: Int) -> u16 {
   require distance >= 0
+  claim is_enough(@widths, result, distance)
 
-  // A curve is rounded by up to a millionth of a phi at each sieve, and an outline by up to a unit
-  // in each dimension. For each fraction, F32 arithmetic adds under a 64th of a unit.
   fractions = @factors.size
   units = (distance + fractions).ceil_div(@unit) + dimensions + 1 + fractions / 32
   u16(min(units, 0xffff))

@@ -4,6 +4,7 @@
 // group. Each of those has a box around its outlines, so that a search can pass over it whole.
 import masks
 import parallel
+import ./counting
 import ./outlines { Outline, dimensions }
 import ./packed { Address, Entry, PackedSheet }
 import ./partition { Cell, Depth, Partition }
@@ -93,8 +94,9 @@ fn pick_examples(references: PackedSheet, count: Size) -> List<Outline> {
 // This many entries are sorted at a time, which keeps them in a core's own cache.
 const batch_size = 16 * 1024
 
-// A batch of a page's entries, sorted by cell. Cell c has those in `starts[c]..starts[c + 1]`.
-data Batch { page: Size, starts: List<u32> }
+// A batch of a page's entries, sorted by cell. Cell c has those in `starts[c]..starts[c + 1]`,
+// counting from `first`.
+data Batch { page: Size, first: Size, starts: List<Size> }
 
 // Each page's entries, in sorted batches.
 type Sorted { entries: List<List<Entry>>, batches: List<Batch> }
@@ -111,7 +113,7 @@ fn Sorted.new(edit references: PackedSheet, tree: Partition) -> Sorted {
 }
 
 fn Sorted.count_in(self, cell: Size) -> Int {
-  @batches.sum(batch => Int(batch.starts[cell + 1] - batch.starts[cell]))
+  @batches.sum(batch => batch.starts[cell + 1] - batch.starts[cell])
 }
 
 simd fn sort_by_cell(edit entries: [Entry], page: Size, tree: Partition) -> List<Batch> {
@@ -121,20 +123,14 @@ simd fn sort_by_cell(edit entries: [Entry], page: Size, tree: Partition) -> List
     unsorted.extend(entries[first..].first_items(batch_size))
     cells = tree.cells_of(unsorted)
 
-    // Each cell's start begins at its end, and moves down as the cell is filled.
-    var starts = List.filled(tree.cell_count() + 1, u32(0)), end = u32(first)
-    for cell in cells { starts[cell] += 1 }
-    for edit start in starts {
-      end += start
-      start = end
-    }
-
-    for i, cell in cells {
-      starts[cell] -= 1
-      entries[starts[cell]] = unsorted[i]
-    }
-
-    batches.push(Batch { page, starts })
+    var starts = List.filled(tree.cell_count() + 1, Size(0))
+    counting.sort_into(
+      unsorted,
+      edit entries[first..first + unsorted.size],
+      edit starts[1..],
+      i => cells[i],
+    )
+    batches.push(Batch { page, first, starts })
   }
 
   batches
@@ -153,7 +149,8 @@ fn fill_cells(
   for cell in from..to {
     members.clear()
     for batch in sorted.batches {
-      members.extend(sorted.entries[batch.page][batch.starts[cell]..batch.starts[cell + 1]])
+      entries = sorted.entries[batch.page][batch.first..]
+      members.extend(entries[batch.starts[cell]..batch.starts[cell + 1]])
     }
 
     scratch.grow_to(members.size, packed.blank_entry)

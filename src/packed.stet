@@ -106,13 +106,30 @@ pub fn Page.finished(take self) -> Page {
   self
 }
 
-pub fn PackedSheet.count(self) -> Size { @pages.sum(page => page.entries.size) }
+// In the order of the file.
+pub spec fn PackedSheet.entries(self) -> [Entry] { @pages.flat_map(page => page.entries) }
+
+pub fn PackedSheet.count(self) -> Size {
+  claim result == @entries().size
+
+  @pages.sum(page => page.entries.size)
+}
 
 pub fn PackedSheet.addresses(self) -> List<Address> {
+  claim result == @entries().map(entry => entry.address())
+
   var addresses = List<Address>()
   addresses.reserve(@count())
-  for page in @pages {
-    for entry in page.entries { addresses.push(entry.address()) }
+  for number, page in @pages {
+    spec earlier = @pages[..number].flat_map(each => each.entries)
+
+    invariant addresses == earlier.map(entry => entry.address())
+
+    for i, entry in page.entries {
+      invariant addresses == (earlier + page.entries[..i]).map(each => each.address())
+
+      addresses.push(entry.address())
+    }
   }
 
   addresses

@@ -1,6 +1,7 @@
 // Divides outlines into cells of close neighbors, by a k-d tree that's grown from a few of them.
 //
 // No answer depends on it. A poor partition only makes the search slower.
+import ./counting
 import ./outlines { Outline, dimensions }
 import ./packed { Entry }
 
@@ -120,6 +121,7 @@ const bins = 64
 // at least as long.
 pub simd fn arrange(edit entries: [Entry], run_size: Size, edit scratch: [Entry]) {
   require run_size > 0
+  claim is_permutation(entries, old entries)
 
   runs = entries.size.ceil_div(run_size)
   if runs <= 1 { return }
@@ -129,26 +131,24 @@ pub simd fn arrange(edit entries: [Entry], run_size: Size, edit scratch: [Entry]
 
   slice_size = run_size * runs.ceil_div(min((runs - 1).isqrt() + 1, max_slices))
   for start in 0..entries.size by slice_size {
-    arrange(edit entries[start..].first_items(slice_size), run_size, edit scratch)
+    invariant is_permutation(entries, old entries)
+
+    end = min(start + slice_size, entries.size)
+    arrange(edit entries[start..end], run_size, edit scratch)
   }
 }
 
 // A counting sort, by which of `bins` equal steps along the widest dimension each entry is in.
 inline fn sort_roughly(edit entries: [Entry], edit scratch: [Entry]) {
   require scratch.size == entries.size
+  claim is_permutation(entries, old entries)
 
   spread = widest_spread(entries.size, i => entries[i].outline)
   shift = (spread.high.saturating_sub(spread.low) / bins).bit_width()
   scratch.copy_from(entries)
 
-  var starts = [Size(0); bins], start: Size = 0
-  for entry in scratch { starts[spread.bin(entry, shift)] += 1 }
-  for edit slot in starts { (slot, start) = (start, start + slot) }
-  for entry in scratch {
-    edit next = starts[spread.bin(entry, shift)]
-    entries[next] = entry
-    next += 1
-  }
+  var ends = [Size(0); bins]
+  counting.sort_into(scratch, edit entries, edit ends, i => spread.bin(scratch[i], shift))
 }
 
 inline fn Spread.bin(self, entry: Entry, shift: Int) -> Int {

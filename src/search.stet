@@ -5,6 +5,7 @@
 // reach of the last place in the ranking.
 import parallel
 import ./areas { Lanes, Widths }
+import ./counting
 import ./index { Index, Ring, Row, in_every_lane, lanes }
 import ./outlines { Outline, Outliner }
 import ./packed { Address, Entry, PackedSheet, Record }
@@ -66,8 +67,8 @@ pub fn Rankings.prefetch(self, sample: Size, references: PackedSheet) {
   for found in @of(sample + 4) { references.record(found.reference).prefetch() }
 }
 
-// A sample, and the cell that it would belong to.
-data Query { entry: Entry, home: Cell }
+// A sample, its position among the samples, and the cell that it would belong to.
+data Query { entry: Entry, sample: Size, home: Cell }
 
 pub fn Library.rank_all(self, samples: PackedSheet, count: Count) -> Rankings {
   require samples.stack == @sheet.stack
@@ -121,25 +122,52 @@ simd fn Library.rank_batch(
 // Samples of one cell take their turns together, while what they need is in the cache. This also
 // returns each sample's turn.
 fn in_search_order(samples: PackedSheet, tree: Partition) -> (List<Query>, List<Size>) {
-  homes = parallel.map(samples.pages, page => tree.cells_of(page.entries))
-  var next_turns = List.filled(tree.cell_count(), Size(0)), count: Size = 0
-  for page in homes {
-    for home in page { next_turns[home] += 1 }
+  claim result.0.size == samples.entries().size and result.1.size == result.0.size
+  claim every i, turn in result.1 {
+    turn < result.0.size and result.0[turn].entry == samples.entries()[i]
   }
 
-  for edit turn in next_turns { (turn, count) = (count, count + turn) }
-  var queries = List.filled(count, Query { entry: packed.blank_entry, home: 0 })
-  var turns = List<Size>()
-  turns.reserve_exact(count)
-  for number, page in samples.pages {
-    for i, home in homes[number] {
-      queries[next_turns[home]] = Query { entry: page.entries[i], home }
-      turns.push(next_turns[home])
-      next_turns[home] += 1
+  unsorted = queries_for(samples, tree)
+  var queries = copy unsorted, ends = List.filled(tree.cell_count(), Size(0))
+  counting.sort_into(unsorted, edit queries, edit ends, i => unsorted[i].home)
+  prove every query in queries {
+    query.sample < unsorted.size and query == unsorted[query.sample]
+  }
+
+  prove every i in 0..unsorted.size { queries.has(unsorted[i]) }
+
+  var turns = List.filled(queries.size, Size(0))
+  for turn, query in queries {
+    invariant every earlier in queries[..turn] {
+      turns[earlier.sample] < turn and queries[turns[earlier.sample]] == earlier
     }
+
+    turns[query.sample] = turn
   }
 
   (queries, turns)
+}
+
+fn queries_for(samples: PackedSheet, tree: Partition) -> List<Query> {
+  claim result.map(query => query.entry) == samples.entries()
+  claim every i, query in result { query.sample == i }
+
+  homes = parallel.map(samples.pages, page => tree.cells_of(page.entries))
+  var queries = List<Query>()
+  queries.reserve_exact(samples.count())
+  for number, page in samples.pages {
+    spec earlier = samples.pages[..number].flat_map(each => each.entries)
+
+    invariant queries.map(query => query.entry) == earlier
+
+    for i, entry in page.entries {
+      invariant queries.map(query => query.entry) == earlier + page.entries[..i]
+
+      queries.push(Query { entry, sample: queries.size, home: homes[number][i] })
+    }
+  }
+
+  queries
 }
 
 // One sample's search for its `length` best matches. Its lists are used again for the next sample.

@@ -2,6 +2,8 @@
 //
 // Close outlines share a block, up to 32 blocks of one cell make a shelf, and 32 shelves make a
 // group. Each of those has a box around its outlines, so that a search can pass over it whole.
+part proofs/index_search, proofs/index_filling
+
 import masks
 import parallel
 import ./counting
@@ -18,15 +20,55 @@ pub type Rows = [Row; dimensions]
 
 // A block has a row of outlines for each dimension, and then each lane's address in three parts.
 // They're bare numbers so that the system can zero a long list of them, on whichever core needs it.
-pub type Block { numbers: [u16] } where numbers.size == block_size
+pub type Block { pub readonly numbers: [u16] } where numbers.size == block_size
 
 const addresses_at = dimensions * lanes
 const block_size = addresses_at + 3 * lanes
 
 // The offset in a lane that a cell had no reference for.
-const spare = u32.max_value()
+pub const spare = u32.max_value()
+
+// The entry in a lane of the block with these numbers, unless it's a spare one.
+pub spec fn entry_in(block: [u16], lane: Int) -> Entry? {
+  opaque
+
+  claim if result is some(entry) { 0 <= lane < lanes and entry.at != spare }
+
+  if block.size != block_size or lane < 0 or lane >= lanes { return none }
+  parts = addresses_at + 3 * lane
+  at = u32(block[parts]) | (u32(block[parts + 1]) << 16)
+  outline: Outline = [
+    block[lane],
+    block[lanes + lane],
+    block[2 * lanes + lane],
+    block[3 * lanes + lane],
+    block[4 * lanes + lane],
+  ]
+  if at == spare { none } else { Entry { outline, page: block[parts + 2], at } }
+}
+
+// How many of a block's first `end` lanes have this entry.
+pub spec fn times_in(block: [u16], entry: Entry, end: Int) -> Int {
+  claim result >= 0
+
+  if end <= 0 {
+    0
+  } else {
+    times_in(block, entry, end - 1) + Int(entry_in(block, end - 1) == entry)
+  }
+}
+
+spec fn block_at(blocks: [u16], number: Int) -> [u16] {
+  if 0 <= number and (number + 1) * block_size <= blocks.size {
+    blocks[number * block_size..(number + 1) * block_size]
+  } else {
+    []
+  }
+}
 
 pub inline fn Block.address(self, lane: masks.Lane32) -> Address? {
+  claim result == entry_in(@numbers, lane).map(entry => entry.address())
+
   parts = @numbers[addresses_at + 3 * lane..][..3]
   at = u32(parts[0]) | (u32(parts[1]) << 16)
   if at == spare { none } else { packed.address(parts[2], at) }
@@ -35,8 +77,9 @@ pub inline fn Block.address(self, lane: masks.Lane32) -> Address? {
 // A box in each lane. An unused lane's is inside out, and holds nothing.
 type Boxes { lows: Rows = [[0xffff; lanes]; dimensions], highs: Rows = [[0; lanes]; dimensions] }
 
-// The boxes of the blocks from `first_block` on.
-type Shelf { boxes: Boxes = Boxes {}, first_block: Size }
+// The boxes of the blocks from `first_block` on. For proofs, `blocks` has those blocks' numbers.
+type Shelf { boxes: Boxes, first_block: Size, blocks: ProofOnly<List<List<u16>>> }
+  claim are_boxed(@boxes, @blocks)
 
 // `groups` has the shelves' boxes, and `top` has the groups'. Each cell has at least one shelf, and
 // `first_shelves` says where they start.
@@ -48,6 +91,7 @@ pub type Index {
   top: List<Boxes>,
   first_shelves: List<Size>,
 }
+  claim are_around(@groups, @shelves.map(shelf => shelf.boxes)) and are_around(@top, @groups)
 
 // A core fills this many cells at a time.
 const cells_per_job = 4
@@ -155,58 +199,134 @@ fn fill_cells(
 
     scratch.grow_to(members.size, packed.blank_entry)
     partition.arrange(edit members, lanes, edit scratch)
-    fill_cell(edit blocks[filled * block_size..], edit members, first_block + filled, edit shelves)
+    pad(edit members)
+    shelves.append(
+      fill_cell(
+        edit blocks[filled * block_size..][..members.size / lanes * block_size],
+        members,
+        first_block + filled,
+      )
+    )
     filled += members.size / lanes
   }
 
   shelves
 }
 
-// Pads `members` to whole blocks, puts them at the start of `blocks`, and adds the cell's shelves.
-// `first_block` is where `blocks` starts in the index.
-simd fn fill_cell(
-  edit blocks: [u16],
-  edit members: List<Entry>,
-  first_block: Size,
-  edit shelves: List<Shelf>,
-) {
-  count = members.size
-
-  // A spare lane repeats an outline at first, so that it doesn't stretch the block's box.
-  if count > 0 {
-    members.grow_to(count.round_up(lanes), Entry { ..members[count - 1], at: spare })
+// Adds spare entries, up to a whole number of blocks. They repeat an outline, so that they don't
+// stretch the last block's box.
+inline fn pad(edit members: List<Entry>) {
+  if members.last() is some(last) {
+    members.grow_to(members.size.round_up(lanes), Entry { ..last, at: spare })
   }
-
-  shelves.push(Shelf { first_block })
-  for i in 0..members.size / lanes {
-    if i > 0 and i % lanes == 0 { shelves.push(Shelf { first_block: first_block + i }) }
-    edit block = blocks.chunk(i, block_size)
-    entries = members.chunk(i, lanes)
-    var rows = [[u16(0); lanes]; dimensions]
-    for d in 0..dimensions {
-      for k in 0..lanes { rows[d][k] = entries[k].outline[d] }
-      for k in 0..lanes { block[d * lanes + k] = rows[d][k] }
-    }
-
-    for lane, entry in entries {
-      edit parts = block[addresses_at + 3 * lane..][..3]
-      (parts[0], parts[1], parts[2]) = (u16.wrap(entry.at), u16(entry.at >> 16), entry.page)
-    }
-
-    shelves[shelves.size - 1].boxes.enclose(i % lanes, rows, rows)
-  }
-
-  // Then it moves far away, so that a search seldom has to look at it.
-  for slot in count..members.size { blocks[slot / lanes * block_size + slot % lanes] ^= 0x8000 }
 }
 
+// Puts `members` in `blocks`, which start at `first_block` in the index, and returns the cell's
+// shelves.
+fn fill_cell(edit blocks: [u16], members: [Entry], first_block: Size) -> List<Shelf> {
+  var shelves = List<Shelf>(), from: Size = 0
+  count = members.size / lanes
+  while from < count or shelves.is_empty() {
+    to = min(from + lanes, count)
+    shelves.push(
+      fill_shelf(
+        edit blocks[from * block_size..to * block_size],
+        members[from * lanes..to * lanes],
+        first_block + from,
+      )
+    )
+    from = to
+  }
+
+  shelves
+}
+
+simd fn fill_shelf(edit blocks: [u16], members: [Entry], first_block: Size) -> Shelf {
+  var boxes = Boxes {}
+  spec var filled: List<List<u16>> = []
+  for i in 0..members.size / lanes {
+    invariant filled.size == i and are_boxed(boxes, filled)
+
+    edit block = blocks.chunk(i, block_size)
+    rows = fill_block(edit block, members.chunk(i, lanes))
+    spec before = boxes
+    boxes.enclose(i, rows, rows)
+    proof one_more_box(before, boxes, filled, block, rows)
+    spec filled += [block]
+  }
+
+  Shelf { boxes, first_block, blocks: proof_only(filled) }
+}
+
+// Returns the entries' outlines.
+inline fn fill_block(edit block: [u16], entries: [Entry]) -> Rows {
+  require block.size == block_size, entries.size == lanes
+  claim every k, entry in entries {
+    entry_in(block, k) == if entry.at == spare { none } else { some(entry) }
+  }
+
+  claim every d in 0..dimensions {
+    every k in 0..lanes { result[d][k] == entries[k].outline[d] }
+  }
+
+  var rows = [[u16(0); lanes]; dimensions]
+  for d in 0..dimensions {
+    invariant every e in 0..d {
+      every k in 0..lanes {
+        rows[e][k] == entries[k].outline[e] and block[e * lanes + k] == rows[e][k]
+      }
+    }
+
+    for k in 0..lanes { rows[d][k] = entries[k].outline[d] }
+    block[d * lanes..][..lanes].copy_from(rows[d])
+  }
+
+  // A spare lane moves far away, so that a search seldom has to look at it.
+  if entries[lanes - 1].at == spare {
+    for lane, entry in entries {
+      invariant every k in 0..lanes { entries[k].at == spare or has_outline(block, k, entries[k]) }
+
+      if entry.at == spare { block[lane] ^= 0x8000 }
+    }
+  }
+
+  for lane, entry in entries {
+    invariant every k in 0..lanes { entries[k].at == spare or has_outline(block, k, entries[k]) }
+    invariant every k in 0..lane { has_address(block, k, entries[k]) }
+
+    edit parts = block[addresses_at + 3 * lane..][..3]
+    (parts[0], parts[1], parts[2]) = (u16.wrap(entry.at), u16(entry.at >> 16), entry.page)
+  }
+
+  prove every k, entry in entries {
+    entry_in(block, k) == if entry.at == spare { none } else { some(entry) }
+  } by {
+    reads_back(block, k, entry)
+  }
+
+  rows
+}
+
+pub spec fn Index.numbers_of(self, block: Int) -> [u16] { block_at(@blocks, block) }
+
 pub inline fn Index.block(self, number: Size) -> Block {
+  claim result.numbers == @numbers_of(number)
+
   Block { numbers: @blocks.chunk(number, block_size) }
 }
 
 simd fn boxes_around(count: Size, inner: fn(Size) -> read Boxes) -> List<Boxes> {
+  claim result.size == count.ceil_div(lanes)
+  claim every i in 0..count {
+    result[i / lanes].is_around(i % lanes, inner(i).lows, inner(i).highs)
+  }
+
   var outer = List.filled(count.ceil_div(lanes), Boxes {})
   for i in 0..count {
+    invariant every j in 0..i {
+      outer[j / lanes].is_around(j % lanes, inner(j).lows, inner(j).highs)
+    }
+
     outer[i / lanes].enclose(i % lanes, inner(i).lows, inner(i).highs)
   }
 
@@ -215,15 +335,47 @@ simd fn boxes_around(count: Size, inner: fn(Size) -> read Boxes) -> List<Boxes> 
 
 // Makes the box in `lane` the smallest that holds all those with these corners.
 inline fn Boxes.enclose(edit self, lane: Size, lows: Rows, highs: Rows) {
+  claim @is_around(lane, lows, highs)
+  claim every d in 0..dimensions {
+    every k in 0..lanes {
+      k == lane or (@lows[d][k] == (old @lows)[d][k] and @highs[d][k] == (old @highs)[d][k])
+    }
+  }
+
   for d in 0..dimensions {
-    var low = u16.max_value(), high = u16(0)
-    for k in 0..lanes { low = min(low, lows[d][k]) }
-    for k in 0..lanes { high = max(high, highs[d][k]) }
-    (@lows[d][lane], @highs[d][lane]) = (low, high)
+    (@lows[d][lane], @highs[d][lane]) = (least(lows[d]), greatest(highs[d]))
   }
 }
 
+inline fn least(row: Row) -> u16 {
+  claim every k in 0..lanes { result <= row[k] }
+
+  var low = u16.max_value()
+  for k in 0..lanes { low = min(low, row[k]) }
+  low
+}
+
+inline fn greatest(row: Row) -> u16 {
+  claim every k in 0..lanes { result >= row[k] }
+
+  var high = u16(0)
+  for k in 0..lanes { high = max(high, row[k]) }
+  high
+}
+
+pub spec fn is_in_every_lane(rows: Rows, outline: Outline) -> Bool {
+  every d in 0..dimensions {
+    every k in 0..lanes { rows[d][k] == outline[d] }
+  }
+}
+
+pub spec fn first_outline(rows: Rows) -> Outline {
+  [rows[0][0], rows[1][0], rows[2][0], rows[3][0], rows[4][0]]
+}
+
 pub inline fn in_every_lane(outline: Outline) -> Rows {
+  claim is_in_every_lane(result, outline) and first_outline(result) == outline
+
   var rows = [[u16(0); lanes]; dimensions]
   for d in 0..dimensions {
     for k in 0..lanes { rows[d][k] = outline[d] }
@@ -235,6 +387,10 @@ pub inline fn in_every_lane(outline: Outline) -> Rows {
 // Adds up `gap(d, k)` over the dimensions, in each lane. A sum that saturates is still a lower
 // bound.
 inline fn sum_gaps(gap: fn(Size, Size) -> u16) -> Row {
+  claim every k in 0..lanes {
+    result[k] == min(Int(gap(0, k)) + gap(1, k) + gap(2, k) + gap(3, k) + gap(4, k), 0xffff)
+  }
+
   var sums = [u16(0); lanes]
   for k in 0..lanes { sums[k] = gap(0, k) }
   for d in 1..dimensions {
@@ -246,6 +402,13 @@ inline fn sum_gaps(gap: fn(Size, Size) -> u16) -> Row {
 
 // How far `sample` is from the outline in each lane.
 pub inline fn Block.gaps(self, sample: Rows) -> Row {
+  proved require is_in_every_lane(sample, first_outline(sample))
+  claim every k in 0..lanes {
+    if entry_in(@numbers, k) is some(entry) {
+      result[k] == outlines.gap(first_outline(sample), entry.outline)
+    }
+  }
+
   sum_gaps((d, k) => {
     max(@numbers[d * lanes + k], sample[d][k]) - min(@numbers[d * lanes + k], sample[d][k])
   })
@@ -253,6 +416,12 @@ pub inline fn Block.gaps(self, sample: Rows) -> Row {
 
 // How far `sample` is from the box in each lane. An unused lane's is as far as can be.
 inline fn Boxes.gaps(self, sample: Rows) -> Row {
+  claim if is_in_every_lane(sample, first_outline(sample)) {
+    every k in 0..lanes {
+      if @is_box(k) { result[k] == @gap_to(k, first_outline(sample)) }
+    }
+  }
+
   sum_gaps((d, k) => {
     @lows[d][k].saturating_sub(sample[d][k]) | sample[d][k].saturating_sub(@highs[d][k])
   })
@@ -262,30 +431,120 @@ inline fn Boxes.gaps(self, sample: Rows) -> Row {
 pub data Ring { inner: u16, outer: u16 }
 
 pub inline fn Ring.lanes_in(self, gaps: Row) -> u32 {
+  claim every k in 0..64 {
+    has_bit(result, k) == (k < lanes and @inner <= gaps[k] <= @outer)
+  }
+
   masks.bitmask_x32(k => (@inner <= gaps[k]) & (gaps[k] <= @outer))
 }
 
-// Passes `visit` the number of each box in the ring, where the first lane's is `first`.
-inline fn Boxes.each_in(self, sample: Rows, ring: Ring, first: Size, visit: fn(Size)) {
-  used = masks.bitmask_x32(k => @lows[0][k] <= @highs[0][k])
-  var near = u64(ring.lanes_in(@gaps(sample)) & used)
-  while near != 0 {
-    visit(first + masks.first_set_bit(near))
-    near = masks.clear_first_set_bit(near)
+// Returns a bit for each box in the ring.
+inline fn Boxes.lanes_in(self, sample: Rows, ring: Ring) -> u64 {
+  proved require is_in_every_lane(sample, first_outline(sample))
+  claim every k in 0..64 {
+    if has_bit(result, k) { @is_used(k) }
   }
+
+  claim every k in 0..lanes {
+    if @is_box(k) {
+      has_bit(result, k) == (ring.inner <= @gap_to(k, first_outline(sample)) <= ring.outer)
+    }
+  }
+
+  used = masks.bitmask_x32(k => @lows[0][k] <= @highs[0][k])
+  in_ring = ring.lanes_in(@gaps(sample))
+  prove every k in 0..64 {
+    has_bit(in_ring & used, k) == (has_bit(in_ring, k) and has_bit(used, k))
+  }
+
+  u64(in_ring & used)
+}
+
+// The blocks whose boxes are in the ring, as a look at every shelf would find them.
+pub spec fn Index.blocks_in(self, outline: Outline, ring: Ring) -> [Int] {
+  @found_between(outline, ring, 0, @shelves.size)
 }
 
 // Adds the number of each block whose box is in the ring around the sample.
 pub inline fn Index.find_blocks(self, sample: Rows, ring: Ring, edit found: List<Size>) {
-  disk = Ring { inner: 0, outer: ring.outer }
+  proved require is_in_every_lane(sample, first_outline(sample))
+  spec outline = first_outline(sample)
+  claim found == old found + @blocks_in(outline, ring)
+
   for i, boxes in @top {
-    boxes.each_in(sample, disk, i * lanes, group => {
-      @groups[group].each_in(sample, disk, group * lanes, number => {
-        shelf = @shelves[number]
-        shelf.boxes.each_in(sample, ring, shelf.first_block, block => found.push(block))
-      })
-    })
+    invariant found == old found + @found_between(outline, ring, 0, i * lanes * lanes)
+
+    all = boxes.lanes_in(sample, Ring { inner: 0, outer: ring.outer })
+    var near = all
+    spec var done = 0
+    while near != 0 {
+      invariant 0 <= done <= lanes and are_bits_from(near, all, done)
+      invariant found == old found + @found_between(outline, ring, 0, (i * lanes + done) * lanes)
+
+      lane = masks.first_set_bit(near)
+      proof groups_are_passed_over(self, outline, ring, i, done, lane)
+      proof found_joins(
+        self,
+        outline,
+        ring,
+        0,
+        (i * lanes + lane) * lanes,
+        (i * lanes + lane + 1) * lanes,
+      )
+      @find_in_group(i * lanes + lane, sample, ring, edit found)
+      near = masks.clear_first_set_bit(near)
+      spec done = lane + 1
+    }
+
+    proof groups_are_passed_over(self, outline, ring, i, done, lanes)
   }
+
+  proof nothing_is_found(self, outline, ring, 0, @shelves.size, @top.size * lanes * lanes)
+}
+
+inline fn Index.find_in_group(self, group: Size, sample: Rows, ring: Ring, edit found: List<Size>) {
+  proved require is_in_every_lane(sample, first_outline(sample))
+  spec outline = first_outline(sample)
+  claim found == old found + @found_between(outline, ring, group * lanes, (group + 1) * lanes)
+
+  all = @groups[group].lanes_in(sample, Ring { inner: 0, outer: ring.outer })
+  var near = all
+  spec var done = 0
+  while near != 0 {
+    invariant 0 <= done <= lanes and are_bits_from(near, all, done)
+    invariant found
+      == old found + @found_between(outline, ring, group * lanes, group * lanes + done)
+
+    lane = masks.first_set_bit(near)
+    proof shelves_are_passed_over(self, outline, ring, group, done, lane)
+    @shelves[group * lanes + lane].find_blocks(sample, ring, edit found)
+    near = masks.clear_first_set_bit(near)
+    spec done = lane + 1
+  }
+
+  proof shelves_are_passed_over(self, outline, ring, group, done, lanes)
+}
+
+inline fn Shelf.find_blocks(self, sample: Rows, ring: Ring, edit found: List<Size>) {
+  proved require is_in_every_lane(sample, first_outline(sample))
+  spec outline = first_outline(sample)
+  claim found == old found + @found(outline, ring, lanes)
+
+  all = @boxes.lanes_in(sample, ring)
+  var near = all
+  spec var done = 0
+  while near != 0 {
+    invariant 0 <= done <= lanes and are_bits_from(near, all, done)
+    invariant found == old found + @found(outline, ring, done)
+
+    lane = masks.first_set_bit(near)
+    proof blocks_are_passed_over(self, outline, ring, done, lane)
+    found.push(@first_block + lane)
+    near = masks.clear_first_set_bit(near)
+    spec done = lane + 1
+  }
+
+  proof blocks_are_passed_over(self, outline, ring, done, lanes)
 }
 
 // The cell's block whose box is nearest to the sample, unless the cell is empty.
@@ -293,11 +552,10 @@ pub inline fn Index.nearest_block(self, cell: Cell, sample: Rows) -> Size? {
   var nearest: Size? = none, nearest_gap = u16.max_value()
   for shelf in @shelves[@first_shelves[cell]..@first_shelves[Int(cell) + 1]] {
     gaps = shelf.boxes.gaps(sample)
-    var least = u16.max_value()
-    for k in 0..lanes { least = min(least, gaps[k]) }
-    if least < nearest_gap {
-      nearest_gap = least
-      nearest = shelf.first_block + masks.bitmask_x32(k => gaps[k] == least).trailing_zeros()
+    gap = least(gaps)
+    if gap < nearest_gap {
+      nearest_gap = gap
+      nearest = shelf.first_block + masks.bitmask_x32(k => gaps[k] == gap).trailing_zeros()
     }
   }
 

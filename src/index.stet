@@ -2,13 +2,13 @@
 //
 // Close outlines share a block, up to 32 blocks of one cell make a shelf, and 32 shelves make a
 // group. Each of those has a box around its outlines, so that a search can pass over it whole.
-part proofs/index_search, proofs/index_filling
+part proofs/index_search, proofs/index_filling, proofs/index_sorting
 
 import masks
 import parallel
 import ./counting
 import ./outlines { Outline, dimensions }
-import ./packed { Address, Entry, PackedSheet }
+import ./packed { Address, Entry }
 import ./partition { Cell, Depth, Partition }
 
 pub const lanes = 32
@@ -82,7 +82,7 @@ type Shelf { boxes: Boxes, first_block: Size, blocks: ProofOnly<List<List<u16>>>
   claim are_boxed(@boxes, @blocks)
 
 // `groups` has the shelves' boxes, and `top` has the groups'. Each cell has at least one shelf, and
-// `first_shelves` says where they start.
+// `first_shelves` says where they start. For proofs, `entries` has what the index was made from.
 pub type Index {
   pub readonly partition: Partition,
   blocks: List<u16>,
@@ -90,46 +90,81 @@ pub type Index {
   groups: List<Boxes>,
   top: List<Boxes>,
   first_shelves: List<Size>,
+  pub readonly entries: ProofOnly<List<Entry>>,
 }
+  claim are_filled(@shelves, @blocks, 0, @entries)
   claim are_around(@groups, @shelves.map(shelf => shelf.boxes)) and are_around(@top, @groups)
 
 // A core fills this many cells at a time.
 const cells_per_job = 4
 
-// Makes 2^depth cells. It takes the entries from `references`, which keeps only its records.
-pub fn Index.new(edit references: PackedSheet, depth: Depth) -> Index {
-  var examples = pick_examples(references, partition.examples_per_cell << depth)
-  tree = Partition(edit examples, depth)
-  sorted = Sorted(edit references, tree)
+// Makes 2^depth cells, from the entries of each page.
+pub fn Index.new(take pages: List<List<Entry>>, depth: Depth) -> Index {
+  claim result.entries == (old pages).flat_map(page => page)
 
-  var job_starts = List<Int>(), first_shelves = List<Size>(), block_count = 0, shelf_count = 0
+  spec entries = pages.flat_map(page => page)
+  var examples = pick_examples(pages, partition.examples_per_cell << depth)
+  tree = Partition(edit examples, depth)
+  sorted = Sorted(pages, tree)
+
+  // Each job's blocks start where the last one's end.
+  var job_starts: List<Int> = [0], first_shelves: List<Size> = [0], block_count = 0, shelf_count = 0
   for cell in 0..tree.cell_count() {
-    if cell % cells_per_job == 0 { job_starts.push(block_count * block_size) }
-    first_shelves.push(shelf_count)
+    invariant job_starts.size == cell / cells_per_job + 1 and job_starts[0] == 0
+    invariant every start in job_starts { start % block_size == 0 }
+
     own = sorted.count_in(cell).ceil_div(lanes)
     block_count += own
     shelf_count += max(own.ceil_div(lanes), 1)
+    first_shelves.push(shelf_count)
+    if (cell + 1) % cells_per_job == 0 { job_starts.push(block_count * block_size) }
   }
 
-  job_starts.push(block_count * block_size)
-  first_shelves.push(shelf_count)
+  if tree.cell_count() % cells_per_job != 0 { job_starts.push(block_count * block_size) }
   var blocks = List.filled(block_count * block_size, u16(0))
+  shelves = fill_all(edit blocks, job_starts, sorted)
+  proof cells_have_every_entry(sorted, entries)
+  proof only_references_count(shelves, blocks, 0, sorted.members(0, sorted.cells), entries)
+  groups = boxes_around(shelves.size, i => shelves[i].boxes)
+  top = boxes_around(groups.size, i => groups[i])
+  Index {
+    partition: tree,
+    blocks,
+    shelves,
+    groups,
+    top,
+    first_shelves,
+    entries: proof_only(entries),
+  }
+}
+
+// Returns the shelves of all the cells.
+fn fill_all(edit blocks: [u16], job_starts: [Int], sorted: Sorted) -> List<Shelf> {
+  proved require job_starts.size == sorted.cells.ceil_div(cells_per_job) + 1 and job_starts[0] == 0
+  proved require every start in job_starts { start % block_size == 0 }
+  claim are_filled(result, blocks, 0, sorted.members(0, sorted.cells))
+
   shelves_by_job = parallel.map_parts(edit blocks, job_starts, (job, edit own) => {
-    (from, to) = (job * cells_per_job, min((job + 1) * cells_per_job, tree.cell_count()))
+    (from, to) = (job * cells_per_job, min((job + 1) * cells_per_job, sorted.cells))
     fill_cells(edit own, job_starts[job] / block_size, sorted, from, to)
   })
 
-  shelves = shelves_by_job.flatten()
-  groups = boxes_around(shelves.size, i => shelves[i].boxes)
-  top = boxes_around(groups.size, i => groups[i])
-  Index { partition: tree, blocks, shelves, groups, top, first_shelves }
+  proof jobs_join(shelves_by_job, blocks, job_starts, sorted, shelves_by_job.size)
+  proof spare_room_is_ignored(
+    shelves_by_job.flat_map(shelves => shelves),
+    blocks,
+    job_starts[shelves_by_job.size],
+    0,
+    sorted.members(0, sorted.cells),
+  )
+  shelves_by_job.flatten()
 }
 
-fn pick_examples(references: PackedSheet, count: Size) -> List<Outline> {
+fn pick_examples(pages: [List<Entry>], count: Size) -> List<Outline> {
   var examples = List<Outline>()
-  step = max(references.count() / count, 1)
-  for page in references.pages {
-    for i in 0..page.entries.size by step { examples.push(page.entries[i].outline) }
+  step = max(pages.sum(page => page.size) / count, 1)
+  for page in pages {
+    for i in 0..page.size by step { examples.push(page[i].outline) }
   }
 
   examples
@@ -139,21 +174,32 @@ fn pick_examples(references: PackedSheet, count: Size) -> List<Outline> {
 const batch_size = 16 * 1024
 
 // A batch of a page's entries, sorted by cell. Cell c has those in `starts[c]..starts[c + 1]`,
-// counting from `first`.
-data Batch { page: Size, first: Size, starts: List<Size> }
+// counting from `first`. For proofs, `entries` has them too.
+type Batch { page: Size, first: Size, starts: List<Size>, entries: ProofOnly<List<Entry>> }
+  claim @starts.size > 0 and @starts[0] == 0 and @starts[@starts.size - 1] == @entries.size
+  claim every c in 1..@starts.size { @starts[c - 1] <= @starts[c] <= @entries.size }
 
 // Each page's entries, in sorted batches.
-type Sorted { entries: List<List<Entry>>, batches: List<Batch> }
+type Sorted { cells: Size, pages: List<List<Entry>>, batches: List<Batch> }
+  claim every batch in @batches {
+    batch.starts.size == @cells + 1 and batch.page < @pages.size and batch.is_in(@pages[batch.page])
+  }
 
-fn Sorted.new(edit references: PackedSheet, tree: Partition) -> Sorted {
-  var entries = List<List<Entry>>()
-  for edit page in references.pages { entries.push(page.entries.take()) }
-  one_each = List.filled_by(entries.size + 1, page => page)
-  batches = parallel.map_parts(edit entries, one_each, (page, edit own) => {
+fn Sorted.new(take pages: List<List<Entry>>, tree: Partition) -> Sorted {
+  claim result.cells == tree.cell_count()
+  claim is_permutation(entries_of(result.batches), (old pages).flat_map(page => page))
+
+  one_each = List.filled_by(pages.size + 1, page => page)
+  batches = parallel.map_parts(edit pages, one_each, (page, edit own) => {
     sort_by_cell(edit own[0], page, tree)
   })
 
-  Sorted { entries, batches: batches.flatten() }
+  prove every page in 0..pages.size {
+    are_batches_of(batches[page], page, pages[page], (old pages)[page], tree.cell_count())
+  }
+
+  proof pages_join(batches, pages, old pages, tree.cell_count(), pages.size)
+  Sorted { cells: tree.cell_count(), pages, batches: batches.flatten() }
 }
 
 fn Sorted.count_in(self, cell: Size) -> Int {
@@ -161,20 +207,40 @@ fn Sorted.count_in(self, cell: Size) -> Int {
 }
 
 simd fn sort_by_cell(edit entries: [Entry], page: Size, tree: Partition) -> List<Batch> {
-  var batches = List<Batch>(), unsorted = List<Entry>()
-  for first in 0..entries.size by batch_size {
+  claim are_batches_of(result, page, entries, old entries, tree.cell_count())
+
+  var batches = List<Batch>(), unsorted = List<Entry>(), first: Size = 0
+  while first < entries.size {
+    invariant first <= entries.size and entries[first..] == (old entries)[first..]
+    invariant are_batches_of(
+      batches,
+      page,
+      entries[..first],
+      (old entries)[..first],
+      tree.cell_count(),
+    )
+
+    end = min(first + batch_size, entries.size)
     unsorted.clear()
-    unsorted.extend(entries[first..].first_items(batch_size))
+    unsorted.extend(entries[first..end])
     cells = tree.cells_of(unsorted)
 
+    spec before = entries
     var starts = List.filled(tree.cell_count() + 1, Size(0))
-    counting.sort_into(
+    counting.sort_into(unsorted, edit entries[first..end], edit starts[1..], i => cells[i])
+    batch = Batch { page, first, starts, entries: proof_only(entries[first..end]) }
+    prove entries[..end] == before[..first] + batch.entries
+    prove (old entries)[..end] == (old entries)[..first] + unsorted
+    proof one_more_batch(
+      batches,
+      batch,
+      before[..first],
+      (old entries)[..first],
       unsorted,
-      edit entries[first..first + unsorted.size],
-      edit starts[1..],
-      i => cells[i],
+      tree.cell_count(),
     )
-    batches.push(Batch { page, first, starts })
+    batches.push(batch)
+    first = end
   }
 
   batches
@@ -189,33 +255,74 @@ fn fill_cells(
   from: Size,
   to: Size,
 ) -> List<Shelf> {
+  proved require from <= to <= sorted.cells
+  claim are_filled(result, blocks, first_block, sorted.members(from, to))
+
   var shelves = List<Shelf>(), members = List<Entry>(), scratch = List<Entry>(), filled: Size = 0
   for cell in from..to {
-    members.clear()
-    for batch in sorted.batches {
-      entries = sorted.entries[batch.page][batch.first..]
-      members.extend(entries[batch.starts[cell]..batch.starts[cell + 1]])
-    }
+    invariant filled * block_size <= blocks.size
+    invariant are_filled(
+      shelves,
+      blocks[..filled * block_size],
+      first_block,
+      sorted.members(from, cell),
+    )
 
+    sorted.collect(cell, edit members)
     scratch.grow_to(members.size, packed.blank_entry)
     partition.arrange(edit members, lanes, edit scratch)
+    prove have_same_references(members, sorted.members_of(cell))
     pad(edit members)
-    shelves.append(
-      fill_cell(
-        edit blocks[filled * block_size..][..members.size / lanes * block_size],
-        members,
-        first_block + filled,
-      )
+
+    spec before = blocks[..filled * block_size]
+    end = filled + members.size / lanes
+    added =
+      fill_cell(edit blocks[filled * block_size..end * block_size], members, first_block + filled)
+    spec own = blocks[filled * block_size..end * block_size]
+    proof only_references_count(added, own, first_block + filled, members, sorted.members_of(cell))
+    proof fillings_join(
+      shelves,
+      added,
+      before,
+      own,
+      first_block,
+      sorted.members(from, cell),
+      sorted.members_of(cell),
     )
-    filled += members.size / lanes
+    prove blocks[..end * block_size] == before + own
+    shelves.append(added)
+    filled = end
   }
 
+  proof spare_room_is_ignored(
+    shelves,
+    blocks,
+    filled * block_size,
+    first_block,
+    sorted.members(from, to),
+  )
   shelves
+}
+
+inline fn Sorted.collect(self, cell: Size, edit members: List<Entry>) {
+  proved require cell < @cells
+  claim members == @members_of(cell)
+
+  members.clear()
+  for i, batch in @batches {
+    invariant members == @batches[..i].flat_map(each => each.in_cell(cell))
+
+    own = @pages[batch.page][batch.first + batch.starts[cell]..batch.first + batch.starts[cell + 1]]
+    prove own == batch.in_cell(cell)
+    members.extend(own)
+  }
 }
 
 // Adds spare entries, up to a whole number of blocks. They repeat an outline, so that they don't
 // stretch the last block's box.
 inline fn pad(edit members: List<Entry>) {
+  claim members.size % lanes == 0 and have_same_references(members, old members)
+
   if members.last() is some(last) {
     members.grow_to(members.size.round_up(lanes), Entry { ..last, at: spare })
   }
@@ -224,17 +331,24 @@ inline fn pad(edit members: List<Entry>) {
 // Puts `members` in `blocks`, which start at `first_block` in the index, and returns the cell's
 // shelves.
 fn fill_cell(edit blocks: [u16], members: [Entry], first_block: Size) -> List<Shelf> {
+  require members.size % lanes == 0, blocks.size == members.size / lanes * block_size
+  claim are_filled(result, blocks, first_block, members)
+
   var shelves = List<Shelf>(), from: Size = 0
   count = members.size / lanes
   while from < count or shelves.is_empty() {
+    invariant from <= count
+    invariant are_filled(shelves, blocks[..from * block_size], first_block, members[..from * lanes])
+
+    spec before = blocks[..from * block_size]
     to = min(from + lanes, count)
-    shelves.push(
-      fill_shelf(
-        edit blocks[from * block_size..to * block_size],
-        members[from * lanes..to * lanes],
-        first_block + from,
-      )
-    )
+    own = members[from * lanes..to * lanes]
+    shelf = fill_shelf(edit blocks[from * block_size..to * block_size], own, first_block + from)
+    spec added = blocks[from * block_size..to * block_size]
+    proof fillings_join(shelves, [shelf], before, added, first_block, members[..from * lanes], own)
+    prove blocks[..to * block_size] == before + added
+    prove members[..to * lanes] == members[..from * lanes] + own
+    shelves.push(shelf)
     from = to
   }
 
@@ -242,16 +356,23 @@ fn fill_cell(edit blocks: [u16], members: [Entry], first_block: Size) -> List<Sh
 }
 
 simd fn fill_shelf(edit blocks: [u16], members: [Entry], first_block: Size) -> Shelf {
+  require members.size % lanes == 0
+  claim are_filled([result], blocks, first_block, members)
+
   var boxes = Boxes {}
   spec var filled: List<List<u16>> = []
   for i in 0..members.size / lanes {
     invariant filled.size == i and are_boxed(boxes, filled)
+    invariant every j, block in filled { block.size == block_size and block_at(blocks, j) == block }
+    invariant have_entries(filled, members[..i * lanes])
 
     edit block = blocks.chunk(i, block_size)
     rows = fill_block(edit block, members.chunk(i, lanes))
     spec before = boxes
     boxes.enclose(i, rows, rows)
     proof one_more_box(before, boxes, filled, block, rows)
+    proof one_more_block(filled, block, members[..i * lanes], members.chunk(i, lanes))
+    prove members[..(i + 1) * lanes] == members[..i * lanes] + members.chunk(i, lanes)
     spec filled += [block]
   }
 

@@ -1,6 +1,5 @@
 import random { Rng }
 import ./packed { Page }
-import ./sieves { Stack }
 
 fn random_outline(edit rng: Rng, largest: Int) -> Outline {
   var outline = [u16(0); dimensions]
@@ -22,8 +21,8 @@ fn random_pages(edit rng: Rng, sizes: [Int], largest: Int) -> List<Page> {
 
 // Two rings, one around the other, have to find each outline within `radius` once, with its gap.
 fn expect_all_found(pages: List<Page>, depth: Depth, middle: u16, radius: u16) {
-  var sheet = PackedSheet { stack: Stack([1]), pages }, blocks = List<Size>()
-  index = Index(edit sheet, depth)
+  var blocks = List<Size>()
+  index = Index(pages.map(page => page.entries), depth)
   sample = in_every_lane([middle; dimensions])
   index.find_blocks(sample, Ring { inner: 0, outer: radius / 2 }, edit blocks)
   index.find_blocks(sample, Ring { inner: radius / 2 + 1, outer: radius }, edit blocks)
@@ -57,8 +56,7 @@ test "so it is with more than one batch, and with cells of several shelves" {
 }
 
 test "the last cell of the deepest partition can be asked for its nearest block" {
-  var rng = random.new(1), sheet = PackedSheet { stack: Stack([1]), pages: [] }
-  sheet.pages = random_pages(edit rng, [1], 9)
-  index = Index(edit sheet, partition.max_depth)
+  var rng = random.new(1)
+  index = Index([random_pages(edit rng, [1], 9)[0].entries], partition.max_depth)
   expect index.nearest_block(Cell.max_value(), in_every_lane([0; dimensions])) is none
 }

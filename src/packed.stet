@@ -135,6 +135,22 @@ pub fn PackedSheet.addresses(self) -> List<Address> {
   addresses
 }
 
+// Returns each page's entries, and keeps only the records.
+pub fn PackedSheet.take_entries(edit self) -> List<List<Entry>> {
+  claim result.flat_map(page => page) == (old self).entries()
+  claim @stack == old @stack and @pages.size == old @pages.size
+  claim every i, page in @pages { page.records == (old @pages)[i].records }
+
+  var taken = List<List<Entry>>()
+  for i, edit page in @pages {
+    invariant taken.flat_map(entries => entries) == (old @pages)[..i].flat_map(each => each.entries)
+
+    taken.push(page.entries.take())
+  }
+
+  taken
+}
+
 pub fn PackedSheet.keep_named(edit self, name: Str) {
   sieves = @stack.sieves.size
   for edit page in @pages {

@@ -33,7 +33,7 @@ pub fn best_depth(references: Size) -> Depth {
 pub fn Library.new(take sheet: PackedSheet, depth: Depth) -> Library {
   Library {
     count: sheet.count(),
-    index: Index(edit sheet, depth),
+    index: Index(sheet.take_entries(), depth),
     outliner: Outliner(sheet.stack),
     widths: Widths(sheet.stack.widths()),
     sheet,

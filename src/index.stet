@@ -586,6 +586,31 @@ pub spec fn Index.blocks_in(self, outline: Outline, ring: Ring) -> [Int] {
   @found_between(outline, ring, 0, @shelves.size)
 }
 
+// How often these blocks have an entry.
+pub spec fn Index.times(self, blocks: [Int], entry: Entry) -> Int {
+  claim result >= 0
+
+  blocks.sum(block => times_in(@numbers_of(block), entry, lanes))
+}
+
+// The blocks within a radius have no entry too often, and miss none that's within that radius.
+pub proof fn Index.misses_nothing(self, outline: Outline, radius: u16, entry: Entry) {
+  spec times = @times(@blocks_in(outline, Ring { inner: 0, outer: radius }), entry)
+  claim times <= times_listed(@entries, entry)
+  claim if outlines.gap(outline, entry.outline) <= radius { times == times_listed(@entries, entry) }
+
+  shelves_miss_nothing(self, outline, radius, entry, @shelves.size)
+}
+
+// A radius may be searched in two parts.
+pub proof fn Index.rings_add_up(self, outline: Outline, disk: Ring, ring: Ring, entry: Entry) {
+  require disk.inner == 0, ring.inner == disk.outer + 1, disk.outer <= ring.outer
+  claim @times(@blocks_in(outline, Ring { inner: 0, outer: ring.outer }), entry)
+    == @times(@blocks_in(outline, disk), entry) + @times(@blocks_in(outline, ring), entry)
+
+  shelves_add_up(self, outline, disk, ring, entry, @shelves.size)
+}
+
 // Adds the number of each block whose box is in the ring around the sample.
 pub inline fn Index.find_blocks(self, sample: Rows, ring: Ring, edit found: List<Size>) {
   proved require is_in_every_lane(sample, first_outline(sample))

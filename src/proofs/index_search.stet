@@ -206,3 +206,110 @@ proof fn groups_are_passed_over(
 
   nothing_is_found(index, outline, ring, 0, first, end)
 }
+
+proof fn box_is_no_farther(
+  boxes: Boxes,
+  lane: Int,
+  block: [u16],
+  outline: Outline,
+  entry: Entry,
+  end: Int,
+) {
+  require boxes.holds(lane, block), times_in(block, entry, end) > 0
+  claim boxes.gap_to(lane, outline) <= outlines.gap(outline, entry.outline)
+
+  if entry_in(block, end - 1) == entry {
+    prove boxes.contains(lane, entry.outline)
+    prove every d in 0..dimensions {
+      boxes.gap_in(lane, outline, d) <= (Int(outline[d]) - entry.outline[d]).abs()
+    }
+  } else {
+    box_is_no_farther(boxes, lane, block, outline, entry, end - 1)
+  }
+}
+
+proof fn shelf_misses_nothing(
+  index: Index,
+  shelf: Shelf,
+  outline: Outline,
+  radius: u16,
+  entry: Entry,
+  end: Int,
+) {
+  require shelf.is_in(index.blocks, 0), end >= 0
+
+  spec times = index.times(shelf.found(outline, Ring { inner: 0, outer: radius }, end), entry)
+  spec all = times_among(shelf.blocks[..min(end, shelf.blocks.size)], entry)
+  claim times <= all
+  claim if outlines.gap(outline, entry.outline) <= radius { times == all }
+
+  if end > 0 {
+    shelf_misses_nothing(index, shelf, outline, radius, entry, end - 1)
+    if end <= shelf.blocks.size {
+      block = shelf.blocks[end - 1]
+      prove index.numbers_of(shelf.first_block + end - 1) == block
+      prove shelf.blocks[..end] == shelf.blocks[..end - 1] + [block]
+      if times_in(block, entry, lanes) > 0 {
+        box_is_no_farther(shelf.boxes, end - 1, block, outline, entry, lanes)
+      }
+    }
+  }
+}
+
+proof fn shelves_miss_nothing(index: Index, outline: Outline, radius: u16, entry: Entry, end: Int) {
+  require 0 <= end <= index.shelves.size
+
+  spec times =
+    index.times(index.found_between(outline, Ring { inner: 0, outer: radius }, 0, end), entry)
+  spec all = index.shelves[..end].sum(shelf => times_among(shelf.blocks, entry))
+  claim times <= all
+  claim if outlines.gap(outline, entry.outline) <= radius { times == all }
+
+  if end > 0 {
+    shelves_miss_nothing(index, outline, radius, entry, end - 1)
+    shelf_misses_nothing(index, index.shelves[end - 1], outline, radius, entry, lanes)
+    prove index.shelves[end - 1].blocks.size <= lanes
+  }
+}
+
+proof fn shelf_adds_up(
+  index: Index,
+  shelf: Shelf,
+  outline: Outline,
+  disk: Ring,
+  ring: Ring,
+  entry: Entry,
+  end: Int,
+) {
+  require disk.inner == 0, ring.inner == disk.outer + 1, disk.outer <= ring.outer
+  claim index.times(shelf.found(outline, Ring { inner: 0, outer: ring.outer }, end), entry)
+    == index.times(shelf.found(outline, disk, end), entry)
+      + index.times(shelf.found(outline, ring, end), entry)
+
+  if end > 0 {
+    shelf_adds_up(index, shelf, outline, disk, ring, entry, end - 1)
+  }
+}
+
+proof fn shelves_add_up(
+  index: Index,
+  outline: Outline,
+  disk: Ring,
+  ring: Ring,
+  entry: Entry,
+  end: Int,
+) {
+  require disk.inner == 0, ring.inner == disk.outer + 1, disk.outer <= ring.outer
+  require 0 <= end <= index.shelves.size
+  claim index.times(
+    index.found_between(outline, Ring { inner: 0, outer: ring.outer }, 0, end),
+    entry,
+  )
+    == index.times(index.found_between(outline, disk, 0, end), entry)
+      + index.times(index.found_between(outline, ring, 0, end), entry)
+
+  if end > 0 {
+    shelves_add_up(index, outline, disk, ring, entry, end - 1)
+    shelf_adds_up(index, index.shelves[end - 1], outline, disk, ring, entry, lanes)
+  }
+}

@@ -7,7 +7,7 @@
 //
 // A record doesn't say what its unit is, since only proportions count.
 import masks
-import ./curves { Nanograms, Weights }
+import ./curves { Curve, Nanograms, Weights }
 import ./outlines { Outline, Outliner }
 import ./sheets { Kind, Sheet, Specimen }
 import ./sieves { Span, Stack }
@@ -138,8 +138,8 @@ pub fn PackedSheet.addresses(self) -> List<Address> {
 // Returns each page's entries, and keeps only the records.
 pub fn PackedSheet.take_entries(edit self) -> List<List<Entry>> {
   claim result.flat_map(page => page) == (old self).entries()
-  claim @stack == old @stack and @pages.size == old @pages.size
-  claim every i, page in @pages { page.records == (old @pages)[i].records }
+  claim @stack == old @stack
+  claim every at: Address { @record_at(at) == (old self).record_at(at) }
 
   var taken = List<List<Entry>>()
   for i, edit page in @pages {
@@ -148,6 +148,7 @@ pub fn PackedSheet.take_entries(edit self) -> List<List<Entry>> {
     taken.push(page.entries.take())
   }
 
+  prove every i, page in @pages { page.records == (old @pages)[i].records }
   taken
 }
 
@@ -164,10 +165,52 @@ pub fn PackedSheet.keep_named(edit self, name: Str) {
 pub data Record { bytes: [u8], sieves: Size }
 
 pub inline fn PackedSheet.record(self, address: Address) -> Record {
+  claim result == @record_at(address)
+
   Record {
     bytes: @pages[address >> 32].records[address & 0xffff_ffff..],
     sieves: @stack.sieves.size,
   }
+}
+
+// The same for proofs, where it has no bytes if there's no such address.
+pub spec fn PackedSheet.record_at(self, address: Address) -> Record {
+  opaque
+
+  claim result.sieves == @stack.sieves.size
+
+  (page, at) = (address >> 32, address & 0xffff_ffff)
+  is_inside = page < @pages.size and at <= @pages[page].records.size
+  Record {
+    bytes: if is_inside { @pages[page].records[at..] } else { [] },
+    sieves: @stack.sieves.size,
+  }
+}
+
+pub spec fn PackedSheet.areas_at(self, address: Address) -> [Int] {
+  @record_at(address).areas(@stack.widths())
+}
+
+// Whether an entry leads to a record with a curve, and has the outline of that curve.
+pub spec fn PackedSheet.is_right(self, entry: Entry) -> Bool {
+  entry.at < u32.max_value()
+    and @record_at(entry.address()).has_shares()
+    and outlines.is_close(@stack.widths(), entry.outline, @areas_at(entry.address()))
+}
+
+// This is all that the search takes for granted about a sheet.
+pub spec fn PackedSheet.is_sound(self) -> Bool {
+  opaque
+  entries = @entries()
+  (every entry in entries { @is_right(entry) })
+    and every i in 1..entries.size { entries[i - 1].address() < entries[i].address() }
+}
+
+// Whether these are its specimens' curves, in order.
+pub spec fn PackedSheet.has_curves(self, curves: [Curve]) -> Bool {
+  entries = @entries()
+  entries.size == curves.size
+    and every i, entry in entries { @areas_at(entry.address()) == curves[i].areas }
 }
 
 // Starts to fetch the record from memory. Most records lie across two cache lines.
@@ -218,11 +261,10 @@ pub spec fn Record.areas(self, widths: [Span]) -> [Int] {
     every i in 0..widths.size { result[i] == @weight(i) * widths[i] / @weight(@sieves) }
   }
 
-  claim if @has_shares() and widths.size == @sieves {
-    every i in 0..widths.size { 0 <= result[i] <= widths[i] }
-  }
+  claim every i in 0..widths.size { 0 <= result[i] <= widths[i] }
 
-  range_list(0, widths.size).map(i => @weight(i) * widths[i] / max(@weight(@sieves), 1))
+  if not @has_shares() or widths.size != @sieves { return widths.map(_ => 0) }
+  range_list(0, widths.size).map(i => @weight(i) * widths[i] / @weight(@sieves))
 }
 
 inline fn Record.after_weights(self) -> [u8] { @bytes[1 + @weight_size() * (@sieves + 1)..] }

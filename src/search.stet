@@ -3,24 +3,33 @@
 //
 // It searches in rings of growing radius, and stops once every reference that's left is out of
 // reach of the last place in the ranking.
+part proofs/search_steps, proofs/search_hits
+
 import parallel
 import ./areas { Lanes, Widths }
 import ./counting
+import ./curves { apart }
 import ./index { Index, Ring, Row, in_every_lane, lanes }
 import ./outlines { Outline, Outliner }
 import ./packed { Address, Entry, PackedSheet, Record }
 import ./partition { Cell, Depth, Partition }
-import ./ranking { Count, Match }
+import ./ranking { Count, Match, beats }
 import ./sieves
 
-// The references, ready to be searched. Their sheet keeps only its records.
+// The references, ready to be searched. Their sheet keeps only its records. For proofs,
+// `references` is that sheet as it came.
 pub type Library {
   pub readonly sheet: PackedSheet,
   count: Size,
   index: Index,
   outliner: Outliner,
   widths: Widths,
+  pub readonly references: ProofOnly<PackedSheet>,
 }
+  claim @sheet.stack == @references.stack and @index.entries == @references.entries()
+  claim every at: Address { @sheet.record_at(at) == @references.record_at(at) }
+  claim @count == @references.entries().size
+  claim @widths.numbers == @references.stack.widths() and @outliner.widths == @widths.numbers
 
 // On average, a cell has from one to two times this many references.
 const smallest_cell = 768
@@ -31,7 +40,10 @@ pub fn best_depth(references: Size) -> Depth {
 
 // The answers are the same at any `depth`.
 pub fn Library.new(take sheet: PackedSheet, depth: Depth) -> Library {
+  claim identical(result.references, old sheet)
+
   Library {
+    references: proof_only(sheet),
     count: sheet.count(),
     index: Index(sheet.take_entries(), depth),
     outliner: Outliner(sheet.stack),
@@ -65,6 +77,51 @@ pub fn Rankings.prefetch(self, sample: Size, references: PackedSheet) {
   @of(sample + 8).prefetch(0)
   @of(sample + 8).prefetch(@length - 1)
   for found in @of(sample + 4) { references.record(found.reference).prefetch() }
+}
+
+// How far the reference at an address is from the curve with the areas in `sample`.
+spec fn distance_to(references: PackedSheet, sample: [Int], at: Address) -> Int {
+  opaque
+
+  claim result >= 0
+
+  apart(sample, references.areas_at(at))
+}
+
+spec fn is_reference(references: PackedSheet, at: Address) -> Bool {
+  opaque
+  any entry in references.entries() { entry.address() == at }
+}
+
+spec fn is_true(references: PackedSheet, sample: [Int], found: Match) -> Bool {
+  is_reference(references, found.reference)
+    and found.distance == distance_to(references, sample, found.reference)
+}
+
+// Whether the reference at an address is closer than a match, or ties and comes first in the file.
+spec fn would_beat(references: PackedSheet, sample: [Int], at: Address, found: Match) -> Bool {
+  distance = distance_to(references, sample, at)
+  distance < found.distance or (distance == found.distance and at < found.reference)
+}
+
+// The matches are references at their true distances, in order, and none that's left out would
+// beat one of them.
+pub spec fn is_ranking(
+  references: PackedSheet,
+  sample: [Int],
+  matches: [Match],
+  length: Int,
+) -> Bool {
+  opaque
+  matches.size == length
+    and (every found in matches { is_true(references, sample, found) })
+    and (every i in 0..matches.size {
+      every j in 0..i { beats(matches[j], matches[i]) }
+    })
+    and every entry in references.entries() {
+      (any found in matches { found.reference == entry.address() })
+        or every found in matches { not would_beat(references, sample, entry.address(), found) }
+    }
 }
 
 // A sample, its position among the samples, and the cell that it would belong to.
@@ -176,9 +233,11 @@ fn queries_for(samples: PackedSheet, tree: Partition) -> List<Query> {
 // - Everything inside `ring` has been tried. So has what's in it, in the first `gathered` blocks,
 //   except the `candidates`, which are waiting to be measured.
 // - `best` has the closest so far, and a reference has to beat `last_place` to join them.
+// - `is_last_ring` says that nothing outside `ring` could do that.
 type Search {
   length: Size,
   sample_areas: List<Lanes>,
+  sample: ProofOnly<List<Int>> = proof_only([]),
   outline: Outline = [0; outlines.dimensions],
   horizon: u16 = 0,
   blocks: List<Size> = [],
@@ -188,6 +247,7 @@ type Search {
   candidates: List<Match> = [],
   best: List<Match> = [],
   last_place: Match = nobody,
+  is_last_ring: Bool = false,
   is_done: Bool = false,
 }
 
@@ -199,27 +259,42 @@ const nobody = Match { reference: 0, distance: 2 * sieves.max_span }
 const spare_guesses = 5
 
 simd fn Search.start(edit self, library: Library, query: Query, record: Record) {
+  claim @length == old @length and @sample == record.areas(library.widths.numbers)
+  claim if library.can_rank(record, query.entry.outline, @length) { @is_right(library) }
+
   areas.fill(edit @sample_areas, record, library.widths)
+  @sample = proof_only(record.areas(library.widths.numbers))
   @blocks.clear()
   @gaps.clear()
+  @candidates.clear()
   @best.clear()
-  (@outline, @last_place, @gathered, @is_done) = (query.entry.outline, nobody, 0, false)
+  (@outline, @last_place, @gathered) = (query.entry.outline, nobody, 0)
+  (@is_last_ring, @is_done) = (false, false)
 
-  sample = in_every_lane(@outline)
   wanted = @length + spare_guesses
-  @horizon = 0
-  if library.index.nearest_block(query.home, sample) is some(block) {
-    @horizon = nth_smallest(library.index.block(block).gaps(sample), wanted)
+  @horizon = guess_horizon(library.index, query, wanted)
+  @open_blocks(library.index, Ring { inner: 0, outer: @horizon })
+  @ring = Ring { inner: 0, outer: min(guess_radius(@gaps, wanted), @horizon) }
+  prove if library.can_rank(record, query.entry.outline, @length) { @is_on_track(library) } by {
+    starts_on_track(self, library, record)
   }
 
-  @open_blocks(library.index, Ring { inner: 0, outer: @horizon })
+  @gather(library)
+}
+
+inline fn guess_horizon(index: Index, query: Query, wanted: Size) -> u16 {
+  sample = in_every_lane(query.entry.outline)
+  block = index.nearest_block(query.home, sample) else return 0
+  nth_smallest(index.block(block).gaps(sample), wanted)
+}
+
+inline fn guess_radius(rows: [Row], wanted: Size) -> u16 {
   var nearest = [u16.max_value(); lanes]
-  for gaps in @gaps {
+  for gaps in rows {
     for k in 0..lanes { nearest[k] = min(nearest[k], gaps[k]) }
   }
 
-  @ring = Ring { inner: 0, outer: min(nth_smallest(nearest, wanted), @horizon) }
-  @gather(library)
+  nth_smallest(nearest, wanted)
 }
 
 // Counts from 1, and leaves out the lanes that are as far off as a spare one.
@@ -239,89 +314,246 @@ inline fn nth_smallest(gaps: Row, n: Size) -> u16 {
 
 // Measures the candidates, and then gathers more or finds that the search is done.
 simd fn Search.advance(edit self, library: Library) {
-  @measure(library)
-  is_ring_done = @gathered == @blocks.size
-  if is_ring_done or @best.size >= 2 * @length { @trim() }
+  proved require not @is_done
+  spec was_right = (old self).is_right(library)
+  claim @length == old @length and @sample == old @sample
+  claim if was_right { @is_right(library) }
 
-  needed = library.outliner.reach(@last_place.distance)
-  if not is_ring_done {
-    @ring.outer = min(@ring.outer, needed)
-  } else if needed <= @ring.outer {
-    @is_done = true
-    return
-  } else {
-    inner = @ring.outer + 1
-    outer = if @best.size == @length { needed } else { inner.saturating_add(inner / 4 + 8) }
-    (@ring, @gathered) = (Ring { inner, outer }, 0)
-    if outer > @horizon {
-      @open_blocks(library.index, Ring { inner: @horizon + 1, outer })
-      @horizon = outer
+  @measure(library)
+  spec measured = self
+  is_ring_done = @gathered == @blocks.size
+  if is_ring_done or @best.size >= 2 * @length {
+    @trim()
+    prove if was_right { @is_on_track(library) } by {
+      trimming_keeps_track(measured, self, library)
     }
+  }
+
+  spec trimmed = self
+  needed = library.outliner.reach(@last_place.distance)
+  if needed <= @ring.outer { (@ring.outer, @is_last_ring) = (needed, true) }
+  prove if was_right { @is_on_track(library) } by { narrowing_keeps_track(trimmed, self, library) }
+
+  if is_ring_done {
+    if @is_last_ring {
+      prove if was_right { is_ranking(library.references, @sample, @best, @length) } by {
+        ends_with_the_ranking(self, library)
+      }
+
+      @is_done = true
+      return
+    }
+
+    @widen(library, needed)
   }
 
   @gather(library)
 }
 
+// Moves on to the next ring, which reaches to `needed` once the ranking is full.
+inline fn Search.widen(edit self, library: Library, needed: u16) {
+  proved require needed > @ring.outer and not @is_last_ring
+  proved require @gathered == @blocks.size and @candidates.is_empty()
+  claim @length == old @length and @sample == old @sample and @is_done == old @is_done
+  claim if (old self).is_on_track(library) { @is_on_track(library) }
+
+  inner = @ring.outer + 1
+  outer = if @best.size == @length { needed } else { inner.saturating_add(inner / 4 + 8) }
+  if outer > @horizon {
+    spec before = self
+    ring = Ring { inner: @horizon + 1, outer }
+    @open_blocks(library.index, ring)
+    @horizon = outer
+    prove if before.has_blocks(library.index) { @has_blocks(library.index) } by {
+      horizon_moves_out(before, self, library.index, ring)
+    }
+  }
+
+  (@ring, @gathered) = (Ring { inner, outer }, 0)
+  prove if (old self).is_on_track(library) { @is_on_track(library) } by {
+    widening_keeps_track(old self, self, library)
+  }
+}
+
 // Adds the blocks whose boxes are in the ring.
 simd fn Search.open_blocks(edit self, index: Index, ring: Ring) {
+  claim identical(self, Search { ..old self, blocks: @blocks, gaps: @gaps })
+  claim @blocks == old @blocks + index.blocks_in(@outline, ring)
+  claim if are_gaps(index, @outline, old @blocks, old @gaps) {
+    are_gaps(index, @outline, @blocks, @gaps)
+  }
+
   sample = in_every_lane(@outline)
   index.find_blocks(sample, ring, edit @blocks)
-  for block in @blocks[@gaps.size..] { @gaps.push(index.block(block).gaps(sample)) }
+  for i in @gaps.size..@blocks.size {
+    invariant if are_gaps(index, @outline, old @blocks, old @gaps) {
+      are_gaps(index, @outline, @blocks[..i], @gaps)
+    }
+
+    @gaps.push(index.block(@blocks[i]).gaps(sample))
+  }
 }
 
 // After this many blocks their candidates are measured, which may narrow the ring for the rest.
 const blocks_per_step = 64
 
+// A block's number, and a bit for some of its lanes.
+data Hit { block: Size, bits: u32 }
+
 // Makes candidates of what the next few blocks have in the ring, and starts to fetch their records.
-// The processor can't predict which blocks and lanes those are, so neither loop branches on it.
+// The processor can't predict which blocks and lanes those are, so neither stage branches on it.
 simd fn Search.gather(edit self, library: Library) {
-  var hits = [(Size(0), u32(0)); blocks_per_step], hit_count: Size = 0
+  claim identical(self, Search { ..old self, gathered: @gathered, candidates: @candidates })
+  claim if (old self).is_on_track(library) { @is_on_track(library) }
+
+  var hits = [Hit { block: 0, bits: 0 }; blocks_per_step]
   end = min(@gathered + blocks_per_step, @blocks.size)
-  for i in @gathered..end {
-    found = @ring.lanes_in(@gaps[i])
-    hits[hit_count] = (@blocks[i], found)
-    hit_count += Int(found != 0)
+  count = @find_hits(end, edit hits, proof_only(library.index))
+  spec found = hits[..count]
+  library.add_candidates(edit hits[..count], edit @candidates)
+  @gathered = end
+  prove if (old self).is_on_track(library) { @is_on_track(library) } by {
+    gathering_keeps_track(old self, self, library, found)
+  }
+}
+
+// Puts a hit in `hits` for each block in `gathered..end` that has something in the ring, and
+// returns how many do.
+inline fn Search.find_hits(
+  self,
+  end: Size,
+  edit hits: [Hit; blocks_per_step],
+  index: ProofOnly<Index>,
+) -> Size {
+  proved require end <= @blocks.size
+  claim result <= blocks_per_step and every hit in hits[..result] { hit.bits != 0 }
+  claim if are_gaps(index, @outline, @blocks, @gaps) and @gathered <= end {
+    @are_hits(index, hits[..result], end)
   }
 
-  @gathered = end
+  var count: Size = 0
+  for i in @gathered..end {
+    invariant count <= blocks_per_step and every hit in hits[..count] { hit.bits != 0 }
+    invariant if are_gaps(index, @outline, @blocks, @gaps) and @gathered <= end {
+      @are_hits(index, hits[..count], i)
+    }
+
+    spec earlier = hits[..count]
+    hit = Hit { block: @blocks[i], bits: @ring.lanes_in(@gaps[i]) }
+    hits[count] = hit
+    count += Int(hit.bits != 0)
+    prove hits[..count] == if hit.bits != 0 { earlier + [hit] } else { earlier }
+    prove if are_gaps(index, @outline, @blocks, @gaps) {
+      @are_hits(index, hits[..count], i + 1)
+    } by {
+      one_more_hit(self, index, earlier, hit, i)
+    }
+  }
+
+  count
+}
+
+// Adds a candidate for each lane of each hit, unless it's a spare one.
+inline fn Library.add_candidates(self, edit hits: [Hit], edit candidates: List<Match>) {
+  proved require every hit in hits { hit.bits != 0 }
+  claim addresses_of(candidates)
+    == addresses_of(old candidates) + entries_hit(@index, old hits).map(entry => entry.address())
+
   var at: Size = 0
-  while at < hit_count {
-    (block, found) = hits[at]
-    rest = found & (found -% 1)
-    hits[at].1 = rest
+  spec var taken: List<Entry> = []
+  while at < hits.size {
+    invariant at <= hits.size and every hit in hits[at..] { hit.bits != 0 }
+    invariant addresses_of(candidates)
+      == addresses_of(old candidates) + taken.map(entry => entry.address())
+    invariant entries_hit(@index, old hits) == taken + entries_hit(@index, hits[at..])
+
+    spec before = hits[at..]
+    Hit { block, bits } = hits[at]
+    lane = bits.trailing_zeros()
+    rest = bits & (bits -% 1)
+    hits[at].bits = rest
     at += Int(rest == 0)
-    if library.index.block(block).address(found.trailing_zeros()) is some(reference) {
-      library.sheet.record(reference).prefetch()
-      @candidates.push(Match { reference, distance: 0 })
+    prove hits[at..]
+      == if rest == 0 { before[1..] } else { [Hit { block, bits: rest }] + before[1..] }
+    proof first_lane_is_taken(@index, before, lane, rest)
+    spec taken += entry_as_list(@index, block, lane)
+    if @index.block(block).address(lane) is some(reference) {
+      @sheet.record(reference).prefetch()
+      candidates.push(Match { reference, distance: 0 })
     }
   }
 }
 
 // Moves the candidates that beat the last place to `best`, and drops the others.
 inline fn Search.measure(edit self, library: Library) {
+  spec was_right = (old self).is_on_track(library)
+  claim identical(self, Search { ..old self, candidates: [], best: @best })
+  claim if was_right { @is_on_track(library) }
+
   var kept: Size = 0
   for i in 0..@candidates.size {
+    invariant kept <= i
+      and @candidates.size == old @candidates.size
+      and @candidates[i..] == (old @candidates)[i..]
+    invariant if was_right {
+      (old self).are_winners(library, @candidates[..kept], (old @candidates)[..i])
+    }
+
+    spec winners = @candidates[..kept]
     reference = @candidates[i].reference
-    distance =
-      areas.distance(@sample_areas, proof_only([]), library.sheet.record(reference), library.widths)
-    @candidates[kept] = Match { reference, distance }
-    kept += Int(is_before(Match { reference, distance }, @last_place))
+    prove if was_right { (old self).can_measure(library, reference) } by {
+      candidate_can_be_measured(old self, library, i)
+    }
+
+    found = Match {
+      reference,
+      distance: areas.distance(
+        @sample_areas,
+        @sample,
+        library.sheet.record(reference),
+        library.widths,
+      ),
+    }
+
+    @candidates[kept] = found
+    kept += Int(is_before(found, @last_place))
+    prove @candidates[..kept] == if beats(found, @last_place) { winners + [found] } else { winners }
+    prove if was_right {
+      (old self).are_winners(library, @candidates[..kept], (old @candidates)[..i + 1])
+    } by {
+      one_more_is_measured(old self, library, winners, found, i)
+    }
   }
 
+  spec all_winners = @candidates[..kept]
   @best.extend(@candidates[..kept])
   @candidates.clear()
+  prove if was_right { @is_on_track(library) } by {
+    measuring_keeps_track(old self, self, library, all_winners)
+  }
 }
 
 // Once there are enough matches, it puts them in order and keeps only the best.
 fn Search.trim(edit self) {
+  claim identical(self, Search { ..old self, best: @best, last_place: @last_place })
+  claim if old @best.size < @length {
+    @best == old @best and @last_place == old @last_place
+  } else {
+    @is_trimmed() and @has_best_of(old @best)
+  }
+
   if @best.size < @length { return }
 
   @best.sort_with(is_before)
+  spec sorted = @best
   @best.truncate(@length)
   @last_place = @best[@length - 1]
+  proof keeps_the_best(self, sorted, old @best)
 }
 
 // It has no branches, since which of two matches is closer can't be predicted.
 inline fn is_before(a: Match, b: Match) -> Bool {
-  a.distance < b.distance + Int(a.reference < b.reference)
+  claim result == beats(a, b)
+
+  (a.distance < b.distance) | ((a.distance == b.distance) & (a.reference < b.reference))
 }

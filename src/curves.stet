@@ -64,12 +64,18 @@ spec fn area(width: Int, fractions: [Nanograms], sieve: Int) -> Int {
 // The earth mover's distance, in millionths of a phi. It's the area between the two curves.
 pub fn distance(a: Curve, b: Curve) -> Int {
   require a.areas.size == b.areas.size
+  claim never panics
   claim (result == 0) == (a == b)
   claim result == range_list(0, a.areas.size).sum(i => (a.areas[i] - b.areas[i]).abs())
   claim result == apart(a.areas, b.areas)
 
   var total = 0
-  for i, area_of_a in a.areas { total += (area_of_a - b.areas[i]).abs() }
+  for i, area_of_a in a.areas {
+    invariant 0 <= total <= a.areas[..i].sum() + b.areas[..i].sum()
+
+    total += (area_of_a - b.areas[i]).abs()
+  }
+
   total
 }
 

@@ -1,5 +1,5 @@
 // The plain ranking, which checks one reference at a time. It defines the right answer.
-import ./curves { Curve, distance }
+import ./curves { Curve, apart, distance }
 
 pub type Count = Int where it >= 1
 
@@ -42,11 +42,41 @@ pub fn closest(references: [Curve], sample: Curve, count: Count) -> List<Match> 
   copy matches[..min(count, matches.size)]
 }
 
+// What `closest` claims of its matches, in terms that other proofs can use.
+pub spec fn are_closest(references: [Curve], sample: Curve, matches: [Match]) -> Bool {
+  opaque
+  (every found in matches {
+    found.reference < references.size
+      and found.distance == apart(sample.areas, references[found.reference].areas)
+  })
+    and (every i in 0..matches.size {
+      every j in 0..i { beats(matches[j], matches[i]) }
+    })
+    and every reference, curve in references {
+      (any found in matches { found.reference == reference }) or every found in matches {
+        found.distance < apart(sample.areas, curve.areas)
+          or (found.distance == apart(sample.areas, curve.areas) and found.reference < reference)
+      }
+    }
+}
+
 // Returns a ranking for each sample.
 pub fn rank_all(references: [Curve], samples: [Curve], count: Count) -> List<List<Match>> {
   require share_sieves(references, samples)
+  claim result.size == samples.size
+  claim every i, matches in result {
+    matches.size == min(count, references.size) and are_closest(references, samples[i], matches)
+  }
 
-  samples.map(sample => closest(references, sample, count))
+  rankings = samples.map(sample => closest(references, sample, count))
+  prove every i, matches in rankings { are_closest(references, samples[i], matches) } by {
+    prove matches == closest(references, samples[i], count)
+    prove every curve in references {
+      distance(samples[i], curve) == apart(samples[i].areas, curve.areas)
+    }
+  }
+
+  rankings
 }
 
 // Whether every curve has the same number of sieves.

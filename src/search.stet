@@ -3,12 +3,12 @@
 //
 // It searches in rings of growing radius, and stops once every reference that's left is out of
 // reach of the last place in the ranking.
-part proofs/search_steps, proofs/search_hits
+part proofs/search_steps, proofs/search_hits, proofs/search_results
 
 import parallel
 import ./areas { Lanes, Widths }
 import ./counting
-import ./curves { apart }
+import ./curves { Curve, apart }
 import ./index { Index, Ring, Row, in_every_lane, lanes }
 import ./outlines { Outline, Outliner }
 import ./packed { Address, Entry, PackedSheet, Record }
@@ -66,7 +66,20 @@ pub type Rankings {
 
 // `sample` is a position among the samples.
 pub fn Rankings.of(self, sample: Size) -> [Match] {
+  claim result == @matches_of(sample)
+
   @batches[@turns[sample] / @batch_size].chunk(@turns[sample] % @batch_size, @length)
+}
+
+// The same, for proofs.
+pub spec fn Rankings.matches_of(self, sample: Int) -> [Match] {
+  if sample < 0 or sample >= @turns.size or @batch_size == 0 { return [] }
+  turn = @turns[sample]
+  if turn / @batch_size < @batches.size {
+    nth_ranking(@batches[turn / @batch_size], turn % @batch_size, @length)
+  } else {
+    []
+  }
 }
 
 // For a caller that goes through the samples in order. It starts to fetch the matches of a sample
@@ -129,15 +142,76 @@ data Query { entry: Entry, sample: Size, home: Cell }
 
 pub fn Library.rank_all(self, samples: PackedSheet, count: Count) -> Rankings {
   require samples.stack == @sheet.stack
+  claim result.length == min(count, @references.entries().size)
+  claim if @references.is_sound() and samples.is_sound() {
+    every i, entry in samples.entries() {
+      is_ranking(
+        @references,
+        samples.areas_at(entry.address()),
+        result.matches_of(i),
+        result.length,
+      )
+    }
+  }
 
   length = min(count, @count)
   (queries, turns) = in_search_order(samples, @index.partition)
   batch_size = (queries.size / 16).clamp(1, largest_batch)
-  batches = parallel.map(queries.chunks(batch_size).list(), batch => {
-    @rank_batch(samples, batch, length)
+  batches = parallel.filled_by(queries.size.ceil_div(batch_size), i => {
+    @rank_batch(samples, queries[i * batch_size..min((i + 1) * batch_size, queries.size)], length)
   })
 
-  Rankings { length, batch_size, batches, turns }
+  rankings = Rankings { length, batch_size, batches, turns }
+  prove every i, matches in rankings.batches {
+    @are_rankings(samples, batch_of(queries, i, batch_size), matches, length)
+  }
+
+  prove every i, entry in samples.entries() {
+    @is_ranking_for(samples, entry, rankings.matches_of(i), length)
+  } by {
+    turn_has_its_ranking(self, samples, queries, rankings, i)
+  }
+
+  rankings
+}
+
+// On sound sheets, the search gives exactly the plain ranking, with each reference's address in
+// place of its position.
+pub proof fn is_the_plain_ranking(
+  references: PackedSheet,
+  reference_curves: [Curve],
+  samples: PackedSheet,
+  sample_curves: [Curve],
+  count: Count,
+  depth: Depth,
+) {
+  require references.is_sound(), references.has_curves(reference_curves)
+  require samples.is_sound(), samples.has_curves(sample_curves), samples.stack == references.stack
+  claim if Library(references, depth).rank_all(samples, count) returns fast {
+    if ranking.rank_all(reference_curves, sample_curves, count) returns plain {
+      every i in 0..sample_curves.size { are_the_same(references, fast.matches_of(i), plain[i]) }
+    }
+  }
+
+  if Library(references, depth).rank_all(samples, count) returns fast {
+    if ranking.rank_all(reference_curves, sample_curves, count) returns plain {
+      prove every i in 0..sample_curves.size {
+        are_the_same(references, fast.matches_of(i), plain[i])
+      } by {
+        prove samples.areas_at(samples.entries()[i].address()) == sample_curves[i].areas
+        rankings_agree(references, reference_curves, sample_curves[i], fast.matches_of(i), plain[i])
+      }
+    }
+  }
+}
+
+spec fn are_the_same(references: PackedSheet, fast: [Match], plain: [Match]) -> Bool {
+  entries = references.entries()
+  fast.size == plain.size and every place, found in plain {
+    found.reference < entries.size
+      and fast[place].reference == entries[found.reference].address()
+      and fast[place].distance == found.distance
+  }
 }
 
 // This many searches take turns on a core, so that each one's records arrive from memory while the
@@ -151,6 +225,10 @@ simd fn Library.rank_batch(
   batch: [Query],
   length: Size,
 ) -> List<Match> {
+  proved require samples.stack == @sheet.stack and length <= @count
+  proved require length > 0 or @count == 0
+  claim @are_rankings(samples, batch, result, length)
+
   var matches = List<Match>()
   if length == 0 { return matches }
 
@@ -158,22 +236,72 @@ simd fn Library.rank_batch(
   var searches =
     List.filled_by(side_by_side, _ => Search { length, sample_areas: copy @widths.runs })
   for query in batch { samples.record(query.entry.address()).prefetch() }
-  for group in batch.chunks(side_by_side) {
-    edit active = searches[..group.size]
-    for i, edit search in active {
-      search.start(self, group[i], samples.record(group[i].entry.address()))
+  var done: Size = 0
+  while done < batch.size {
+    invariant every search in searches { search.length == length }
+    invariant done <= batch.size and matches.size == done * length
+    invariant @are_rankings(samples, batch[..done], matches, length)
+
+    group = batch[done..min(done + side_by_side, batch.size)]
+    @search_side_by_side(samples, group, edit searches[..group.size], proof_only(length))
+    for i in 0..group.size {
+      invariant matches.size == (done + i) * length
+      invariant @are_rankings(samples, batch[..done + i], matches, length)
+
+      proof one_more_ranking(
+        self,
+        samples,
+        batch[..done + i],
+        group[i],
+        matches,
+        searches[i].best,
+        length,
+      )
+      prove batch[..done + i + 1] == batch[..done + i] + [group[i]]
+      matches.extend(searches[i].best[..length])
     }
 
-    while active.any(search => not search.is_done) {
-      for edit search in active {
-        if not search.is_done { search.advance(self) }
-      }
-    }
-
-    for search in active { matches.extend(search.best) }
+    done += group.size
   }
 
   matches
+}
+
+// Runs a search for each of the group, until all are done.
+inline fn Library.search_side_by_side(
+  self,
+  samples: PackedSheet,
+  group: [Query],
+  edit searches: [Search],
+  length: ProofOnly<Size>,
+) {
+  proved require samples.stack == @sheet.stack and 1 <= length <= @count
+  proved require searches.size == group.size
+    and every search in searches { search.length == length }
+  claim every i, search in searches {
+    search.length == length and @is_ranking_for(samples, group[i].entry, search.best, length)
+  }
+
+  for i, query in group {
+    invariant every search in searches { search.length == length }
+    invariant every j in 0..i { searches[j].is_for(self, samples, group[j].entry) }
+
+    searches[i].start(self, query, samples.record(query.entry.address()))
+  }
+
+  while searches.any(search => not search.is_done) {
+    invariant every j, search in searches {
+      search.length == length and search.is_for(self, samples, group[j].entry)
+    }
+
+    for i in 0..searches.size {
+      invariant every j, search in searches {
+        search.length == length and search.is_for(self, samples, group[j].entry)
+      }
+
+      if not searches[i].is_done { searches[i].advance(self) }
+    }
+  }
 }
 
 // Samples of one cell take their turns together, while what they need is in the cache. This also

@@ -50,6 +50,9 @@ fn Source.next_line(self, from: Size, size: Size) -> Size {
 
 // `size` is the number of bytes in `source`.
 pub fn load(source: Source, size: Size, plan: Plan) -> PackedSheet {
+  // The search's proof starts from this.
+  tested claim if succeeds { result.is_sound() }
+
   var header = List.filled(source.next_line(0, size), u8(0))
   source.read(0, edit header)
   layout = sheets.parse_layout(header.utf8() else fail GaveUp {}) else fail GaveUp {}

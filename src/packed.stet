@@ -39,6 +39,8 @@ pub data Page { number: u16, records: List<u8> = [], entries: List<Entry> = [] }
 pub data PackedSheet { stack: Stack, pages: List<Page> }
 
 pub fn PackedSheet.new(sheet: Sheet, full_size: Size = page_size) -> PackedSheet {
+  tested claim result.is_sound()
+
   outliner = Outliner(sheet.stack)
   var pages = List<Page>(), page = Page { number: 0 }
   for specimen in sheet.specimens {

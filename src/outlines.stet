@@ -20,14 +20,14 @@ pub const total_lane = 7
 const units_in_span = 65_000
 
 // `unit` is an outline's unit, in millionths of a phi. `factors` has, for each fraction, what one
-// gram of it adds to the sums.
+// gram of it adds to the sums. They're in fours, and any past the last fraction are zero.
 pub type Outliner {
   pub readonly widths: List<Span>,
   unit: Int where it >= 1,
-  pub readonly factors: List<Sums>,
+  pub readonly factors: List<[Sums; 4]>,
 }
   claim @unit == unit_of(@widths)
-  claim @factors.size == @widths.size + 1
+  claim @factors.size == @widths.size / 4 + 1
 
 pub fn Outliner.new(stack: Stack) -> Outliner {
   claim result.widths == stack.widths()
@@ -35,28 +35,50 @@ pub fn Outliner.new(stack: Stack) -> Outliner {
   widths = stack.widths()
   count = widths.size
   unit = widths.sum() / units_in_span + 1
-  var factors = List.filled(count + 1, [F32(0); 8]), below = [0; dimensions]
+  var factors = List.filled(count / 4 + 1, [[F32(0); 8]; 4]), below = [0; dimensions]
 
   // A fraction is coarser than its own sieve and all those below it.
-  for i, width in reverse widths {
-    below[i * dimensions / count] += width
-    for d in 0..dimensions { factors[i][d] = F32(F64(below[d]) / F64(unit)) }
+  for i in reverse 0..count + 1 {
+    if i < count { below[i * dimensions / count] += widths[i] }
+    factors[i / 4][i % 4] = factors_for(below, unit)
   }
 
-  for edit sums in factors { sums[total_lane] = 1.0 }
   Outliner { widths, unit, factors }
+}
+
+fn factors_for(widths: [Int; dimensions], unit: Int) -> Sums {
+  var sums = [F32(0); 8]
+  for d in 0..dimensions { sums[d] = F32(F64(widths[d]) / F64(unit)) }
+  sums[total_lane] = 1.0
+  sums
 }
 
 // `fractions` may be in any unit, and can't all be zero.
 pub fn Outliner.outline(self, fractions: [Int]) -> Outline {
-  require fractions.size == @factors.size
+  require fractions.size == @widths.size + 1
 
-  var sums = [F32(0); 8]
-  for i, fraction in fractions {
-    for k in 0..8 { sums[k] += F32(fraction) * @factors[i][k] }
+  from_sums(@add_up(List.filled_by(4 * @factors.size, i => F32(fractions.get(i) else 0))))
+}
+
+// `values` has the fractions, and then any other weights up to a multiple of four.
+pub inline fn Outliner.add_up(self, values: [F32]) -> Sums {
+  require values.size == 4 * @factors.size
+
+  var parts = [[F32(0); 8]; 4]
+  for i, four in @factors {
+    for j in 0..4 {
+      for k in 0..8 {
+        parts[j][k] = values[4 * i + j].mul_add(four[j][k], parts[j][k])
+      }
+    }
   }
 
-  from_sums(sums)
+  var sums = [F32(0); 8]
+  for k in 0..8 {
+    sums[k] = (parts[0][k] + parts[1][k]) + (parts[2][k] + parts[3][k])
+  }
+
+  sums
 }
 
 // The clamp only matters with so many sieves that rounding adds up. It can't move two outlines
@@ -149,7 +171,7 @@ pub fn Outliner.reach(self, distance: Int) -> u16 {
   require distance >= 0
   claim is_enough(@widths, result, distance)
 
-  fractions = @factors.size
+  fractions = @widths.size + 1
   units = (distance + fractions).ceil_div(@unit) + dimensions + 1 + fractions / 32
   u16(min(units, 0xffff))
 }

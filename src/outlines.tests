@@ -61,12 +61,13 @@ test "the reach allows for curves that are the same only by rounding" {
   expect found <= reach
 }
 
-// Added to the first weight in an F32, each 64 is lost, and each 65 counts as 128.
+// There are four running sums. Added to 2^30 in an F32, each 64 is lost, and each 65 counts as 128.
 test "the reach allows for sums that are rounded the same way at every sieve" {
-  stack = Stack(List.filled_by(3000, i => Millimeters.units(Int((62.0 - F64(i) / 60.0).exp2()))))
-  var first = List.filled(3001, Nanograms(64)), second = List.filled(3001, Nanograms(65))
-  (first[0], second[0]) = (1 << 30, 1 << 30)
+  sieves = 20_000
+  stack = Stack(List.filled_by(sieves, i => Millimeters.units(Int((62.0 - F64(i) / 400.0).exp2()))))
+  first = List.filled_by(sieves + 1, i => Nanograms(if i < 4 { 1 << 30 } else { 64 }))
+  second = List.filled_by(sieves + 1, i => Nanograms(if i < 4 { 1 << 30 } else { 65 }))
   (found, reach) = apart_and_reach(stack, first, second)
-  expect found >= 15
+  expect found >= 35
   expect found <= reach
 }

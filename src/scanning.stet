@@ -6,7 +6,7 @@
 // It takes a few kilobytes at a time, in three passes. The first finds where each cell ends, the
 // second converts every cell as if it were a weight, and the third checks and packs each row.
 import masks
-import ./outlines { Outliner, Sums, total_lane }
+import ./outlines { Outliner, total_lane }
 import ./packed { Entry, Page }
 import ./sheets { Layout }
 
@@ -40,20 +40,17 @@ type Cells {
   line_ends: [LineEnd; cell_room] = [LineEnd { at: 0, cell: 0 }; cell_room],
 }
 
-// `factors` are the outliner's, in fours. `records` has room for those of one batch.
+// `records` has room for those of one batch.
 pub type Scanner {
   has_kind: Bool,
   fractions: Size,
-  factors: List<[Sums; 4]>,
+  outliner: Outliner,
   cells: Cells = Cells {},
   records: [u8; batch_bytes + 5 * cell_room] = [0; batch_bytes + 5 * cell_room],
 }
 
 pub fn Scanner.new(layout: Layout, outliner: Outliner) -> Scanner {
-  fractions = outliner.factors.size
-  var factors = List.filled(fractions.ceil_div(4), [[F32(0); 8]; 4])
-  for i, sums in outliner.factors { factors[i / 4][i % 4] = sums }
-  Scanner { has_kind: layout.has_kind, fractions, factors }
+  Scanner { has_kind: layout.has_kind, fractions: outliner.widths.size + 1, outliner }
 }
 
 // Adds the lines in `text[margin_before..end]` to the page, in order. `add_other` has to add each
@@ -232,13 +229,15 @@ simd fn Scanner.pack_rows(
     if @has_kind { kind = kind_bits(row[name.size + 1..]) else break }
 
     edit record = @records[size..]
-    sums = @cells.add_up(start.cell + labels, @factors, edit record[1..])
+    (first_weight, fours) = (start.cell + labels, @outliner.factors.size)
+    sums = @outliner.add_up(@cells.values[first_weight..][..4 * fours])
+    add_up_light(@cells.shorts[2 * first_weight..][..8 * fours], edit record[1..][..8 * fours])
     total = sums[total_lane]
     var weight_size: u8 = 2
     if not (0.0 < total < 65_536.0) {
       if not (0.0 < total < F32(max_total)) { break }
       weight_size = 4
-      add_up_heavy(@cells.values[start.cell + labels..][..@fractions], edit record[1..])
+      add_up_heavy(@cells.values[first_weight..][..@fractions], edit record[1..])
     }
 
     record[0] = kind | weight_size
@@ -291,33 +290,18 @@ inline fn kind_bits(text: [u8]) -> u8? {
   if bits == 0 { none } else { bits }
 }
 
-// Returns the sums of a row whose weights start at cell `first`, and writes their running totals to
-// `out` as u16s, which are only right if the whole total fits one. It takes four cells at a time,
-// and any past the row's end have factors of zero.
-inline fn Cells.add_up(self, first: Size, factors: [[Sums; 4]], edit out: [u8]) -> Sums {
-  values = @values[first..first + 4 * factors.size]
-  shorts = @shorts[2 * first..2 * first + 8 * factors.size]
-  edit totals = out[..8 * factors.size]
-  var parts = [[F32(0); 8]; 4], coarser = u64(0)
-  for i, four in factors {
-    for j in 0..4 {
-      for k in 0..8 {
-        parts[j][k] = values[4 * i + j].mul_add(four[j][k], parts[j][k])
-      }
-    }
+// Writes the running totals of some u16s, which are only right if the whole total fits one. It
+// takes four at a time.
+inline fn add_up_light(shorts: [u8], edit out: [u8]) {
+  require out.size == shorts.size
 
+  var coarser = u64(0)
+  for i in 0..shorts.size / 8 {
     // The product adds each of the four u16s to those above it.
     running = (shorts.load_le64(8 * i) +% coarser) *% 0x0001_0001_0001_0001
-    totals.store_le64(8 * i, running)
+    out.store_le64(8 * i, running)
     coarser = running >> 48
   }
-
-  var sums = [F32(0); 8]
-  for k in 0..8 {
-    sums[k] = (parts[0][k] + parts[1][k]) + (parts[2][k] + parts[3][k])
-  }
-
-  sums
 }
 
 // Writes the running totals as u32s. An F32 holds each exactly, since they're below 2^24.

@@ -61,6 +61,11 @@ spec fn area(width: Int, fractions: [Nanograms], sieve: Int) -> Int {
   }
 }
 
+// The areas of the curve for these weights, on sieves of these widths.
+pub spec fn areas_of(widths: [Span], fractions: [Nanograms]) -> [Int] {
+  range_list(0, widths.size).map(i => area(widths[i], fractions, i))
+}
+
 // The earth mover's distance, in millionths of a phi. It's the area between the two curves.
 pub fn distance(a: Curve, b: Curve) -> Int {
   require a.areas.size == b.areas.size

@@ -6,6 +6,8 @@
 // - its name, and then `name_end`
 //
 // A record doesn't say what its unit is, since only proportions count.
+part proofs/packed
+
 import masks
 import ./curves { Curve, Nanograms, Weights }
 import ./outlines { Outline, Outliner }
@@ -39,27 +41,65 @@ pub data Page { number: u16, records: List<u8> = [], entries: List<Entry> = [] }
 pub data PackedSheet { stack: Stack, pages: List<Page> }
 
 pub fn PackedSheet.new(sheet: Sheet, full_size: Size = page_size) -> PackedSheet {
-  tested claim result.is_sound()
+  claim result.stack == sheet.stack
+  spec is_usable = sheet.stack.sieves.size <= outlines.max_proved_sieves and full_size <= page_size
+  claim if is_usable { result.is_sound() }
+  claim if is_usable and sheet.curves() returns all { result.has_curves(all) }
 
   outliner = Outliner(sheet.stack)
   var pages = List<Page>(), page = Page { number: 0 }
-  for specimen in sheet.specimens {
-    if page.records.size > full_size {
-      next = Page { number: page.number + 1 }
-      pages.push(replace(edit page, next).finished())
+  for i, specimen in sheet.specimens {
+    invariant if is_usable {
+      are_packed(pages, page, outliner.widths, sheet.specimens[..i])
     }
 
+    if page.records.size > full_size {
+      spec earlier = pages
+      spec open = page
+      next = Page { number: page.number + 1 }
+      pages.push(replace(edit page, next).finished())
+      prove if is_usable {
+        are_packed(pages, page, outliner.widths, sheet.specimens[..i])
+      } by {
+        page_is_turned(
+          earlier,
+          open,
+          pages[earlier.size],
+          page,
+          outliner.widths,
+          sheet.specimens[..i],
+        )
+      }
+    }
+
+    spec before = page
     page.add(specimen, outliner)
+    prove sheet.specimens[..i + 1] == sheet.specimens[..i] + [specimen]
+    prove if is_usable {
+      are_packed(pages, page, outliner.widths, sheet.specimens[..i + 1])
+    } by {
+      one_more_is_packed(pages, before, page, outliner.widths, sheet.specimens[..i], specimen)
+    }
   }
 
+  spec earlier = pages
+  spec open = page
   pages.push(page.finished())
-  PackedSheet { stack: sheet.stack, pages }
+  whole = PackedSheet { stack: sheet.stack, pages }
+  prove if is_usable { whole.is_sound() and whole.has_specimens(sheet.specimens) } by {
+    page_grows(earlier, open, whole.pages[earlier.size], outliner.widths, sheet.specimens)
+    all_are_packed(whole, earlier, whole.pages[earlier.size], sheet.specimens)
+  }
+
+  whole
 }
 
 // By the number in the high half of a record's first byte.
 pub const kinds: [Kind?; 3] = [none, :beach, :riverbed]
 
 pub inline fn first_byte(kind: Kind?, weight_size: u8) -> u8 {
+  claim if weight_size <= 0xf { result & 0xf == weight_size }
+
   match kind {
     none => weight_size
     some(:beach) => 0x10 | weight_size
@@ -68,42 +108,93 @@ pub inline fn first_byte(kind: Kind?, weight_size: u8) -> u8 {
 }
 
 pub fn Page.add(edit self, specimen: Specimen, outliner: Outliner) {
+  spec is_usable = outliner.widths.size <= outlines.max_proved_sieves
+  claim @has_grown_from(old self) and @records.size > old @records.size
+  claim @entries.size == old @entries.size + 1 and (old @entries).is_prefix_of(@entries)
+  claim @entries[old @entries.size].at == old @records.size
+  claim if is_usable {
+    @has(@entries[old @entries.size], outliner.widths, specimen.weights)
+  }
+
   unit = largest_unit(specimen.weights)
   total = specimen.weights.total / unit
   size: u8 = if total <= u16.max_value() { 2 } else if total <= u32.max_value() { 4 } else { 8 }
 
-  @entries.push(Entry {
+  entry = Entry {
     outline: outliner.outline(specimen.weights.fractions),
     page: @number,
     at: u32(@records.size),
-  })
-
-  @records.push(first_byte(specimen.kind, size))
-  var coarser = 0
-  for fraction in specimen.weights.fractions {
-    coarser += fraction / unit
-    match size {
-      2 => @records.put_le16(u16(coarser))
-      4 => @records.put_le32(u32(coarser))
-      else => @records.put_le64(u64(coarser))
-    }
   }
 
+  @entries.push(entry)
+  @records.push(first_byte(specimen.kind, size))
+  var coarser = 0
+  for i, fraction in specimen.weights.fractions {
+    invariant (old @records).is_prefix_of(@records) and @records.size == entry.at + 1 + size * i
+    invariant coarser * unit == specimen.weights.fractions[..i].sum()
+    invariant has_weights(@records[entry.at..], size, specimen.weights.fractions, unit, i)
+
+    spec before = @records[entry.at..]
+    coarser += fraction / unit
+    put_weight(edit @records, coarser, size)
+    prove before.is_prefix_of(@records[entry.at..])
+    prove weight_in(@records[entry.at..], 1 + size * i, size) == coarser
+    proof one_more_weight(before, @records[entry.at..], size, specimen.weights.fractions, unit, i)
+  }
+
+  spec weights = @records[entry.at..]
   @records.extend(specimen.name)
   @records.push(name_end)
+  prove weights.is_prefix_of(@records[entry.at..])
+  proof keeps_its_proportions(
+    weights,
+    @record_at(entry.at, outliner.widths.size),
+    size,
+    specimen.weights,
+    unit,
+    outliner.widths,
+  )
+}
+
+inline fn put_weight(edit bytes: List<u8>, weight: Int, size: u8) {
+  proved require size == 2 or size == 4 or size == 8
+  claim (old bytes).is_prefix_of(bytes) and bytes.size == old bytes.size + size
+  claim weight_in(bytes, old bytes.size, size) == weight
+
+  match size {
+    2 => bytes.put_le16(u16(weight))
+    4 => bytes.put_le32(u32(weight))
+    else => bytes.put_le64(u64(weight))
+  }
 }
 
 // The largest power of ten that divides every fraction.
 fn largest_unit(weights: Weights) -> Int {
+  claim result >= 1 and every fraction in weights.fractions { fraction % result == 0 }
+
   var unit = 1_000_000_000_000_000_000
-  for fraction in weights.fractions {
-    while fraction % unit != 0 { unit /= 10 }
+  for i, fraction in weights.fractions {
+    invariant is_power_of_ten(unit)
+      and every earlier in weights.fractions[..i] { earlier % unit == 0 }
+
+    while fraction % unit != 0 {
+      invariant is_power_of_ten(unit)
+        and every earlier in weights.fractions[..i] { earlier % unit == 0 }
+
+      prove every earlier in weights.fractions[..i] { earlier % (unit / 10) == 0 } by {
+        tenth_divides(earlier, unit)
+      }
+
+      unit /= 10
+    }
   }
 
   unit
 }
 
 pub fn Page.finished(take self) -> Page {
+  claim result.has_grown_from(old self) and result.entries == old @entries
+
   @records.grow_by(padding, 0)
   self
 }
@@ -243,9 +334,22 @@ pub spec fn Record.weight(self, sieve: Int) -> Int {
   opaque
   if @bytes.size == 0 or sieve < 0 { return 0 }
   match @bytes[0] & 0xf {
-    2 => if 3 + 2 * sieve <= @bytes.size { Int(@bytes.load_le16(1 + 2 * sieve)) } else { 0 }
-    4 => if 5 + 4 * sieve <= @bytes.size { Int(@bytes.load_le32(1 + 4 * sieve)) } else { 0 }
-    else => if 9 + 8 * sieve <= @bytes.size { Int(@bytes.load_le64(1 + 8 * sieve)) } else { 0 }
+    2 => weight_in(@bytes, 1 + 2 * sieve, 2)
+    4 => weight_in(@bytes, 1 + 4 * sieve, 4)
+    else => weight_in(@bytes, 1 + 8 * sieve, 8)
+  }
+}
+
+spec fn weight_in(bytes: [u8], at: Int, size: Int) -> Int {
+  if at < 0 or at + size > bytes.size { return 0 }
+  if size == 2 {
+    Int(bytes.load_le16(at))
+  } else if size == 4 {
+    Int(bytes.load_le32(at))
+  } else if size == 8 {
+    Int(bytes.load_le64(at))
+  } else {
+    0
   }
 }
 

@@ -14,6 +14,7 @@ import ./outlines { Outline, Outliner }
 import ./packed { Address, Entry, PackedSheet, Record }
 import ./partition { Cell, Depth, Partition }
 import ./ranking { Count, Match, beats }
+import ./sheets { Sheet }
 import ./sieves
 
 // The references, ready to be searched. Their sheet keeps only its records. For proofs,
@@ -201,6 +202,31 @@ pub proof fn is_the_plain_ranking(
         prove samples.areas_at(samples.entries()[i].address()) == sample_curves[i].areas
         rankings_agree(references, reference_curves, sample_curves[i], fast.matches_of(i), plain[i])
       }
+    }
+  }
+}
+
+// So it does for any two sheets that the plain parser has read, once they're packed.
+pub proof fn packed_sheets_get_the_plain_ranking(
+  references: Sheet,
+  samples: Sheet,
+  count: Count,
+  depth: Depth,
+) {
+  require samples.stack == references.stack,
+    references.stack.sieves.size <= outlines.max_proved_sieves
+  claim if PackedSheet(references) returns places and PackedSheet(samples) returns class {
+    if references.curves() returns reference_curves and samples.curves() returns sample_curves {
+      if Library(places, depth).rank_all(class, count) returns fast
+          and ranking.rank_all(reference_curves, sample_curves, count) returns plain {
+        every i in 0..sample_curves.size { are_the_same(places, fast.matches_of(i), plain[i]) }
+      }
+    }
+  }
+
+  if PackedSheet(references) returns places and PackedSheet(samples) returns class {
+    if references.curves() returns reference_curves and samples.curves() returns sample_curves {
+      is_the_plain_ranking(places, reference_curves, class, sample_curves, count, depth)
     }
   }
 }

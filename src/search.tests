@@ -1,6 +1,6 @@
 import random { Rng }
 import ./curves { Nanograms, Weights }
-import ./sheets { Sheet, Specimen }
+import ./sheets { Specimen }
 import ./sieves { Millimeters, Stack }
 
 type Sand = List<Nanograms>

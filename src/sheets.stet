@@ -168,5 +168,10 @@ pub proof fn scaling_a_row_changes_nothing(
 }
 
 pub fn Sheet.curves(self) -> List<Curve> {
+  claim result.size == @specimens.size
+  claim every i, curve in result {
+    curve.areas == curves.areas_of(@stack.widths(), @specimens[i].weights.fractions)
+  }
+
   @specimens.map(specimen => Curve(@stack, specimen.weights))
 }

@@ -50,6 +50,15 @@ test "a row is packed rightly on each side of a limit on its total" {
   expect loads("name,1,pan\na,{weights}\n")
 }
 
+// A batch has room for 1,536 cells, and a longer row is left to the plain parser.
+test "rows of hundreds of sieves are packed rightly, at each size of weight" {
+  set_max_claim_steps(20_000_000)
+  (sieves, weight) = (each(500, 1500, 1700), each(9, 9999))
+  header = "name,{List.filled_by(sieves, i => "{sieves - i}").join(",")},pan\n"
+  row = "a,{List.filled_by(sieves + 1, i => "{weight - i % 7}").join(",")}\n"
+  expect loads(header + row + row)
+}
+
 test "it gives up on a bad header, and on bytes that aren't text" {
   expect not loads(each("", "name,1", "\nname,1,pan", "name,1,pan\r"))
   expect not loads(concat(["name,1,pan\na", [0xff], ",1.00,2.00\n"]))

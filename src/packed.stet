@@ -246,12 +246,23 @@ pub fn PackedSheet.take_entries(edit self) -> List<List<Entry>> {
 }
 
 pub fn PackedSheet.keep_named(edit self, name: Str) {
+  claim @stack == old @stack
+  claim if (old self).has_right_entries() { @has_right_entries() }
+
   sieves = @stack.sieves.size
   for edit page in @pages {
     page.entries.retain(entry => {
       Record { bytes: page.records[entry.at..], sieves }.name() == name.bytes
     })
   }
+
+  prove every i, page in @pages {
+    page.records == (old @pages)[i].records
+      and every entry in page.entries { (old @pages)[i].entries.has(entry) }
+  }
+
+  prove every at: Address { @record_at(at) == (old self).record_at(at) }
+  prove every entry in @entries() { (old self).entries().has(entry) }
 }
 
 // `bytes` runs from the record's start to the end of its page.
@@ -291,11 +302,16 @@ pub spec fn PackedSheet.is_right(self, entry: Entry) -> Bool {
     and outlines.is_close(@stack.widths(), entry.outline, @areas_at(entry.address()))
 }
 
-// This is all that the search takes for granted about a sheet.
+// This is all that the search takes for granted about its samples.
+pub spec fn PackedSheet.has_right_entries(self) -> Bool {
+  every entry in @entries() { @is_right(entry) }
+}
+
+// Of its references, it also needs the addresses to be in the order of the file.
 pub spec fn PackedSheet.is_sound(self) -> Bool {
   opaque
   entries = @entries()
-  (every entry in entries { @is_right(entry) })
+  @has_right_entries()
     and every i in 1..entries.size { entries[i - 1].address() < entries[i].address() }
 }
 

@@ -144,7 +144,7 @@ data Query { entry: Entry, sample: Size, home: Cell }
 pub fn Library.rank_all(self, samples: PackedSheet, count: Count) -> Rankings {
   require samples.stack == @sheet.stack
   claim result.length == min(count, @references.entries().size)
-  claim if @references.is_sound() and samples.is_sound() {
+  claim if @references.is_sound() and samples.has_right_entries() {
     every i, entry in samples.entries() {
       is_ranking(
         @references,
@@ -187,7 +187,10 @@ pub proof fn is_the_plain_ranking(
   depth: Depth,
 ) {
   require references.is_sound(), references.has_curves(reference_curves)
-  require samples.is_sound(), samples.has_curves(sample_curves), samples.stack == references.stack
+  require samples.has_right_entries(),
+    samples.has_curves(sample_curves),
+    samples.stack == references.stack
+  require sample_curves.size <= 1 << 48, reference_curves.size <= 1 << 48  // as in any list
   claim if Library(references, depth).rank_all(samples, count) returns fast {
     if ranking.rank_all(reference_curves, sample_curves, count) returns plain {
       every i in 0..sample_curves.size { are_the_same(references, fast.matches_of(i), plain[i]) }
@@ -229,6 +232,20 @@ pub proof fn packed_sheets_get_the_plain_ranking(
       is_the_plain_ranking(places, reference_curves, class, sample_curves, count, depth)
     }
   }
+}
+
+// A sand that's among the references is never told that its best match is any distance away.
+pub proof fn own_curve_is_at_zero(references: PackedSheet, entry: Entry, matches: [Match]) {
+  require references.entries().has(entry), matches.size > 0
+
+  spec own = references.areas_at(entry.address())
+
+  require is_ranking(references, own, matches, matches.size)
+
+  claim matches[0].distance == 0
+
+  prove distance_to(references, own, entry.address()) == 0
+  prove is_true(references, own, matches[0])
 }
 
 spec fn are_the_same(references: PackedSheet, fast: [Match], plain: [Match]) -> Bool {

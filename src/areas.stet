@@ -39,11 +39,7 @@ pub fn Widths.new(numbers: [Span]) -> Widths {
   claim result.numbers == numbers
 
   var widest = 1
-  for i, number in numbers {
-    invariant 1 <= widest <= max_span and every j in 0..i { numbers[j] <= widest }
-
-    widest = max(widest, number)
-  }
+  for number in numbers { widest = max(widest, number) }
 
   runs = List.filled_by(numbers.size.ceil_div(lanes), run => in_lanes(numbers, run))
   Widths { numbers, runs, max_quick_total: floats.max_dividend / widest }
@@ -95,7 +91,6 @@ inline fn light_run(
 
     weight = weights.load_le16(2 * (lanes * run + k))
     areas[k] = floor_of_ratio(F64(Int(weight)) * widths.runs[run][k], inverse)
-    prove weight == record.weight(lanes * run + k)
     proof lane_is_exact(record, widths, run, k, weight)
   }
 
@@ -112,28 +107,12 @@ simd fn heavy_run(record: Record, run: Size, widths: Widths) -> Lanes {
     weights = record.bytes[1 + 4 * lanes * run..][..4 * lanes]
     inverse = 1.0 / F64(total)
     for k in 0..lanes {
-      invariant if widths.suit(record) {
-        every j in 0..k {
-          is_whole(areas[j], padded(record.areas(widths.numbers), lanes * run + j))
-        }
-      }
-
       weight = weights.load_le32(4 * k)
       areas[k] = floor_of_ratio(F64(Int(weight)) * widths.runs[run][k], inverse)
-      prove weight == record.weight(lanes * run + k)
       proof lane_is_exact(record, widths, run, k, weight)
     }
   } else {
     for k in 0..min(lanes, record.sieves - lanes * run) {
-      invariant if widths.suit(record) {
-        every j in 0..lanes {
-          is_whole(
-            areas[j],
-            if j < k { padded(record.areas(widths.numbers), lanes * run + j) } else { 0 },
-          )
-        }
-      }
-
       sieve = lanes * run + k
       area = record.coarser(sieve).mul_div(widths.numbers[sieve], total, :floor)
       areas[k] = F64(area else panic("a share is at most 1"))
@@ -176,6 +155,7 @@ pub inline fn distance(
   var sums = [0.0; lanes]
   spec var done = 0
   each_run(record, widths, (run, found) => {
+    // Each lane has exactly the sum of its own sieves' gaps so far.
     invariant if is_usable { are_lane_sums(sums, own, other, done) }
 
     spec before = sums

@@ -19,7 +19,6 @@ pub inline fn sort_into<T: Plain>(
   spec var keys: List<Int> = []
   for i in 0..items.size {
     invariant keys.size == i and every j in 0..i { keys[j] == key(j) and 0 <= keys[j] < ends.size }
-    invariant every k in 0..ends.size { ends[k] == keys.count_of(k) }
 
     own = key(i)
     ends[own] += 1
@@ -39,6 +38,8 @@ pub inline fn sort_into<T: Plain>(
 
   for i, item in items {
     invariant every k in 0..ends.size { ends[k] == below(keys, k) + keys[..i].count_of(k) }
+
+    // No item overwrites an earlier one.
     invariant every j in 0..i { identical(sorted[place(keys, j)], items[j]) }
 
     edit next = ends[key(i)]
@@ -48,7 +49,5 @@ pub inline fn sort_into<T: Plain>(
     next += 1
   }
 
-  prove every k in 0..ends.size { ends[k] == below(keys, k + 1) } by { one_more_key(keys, k) }
-  prove every k in 1..ends.size { ends[k - 1] <= ends[k] } by { one_more_key(keys, k) }
   proof none_is_lost(keys, items, sorted)
 }

@@ -24,10 +24,7 @@ pub proof fn share_is_exact(part: Int, total: Int, float: F64, width: Int) {
   require is_whole(float, width), width <= max_span, total * width <= max_dividend
   claim is_whole(floor_of_ratio(F64(part) * float, 1.0 / F64(total)), part * width / total)
 
-  prove 0 <= part * width <= total * width
-
   product_is_close(part, width, part * width)
-  prove F64(part) * float == F64(part) * F64(width)
   ratio_is_exact(F64(part) * F64(width), F64(part) * float, part * width, total)
 }
 
@@ -36,7 +33,6 @@ pub proof fn sum_is_exact(x: F64, y: F64, a: Int, b: Int) {
   claim is_whole(x + y, a + b)
 
   prove F64(a) + F64(b) == F64(a + b)
-  prove x + y == F64(a) + F64(b)
 }
 
 pub proof fn gap_is_exact(x: F64, y: F64, a: Int, b: Int) {
@@ -46,13 +42,9 @@ pub proof fn gap_is_exact(x: F64, y: F64, a: Int, b: Int) {
   prove F64(a) - F64(b) == F64(a - b)
   prove x - y == F64(a) - F64(b)
 
-  if a >= b {
-    prove F64(a - b).abs() == F64(a - b)
-  } else {
+  if a < b {
     gap = b - a
     prove F64(-gap) == -F64(gap)
-    prove (-F64(gap)).abs() == F64(gap)
-    prove x - y == -F64(gap)
   }
 }
 

@@ -111,7 +111,6 @@ pub fn Index.new(take pages: List<List<Entry>>, depth: Depth) -> Index {
   var job_starts: List<Int> = [0], first_shelves: List<Size> = [0], block_count = 0, shelf_count = 0
   for cell in 0..tree.cell_count() {
     invariant job_starts.size == cell / cells_per_job + 1 and job_starts[0] == 0
-    invariant every start in job_starts { start % block_size == 0 }
 
     own = sorted.count_in(cell).ceil_div(lanes)
     block_count += own
@@ -124,7 +123,6 @@ pub fn Index.new(take pages: List<List<Entry>>, depth: Depth) -> Index {
   var blocks = List.filled(block_count * block_size, u16(0))
   shelves = fill_all(edit blocks, job_starts, sorted)
   proof cells_have_every_entry(sorted, entries)
-  proof only_references_count(shelves, blocks, 0, sorted.members(0, sorted.cells), entries)
   groups = boxes_around(shelves.size, i => shelves[i].boxes)
   top = boxes_around(groups.size, i => groups[i])
   Index {
@@ -194,10 +192,6 @@ fn Sorted.new(take pages: List<List<Entry>>, tree: Partition) -> Sorted {
     sort_by_cell(edit own[0], page, tree)
   })
 
-  prove every page in 0..pages.size {
-    are_batches_of(batches[page], page, pages[page], (old pages)[page], tree.cell_count())
-  }
-
   proof pages_join(batches, pages, old pages, tree.cell_count(), pages.size)
   Sorted { cells: tree.cell_count(), pages, batches: batches.flatten() }
 }
@@ -212,13 +206,6 @@ simd fn sort_by_cell(edit entries: [Entry], page: Size, tree: Partition) -> List
   var batches = List<Batch>(), unsorted = List<Entry>(), first: Size = 0
   while first < entries.size {
     invariant first <= entries.size and entries[first..] == (old entries)[first..]
-    invariant are_batches_of(
-      batches,
-      page,
-      entries[..first],
-      (old entries)[..first],
-      tree.cell_count(),
-    )
 
     end = min(first + batch_size, entries.size)
     unsorted.clear()
@@ -229,8 +216,6 @@ simd fn sort_by_cell(edit entries: [Entry], page: Size, tree: Partition) -> List
     var starts = List.filled(tree.cell_count() + 1, Size(0))
     counting.sort_into(unsorted, edit entries[first..end], edit starts[1..], i => cells[i])
     batch = Batch { page, first, starts, entries: proof_only(entries[first..end]) }
-    prove entries[..end] == before[..first] + batch.entries
-    prove (old entries)[..end] == (old entries)[..first] + unsorted
     proof one_more_batch(
       batches,
       batch,
@@ -260,7 +245,6 @@ fn fill_cells(
 
   var shelves = List<Shelf>(), members = List<Entry>(), scratch = List<Entry>(), filled: Size = 0
   for cell in from..to {
-    invariant filled * block_size <= blocks.size
     invariant are_filled(
       shelves,
       blocks[..filled * block_size],
@@ -271,7 +255,6 @@ fn fill_cells(
     sorted.collect(cell, edit members)
     scratch.grow_to(members.size, packed.blank_entry)
     partition.arrange(edit members, lanes, edit scratch)
-    prove have_same_references(members, sorted.members_of(cell))
     pad(edit members)
 
     spec before = blocks[..filled * block_size]
@@ -279,7 +262,6 @@ fn fill_cells(
     added =
       fill_cell(edit blocks[filled * block_size..end * block_size], members, first_block + filled)
     spec own = blocks[filled * block_size..end * block_size]
-    proof only_references_count(added, own, first_block + filled, members, sorted.members_of(cell))
     proof fillings_join(
       shelves,
       added,
@@ -289,18 +271,10 @@ fn fill_cells(
       sorted.members(from, cell),
       sorted.members_of(cell),
     )
-    prove blocks[..end * block_size] == before + own
     shelves.append(added)
     filled = end
   }
 
-  proof spare_room_is_ignored(
-    shelves,
-    blocks,
-    filled * block_size,
-    first_block,
-    sorted.members(from, to),
-  )
   shelves
 }
 
@@ -309,11 +283,8 @@ inline fn Sorted.collect(self, cell: Size, edit members: List<Entry>) {
   claim members == @members_of(cell)
 
   members.clear()
-  for i, batch in @batches {
-    invariant members == @batches[..i].flat_map(each => each.in_cell(cell))
-
+  for batch in @batches {
     own = @pages[batch.page][batch.first + batch.starts[cell]..batch.first + batch.starts[cell + 1]]
-    prove own == batch.in_cell(cell)
     members.extend(own)
   }
 }
@@ -337,17 +308,11 @@ fn fill_cell(edit blocks: [u16], members: [Entry], first_block: Size) -> List<Sh
   var shelves = List<Shelf>(), from: Size = 0
   count = members.size / lanes
   while from < count or shelves.is_empty() {
-    invariant from <= count
     invariant are_filled(shelves, blocks[..from * block_size], first_block, members[..from * lanes])
 
-    spec before = blocks[..from * block_size]
     to = min(from + lanes, count)
     own = members[from * lanes..to * lanes]
     shelf = fill_shelf(edit blocks[from * block_size..to * block_size], own, first_block + from)
-    spec added = blocks[from * block_size..to * block_size]
-    proof fillings_join(shelves, [shelf], before, added, first_block, members[..from * lanes], own)
-    prove blocks[..to * block_size] == before + added
-    prove members[..to * lanes] == members[..from * lanes] + own
     shelves.push(shelf)
     from = to
   }
@@ -362,8 +327,8 @@ simd fn fill_shelf(edit blocks: [u16], members: [Entry], first_block: Size) -> S
   var boxes = Boxes {}
   spec var filled: List<List<u16>> = []
   for i in 0..members.size / lanes {
+    // The blocks so far are inside their boxes, and have just the members so far.
     invariant filled.size == i and are_boxed(boxes, filled)
-    invariant every j, block in filled { block.size == block_size and block_at(blocks, j) == block }
     invariant have_entries(filled, members[..i * lanes])
 
     edit block = blocks.chunk(i, block_size)
@@ -372,7 +337,6 @@ simd fn fill_shelf(edit blocks: [u16], members: [Entry], first_block: Size) -> S
     boxes.enclose(i, rows, rows)
     proof one_more_box(before, boxes, filled, block, rows)
     proof one_more_block(filled, block, members[..i * lanes], members.chunk(i, lanes))
-    prove members[..(i + 1) * lanes] == members[..i * lanes] + members.chunk(i, lanes)
     spec filled += [block]
   }
 
@@ -405,8 +369,6 @@ inline fn fill_block(edit block: [u16], entries: [Entry]) -> Rows {
   // A spare lane moves far away, so that a search seldom has to look at it.
   if entries[lanes - 1].at == spare {
     for lane, entry in entries {
-      invariant every k in 0..lanes { entries[k].at == spare or has_outline(block, k, entries[k]) }
-
       if entry.at == spare { block[lane] ^= 0x8000 }
     }
   }
@@ -417,12 +379,6 @@ inline fn fill_block(edit block: [u16], entries: [Entry]) -> Rows {
 
     edit parts = block[addresses_at + 3 * lane..][..3]
     (parts[0], parts[1], parts[2]) = (u16.wrap(entry.at), u16(entry.at >> 16), entry.page)
-  }
-
-  prove every k, entry in entries {
-    entry_in(block, k) == if entry.at == spare { none } else { some(entry) }
-  } by {
-    reads_back(block, k, entry)
   }
 
   rows
@@ -444,10 +400,6 @@ simd fn boxes_around(count: Size, inner: fn(Size) -> read Boxes) -> List<Boxes> 
 
   var outer = List.filled(count.ceil_div(lanes), Boxes {})
   for i in 0..count {
-    invariant every j in 0..i {
-      outer[j / lanes].is_around(j % lanes, inner(j).lows, inner(j).highs)
-    }
-
     outer[i / lanes].enclose(i % lanes, inner(i).lows, inner(i).highs)
   }
 
@@ -574,9 +526,6 @@ inline fn Boxes.lanes_in(self, sample: Rows, ring: Ring) -> u64 {
 
   used = masks.bitmask_x32(k => @lows[0][k] <= @highs[0][k])
   in_ring = ring.lanes_in(@gaps(sample))
-  prove every k in 0..64 {
-    has_bit(in_ring & used, k) == (has_bit(in_ring, k) and has_bit(used, k))
-  }
 
   u64(in_ring & used)
 }

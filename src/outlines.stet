@@ -39,18 +39,11 @@ pub fn Outliner.new(stack: Stack) -> Outliner {
   unit = widths.sum() / units_in_span + 1
   var factors = List.filled(count / 4 + 1, [[F32(0); 8]; 4]), below = [0; dimensions]
 
-  prove widths.sum() <= max_span
-  prove every j in count + 1..4 * factors.size {
-    are_factors(factors[j / 4][j % 4], widths, j)
-  } by {
-    zeros_are_factors(widths, j)
-  }
+  prove every j in count + 1..4 * factors.size { are_factors(factors[j / 4][j % 4], widths, j) }
 
   // A fraction is coarser than its own sieve and all those below it.
   for i in reverse 0..count + 1 {
-    invariant factors.size == count / 4 + 1
     invariant every d in 0..dimensions { below[d] == width_below(widths, i, d) }
-    invariant every j in i..4 * factors.size { are_factors(factors[j / 4][j % 4], widths, j) }
 
     if i < count { below[i * dimensions / count] += widths[i] }
     sums = factors_for(below, unit)

@@ -49,10 +49,6 @@ pub fn PackedSheet.new(sheet: Sheet, full_size: Size = page_size) -> PackedSheet
   outliner = Outliner(sheet.stack)
   var pages = List<Page>(), page = Page { number: 0 }
   for i, specimen in sheet.specimens {
-    invariant if is_usable {
-      are_packed(pages, page, outliner.widths, sheet.specimens[..i])
-    }
-
     if page.records.size > full_size {
       spec earlier = pages
       spec open = page
@@ -74,7 +70,6 @@ pub fn PackedSheet.new(sheet: Sheet, full_size: Size = page_size) -> PackedSheet
 
     spec before = page
     page.add(specimen, outliner)
-    prove sheet.specimens[..i + 1] == sheet.specimens[..i] + [specimen]
     prove if is_usable {
       are_packed(pages, page, outliner.widths, sheet.specimens[..i + 1])
     } by {
@@ -139,13 +134,11 @@ pub fn Page.add(edit self, specimen: Specimen, outliner: Outliner) {
     put_weight(edit @records, coarser, size)
     prove before.is_prefix_of(@records[entry.at..])
     prove weight_in(@records[entry.at..], 1 + size * i, size) == coarser
-    proof one_more_weight(before, @records[entry.at..], size, specimen.weights.fractions, unit, i)
   }
 
   spec weights = @records[entry.at..]
   @records.extend(specimen.name)
   @records.push(name_end)
-  prove weights.is_prefix_of(@records[entry.at..])
   proof keeps_its_proportions(
     weights,
     @record_at(entry.at, outliner.widths.size),
@@ -174,16 +167,9 @@ fn largest_unit(weights: Weights) -> Int {
 
   var unit = 1_000_000_000_000_000_000
   for i, fraction in weights.fractions {
-    invariant is_power_of_ten(unit)
-      and every earlier in weights.fractions[..i] { earlier % unit == 0 }
-
     while fraction % unit != 0 {
       invariant is_power_of_ten(unit)
         and every earlier in weights.fractions[..i] { earlier % unit == 0 }
-
-      prove every earlier in weights.fractions[..i] { earlier % (unit / 10) == 0 } by {
-        tenth_divides(earlier, unit)
-      }
 
       unit /= 10
     }
@@ -216,8 +202,6 @@ pub fn PackedSheet.addresses(self) -> List<Address> {
   for number, page in @pages {
     spec earlier = @pages[..number].flat_map(each => each.entries)
 
-    invariant addresses == earlier.map(entry => entry.address())
-
     for i, entry in page.entries {
       invariant addresses == (earlier + page.entries[..i]).map(each => each.address())
 
@@ -235,13 +219,8 @@ pub fn PackedSheet.take_entries(edit self) -> List<List<Entry>> {
   claim every at: Address { @record_at(at) == (old self).record_at(at) }
 
   var taken = List<List<Entry>>()
-  for i, edit page in @pages {
-    invariant taken.flat_map(entries => entries) == (old @pages)[..i].flat_map(each => each.entries)
+  for edit page in @pages { taken.push(page.entries.take()) }
 
-    taken.push(page.entries.take())
-  }
-
-  prove every i, page in @pages { page.records == (old @pages)[i].records }
   taken
 }
 

@@ -131,8 +131,6 @@ pub simd fn arrange(edit entries: [Entry], run_size: Size, edit scratch: [Entry]
 
   slice_size = run_size * runs.ceil_div(min((runs - 1).isqrt() + 1, max_slices))
   for start in 0..entries.size by slice_size {
-    invariant is_permutation(entries, old entries)
-
     end = min(start + slice_size, entries.size)
     arrange(edit entries[start..end], run_size, edit scratch)
   }

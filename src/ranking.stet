@@ -69,12 +69,6 @@ pub fn rank_all(references: [Curve], samples: [Curve], count: Count) -> List<Lis
   }
 
   rankings = samples.map(sample => closest(references, sample, count))
-  prove every i, matches in rankings { are_closest(references, samples[i], matches) } by {
-    prove matches == closest(references, samples[i], count)
-    prove every curve in references {
-      distance(samples[i], curve) == apart(samples[i].areas, curve.areas)
-    }
-  }
 
   rankings
 }

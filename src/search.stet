@@ -163,9 +163,6 @@ pub fn Library.rank_all(self, samples: PackedSheet, count: Count) -> Rankings {
   })
 
   rankings = Rankings { length, batch_size, batches, turns }
-  prove every i, matches in rankings.batches {
-    @are_rankings(samples, batch_of(queries, i, batch_size), matches, length)
-  }
 
   prove every i, entry in samples.entries() {
     @is_ranking_for(samples, entry, rankings.matches_of(i), length)
@@ -202,7 +199,6 @@ pub proof fn is_the_plain_ranking(
       prove every i in 0..sample_curves.size {
         are_the_same(references, fast.matches_of(i), plain[i])
       } by {
-        prove samples.areas_at(samples.entries()[i].address()) == sample_curves[i].areas
         rankings_agree(references, reference_curves, sample_curves[i], fast.matches_of(i), plain[i])
       }
     }
@@ -245,7 +241,6 @@ pub proof fn own_curve_is_at_zero(references: PackedSheet, entry: Entry, matches
   claim matches[0].distance == 0
 
   prove distance_to(references, own, entry.address()) == 0
-  prove is_true(references, own, matches[0])
 }
 
 spec fn are_the_same(references: PackedSheet, fast: [Match], plain: [Match]) -> Bool {
@@ -291,16 +286,6 @@ simd fn Library.rank_batch(
       invariant matches.size == (done + i) * length
       invariant @are_rankings(samples, batch[..done + i], matches, length)
 
-      proof one_more_ranking(
-        self,
-        samples,
-        batch[..done + i],
-        group[i],
-        matches,
-        searches[i].best,
-        length,
-      )
-      prove batch[..done + i + 1] == batch[..done + i] + [group[i]]
       matches.extend(searches[i].best[..length])
     }
 
@@ -338,10 +323,6 @@ inline fn Library.search_side_by_side(
     }
 
     for i in 0..searches.size {
-      invariant every j, search in searches {
-        search.length == length and search.is_for(self, samples, group[j].entry)
-      }
-
       if not searches[i].is_done { searches[i].advance(self) }
     }
   }
@@ -358,11 +339,6 @@ fn in_search_order(samples: PackedSheet, tree: Partition) -> (List<Query>, List<
   unsorted = queries_for(samples, tree)
   var queries = copy unsorted, ends = List.filled(tree.cell_count(), Size(0))
   counting.sort_into(unsorted, edit queries, edit ends, i => unsorted[i].home)
-  prove every query in queries {
-    query.sample < unsorted.size and query == unsorted[query.sample]
-  }
-
-  prove every i in 0..unsorted.size { queries.has(unsorted[i]) }
 
   var turns = List.filled(queries.size, Size(0))
   for turn, query in queries {
@@ -405,6 +381,7 @@ fn queries_for(samples: PackedSheet, tree: Partition) -> List<Query> {
 //   except the `candidates`, which are waiting to be measured.
 // - `best` has the closest so far, and a reference has to beat `last_place` to join them.
 // - `is_last_ring` says that nothing outside `ring` could do that.
+// - For proofs, `sample` has the numbers that are in `sample_areas`.
 type Search {
   length: Size,
   sample_areas: List<Lanes>,
@@ -446,9 +423,6 @@ simd fn Search.start(edit self, library: Library, query: Query, record: Record) 
   @horizon = guess_horizon(library.index, query, wanted)
   @open_blocks(library.index, Ring { inner: 0, outer: @horizon })
   @ring = Ring { inner: 0, outer: min(guess_radius(@gaps, wanted), @horizon) }
-  prove if library.can_rank(record, query.entry.outline, @length) { @is_on_track(library) } by {
-    starts_on_track(self, library, record)
-  }
 
   @gather(library)
 }
@@ -500,10 +474,8 @@ simd fn Search.advance(edit self, library: Library) {
     }
   }
 
-  spec trimmed = self
   needed = library.outliner.reach(@last_place.distance)
   if needed <= @ring.outer { (@ring.outer, @is_last_ring) = (needed, true) }
-  prove if was_right { @is_on_track(library) } by { narrowing_keeps_track(trimmed, self, library) }
 
   if is_ring_done {
     if @is_last_ring {
@@ -556,13 +528,7 @@ simd fn Search.open_blocks(edit self, index: Index, ring: Ring) {
 
   sample = in_every_lane(@outline)
   index.find_blocks(sample, ring, edit @blocks)
-  for i in @gaps.size..@blocks.size {
-    invariant if are_gaps(index, @outline, old @blocks, old @gaps) {
-      are_gaps(index, @outline, @blocks[..i], @gaps)
-    }
-
-    @gaps.push(index.block(@blocks[i]).gaps(sample))
-  }
+  for i in @gaps.size..@blocks.size { @gaps.push(index.block(@blocks[i]).gaps(sample)) }
 }
 
 // After this many blocks their candidates are measured, which may narrow the ring for the rest.
@@ -604,7 +570,6 @@ inline fn Search.find_hits(
 
   var count: Size = 0
   for i in @gathered..end {
-    invariant count <= blocks_per_step and every hit in hits[..count] { hit.bits != 0 }
     invariant if are_gaps(index, @outline, @blocks, @gaps) and @gathered <= end {
       @are_hits(index, hits[..count], i)
     }
@@ -613,7 +578,6 @@ inline fn Search.find_hits(
     hit = Hit { block: @blocks[i], bits: @ring.lanes_in(@gaps[i]) }
     hits[count] = hit
     count += Int(hit.bits != 0)
-    prove hits[..count] == if hit.bits != 0 { earlier + [hit] } else { earlier }
     prove if are_gaps(index, @outline, @blocks, @gaps) {
       @are_hits(index, hits[..count], i + 1)
     } by {
@@ -663,9 +627,7 @@ inline fn Search.measure(edit self, library: Library) {
 
   var kept: Size = 0
   for i in 0..@candidates.size {
-    invariant kept <= i
-      and @candidates.size == old @candidates.size
-      and @candidates[i..] == (old @candidates)[i..]
+    // The first `kept` are the winners among the candidates that have been measured.
     invariant if was_right {
       (old self).are_winners(library, @candidates[..kept], (old @candidates)[..i])
     }
@@ -688,7 +650,6 @@ inline fn Search.measure(edit self, library: Library) {
 
     @candidates[kept] = found
     kept += Int(is_before(found, @last_place))
-    prove @candidates[..kept] == if beats(found, @last_place) { winners + [found] } else { winners }
     prove if was_right {
       (old self).are_winners(library, @candidates[..kept], (old @candidates)[..i + 1])
     } by {

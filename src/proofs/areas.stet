@@ -17,7 +17,6 @@ proof fn lane_is_exact(record: Record, widths: Widths, run: Int, k: Int, weight:
 
   if widths.suit(record) {
     width = padded(widths.numbers, lanes * run + k)
-    prove total * width <= widths.max_quick_total * width <= floats.max_dividend
     floats.share_is_exact(weight, total, widths.runs[run][k], width)
   }
 }
@@ -58,12 +57,7 @@ proof fn lanes_cover_the_gaps(a: [Int], b: [Int], runs: Int) {
   require runs >= 0
   claim all_lanes(a, b, runs) == gaps_before(a, b, lanes * runs)
 
-  if runs > 0 {
-    lanes_cover_the_gaps(a, b, runs - 1)
-    prove all_lanes(a, b, runs) == gaps_before(a, b, lanes * runs) by {
-      unfold gaps_before(a, b, lanes * runs) 8
-    }
-  }
+  if runs > 0 { lanes_cover_the_gaps(a, b, runs - 1) }
 }
 
 proof fn gaps_add_up(a: [Int], b: [Int], end: Int) {
@@ -99,7 +93,6 @@ proof fn gaps_are_added(
   lanes_add_up(a, b, run + 1)
   prove every k in 0..lanes { is_whole(after[k], lane_sum(a, b, k, run + 1)) } by {
     sieve = lanes * run + k
-    prove lane_sum(a, b, k, run + 1) <= max_span by { cases k }
     floats.gap_is_exact(own[k], other[k], padded(a, sieve), padded(b, sieve))
     floats.sum_is_exact(
       before[k],
@@ -122,8 +115,6 @@ proof fn lanes_are_added(sums: Lanes, a: [Int], b: [Int], runs: Int) {
   floats.sum_is_exact(sums[1], sums[5], n[1], n[5])
   floats.sum_is_exact(sums[2], sums[6], n[2], n[6])
   floats.sum_is_exact(sums[3], sums[7], n[3], n[7])
-  floats.sum_is_exact(s, u, n[0] + n[4], n[2] + n[6])
   floats.sum_is_exact(t, v, n[1] + n[5], n[3] + n[7])
-  floats.sum_is_exact(s + u, t + v, n[0] + n[4] + n[2] + n[6], n[1] + n[5] + n[3] + n[7])
   floats.converts_exactly((s + u) + (t + v), apart(a, b))
 }

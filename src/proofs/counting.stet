@@ -20,9 +20,6 @@ proof fn one_more_key(keys: [Int], key: Int) {
 proof fn is_in_its_run(keys: [Int], i: Int) {
   require 0 <= i < keys.size
   claim below(keys, keys[i]) + keys[..i].count_of(keys[i]) < below(keys, keys[i] + 1)
-
-  one_more_key(keys, keys[i])
-  prove keys == keys[..i] + [keys[i]] + keys[i + 1..]
 }
 
 proof fn places_differ(keys: [Int], i: Int, j: Int) {
@@ -30,12 +27,7 @@ proof fn places_differ(keys: [Int], i: Int, j: Int) {
   claim place(keys, i) != place(keys, j)
 
   is_in_its_run(keys, i)
-  is_in_its_run(keys, j)
-  if keys[i] == keys[j] {
-    prove keys[..j] == keys[..i] + [keys[i]] + keys[i + 1..j]
-  } else {
-    prove below(keys, min(keys[i], keys[j]) + 1) <= below(keys, max(keys[i], keys[j]))
-  }
+  if keys[i] == keys[j] { prove keys[..j] == keys[..i] + [keys[i]] + keys[i + 1..j] }
 }
 
 proof fn none_is_lost<T: Exact>(keys: [Int], items: [T], sorted: [T]) {
@@ -74,7 +66,5 @@ proof fn moves_keep_items<T: Exact>(places: [Int], items: [T], moved: [T]) {
       items[..last],
       moved.without(gone),
     )
-    prove is_permutation(moved, moved.without(gone) + [moved[gone]])
-    prove identical(items, items[..last] + [items[last]])
   }
 }

@@ -10,7 +10,6 @@ proof fn product_is_close(a: Int, b: Int, product: Int) {
   claim F64(a).mul_add(F64(b), -F64(product)).abs() <= 0.1
 
   prove (F64(a) * F64(b) - F64(product)).abs() <= 0.13
-  prove 0.0 <= F64(product) <= 2.82e14
 }
 
 proof fn quotient_compares(dividend: F64, divisor: F64, whole: F64) {
@@ -25,9 +24,6 @@ proof fn floor_between(float: F64, whole: Int) {
   require 0 <= whole <= max_span, F64(whole) <= float < F64(whole + 1)
   claim is_whole(float.floor(), whole)
 
-  prove 0.0 <= float <= 1e9
-  prove float.to_int_clamped() == whole
-  prove float.floor().to_int() == float.to_int()
   prove float.floor().to_int_clamped() == whole
   prove float.floor() == F64(float.floor().to_int_clamped())
 }

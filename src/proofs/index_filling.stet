@@ -19,14 +19,6 @@ spec fn has_address(block: [u16], lane: Int, entry: Entry) -> Bool {
     and block[addresses_at + 3 * lane + 2] == entry.page
 }
 
-proof fn reads_back(block: [u16], lane: Int, entry: Entry) {
-  require has_address(block, lane, entry), entry.at == spare or has_outline(block, lane, entry)
-  claim entry_in(block, lane) == if entry.at == spare { none } else { some(entry) }
-
-  parts = addresses_at + 3 * lane
-  prove u32(block[parts]) | (u32(block[parts + 1]) << 16) == entry.at
-}
-
 proof fn one_more_box(before: Boxes, after: Boxes, blocks: [List<u16>], block: [u16], rows: Rows) {
   require are_boxed(before, blocks), after.is_around(blocks.size, rows, rows)
   require every d in 0..dimensions {
@@ -43,13 +35,6 @@ proof fn one_more_box(before: Boxes, after: Boxes, blocks: [List<u16>], block: [
   }
 
   claim are_boxed(after, blocks + [block])
-
-  prove every d in 0..dimensions {
-    after.lows[d][blocks.size] <= rows[d][0] <= after.highs[d][blocks.size]
-  }
-
-  prove after.holds(blocks.size, block)
-  prove every k, earlier in blocks { after.is_box(k) and after.holds(k, earlier) }
 }
 
 spec fn times_among(blocks: [List<u16>], entry: Entry) -> Int {
@@ -110,32 +95,6 @@ spec fn are_filled(shelves: [Shelf], numbers: [u16], first: Int, entries: [Entry
   }
 }
 
-proof fn only_references_count(
-  shelves: [Shelf],
-  numbers: [u16],
-  first: Int,
-  a: [Entry],
-  b: [Entry],
-) {
-  require are_filled(shelves, numbers, first, a), have_same_references(a, b)
-  claim are_filled(shelves, numbers, first, b)
-}
-
-// `part` is in `whole`, from block `skipped` on.
-proof fn shelf_stays_in(shelf: Shelf, part: [u16], whole: [u16], first: Int, skipped: Int) {
-  require skipped >= 0, skipped * block_size + part.size <= whole.size
-  require whole[skipped * block_size..skipped * block_size + part.size] == part
-  require shelf.is_in(part, first + skipped)
-  claim shelf.is_in(whole, first)
-
-  prove every k, block in shelf.blocks {
-    block_at(whole, shelf.first_block - first + k) == block
-  } by {
-    prove block.size == block_size
-      and block_at(part, shelf.first_block - first - skipped + k) == block
-  }
-}
-
 proof fn spare_room_is_ignored(
   shelves: [Shelf],
   numbers: [u16],
@@ -145,10 +104,6 @@ proof fn spare_room_is_ignored(
 ) {
   require 0 <= used <= numbers.size, are_filled(shelves, numbers[..used], first, entries)
   claim are_filled(shelves, numbers, first, entries)
-
-  prove every shelf in shelves { shelf.is_in(numbers, first) } by {
-    shelf_stays_in(shelf, numbers[..used], numbers, first, 0)
-  }
 }
 
 proof fn fillings_join(
@@ -163,15 +118,6 @@ proof fn fillings_join(
   require numbers.size % block_size == 0, are_filled(shelves, numbers, first, entries)
   require are_filled(more_shelves, more_numbers, first + numbers.size / block_size, more_entries)
   claim are_filled(shelves + more_shelves, numbers + more_numbers, first, entries + more_entries)
-
-  all = numbers + more_numbers
-  prove every shelf in shelves { shelf.is_in(all, first) } by {
-    shelf_stays_in(shelf, numbers, all, first, 0)
-  }
-
-  prove every shelf in more_shelves { shelf.is_in(all, first) } by {
-    shelf_stays_in(shelf, more_numbers, all, first, numbers.size / block_size)
-  }
 }
 
 proof fn jobs_join(
@@ -217,7 +163,5 @@ proof fn jobs_join(
       sorted.members(from, to),
     )
     members_join(sorted, from, to)
-    prove by_job[..jobs].flat_map(shelves => shelves) == earlier + by_job[last]
-    prove numbers[..starts[jobs]] == numbers[..starts[last]] + numbers[starts[last]..starts[jobs]]
   }
 }

@@ -134,11 +134,7 @@ spec fn Boxes.is_near(self, lane: Int, outline: Outline, radius: Int) -> Bool {
 
 proof fn outer_box_is_nearer(outer: Boxes, lane: Int, inner: Boxes, outline: Outline, radius: Int) {
   require outer.is_around(lane, inner.lows, inner.highs), not outer.is_near(lane, outline, radius)
-  claim every k in 0..lanes { not inner.is_near(k, outline, radius) } by {
-    prove every d in 0..dimensions {
-      outer.gap_in(lane, outline, d) <= inner.gap_in(k, outline, d)
-    }
-  }
+  claim every k in 0..lanes { not inner.is_near(k, outline, radius) }
 }
 
 proof fn shelf_is_passed_over(index: Index, outline: Outline, ring: Ring, number: Int) {
@@ -147,14 +143,6 @@ proof fn shelf_is_passed_over(index: Index, outline: Outline, ring: Ring, number
   claim index.found_on(number, outline, ring).size == 0
 
   shelf = index.shelves[number]
-  prove index.shelves.map(each => each.boxes)[number] == shelf.boxes
-  outer_box_is_nearer(
-    index.groups[number / lanes],
-    number % lanes,
-    shelf.boxes,
-    outline,
-    ring.outer,
-  )
   blocks_are_passed_over(shelf, outline, ring, 0, lanes)
 }
 
@@ -218,12 +206,7 @@ proof fn box_is_no_farther(
   require boxes.holds(lane, block), times_in(block, entry, end) > 0
   claim boxes.gap_to(lane, outline) <= outlines.gap(outline, entry.outline)
 
-  if entry_in(block, end - 1) == entry {
-    prove boxes.contains(lane, entry.outline)
-    prove every d in 0..dimensions {
-      boxes.gap_in(lane, outline, d) <= (Int(outline[d]) - entry.outline[d]).abs()
-    }
-  } else {
+  if entry_in(block, end - 1) == entry {} else {
     box_is_no_farther(boxes, lane, block, outline, entry, end - 1)
   }
 }
@@ -268,7 +251,6 @@ proof fn shelves_miss_nothing(index: Index, outline: Outline, radius: u16, entry
   if end > 0 {
     shelves_miss_nothing(index, outline, radius, entry, end - 1)
     shelf_misses_nothing(index, index.shelves[end - 1], outline, radius, entry, lanes)
-    prove index.shelves[end - 1].blocks.size <= lanes
   }
 }
 

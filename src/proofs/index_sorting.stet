@@ -38,9 +38,6 @@ proof fn one_more_batch(
     unsorted + more,
     cells,
   )
-
-  prove entries_of(batches + [batch]) == entries_of(batches) + batch.entries
-  prove every earlier in batches { earlier.is_in(sorted + batch.entries) }
 }
 
 proof fn pages_join(
@@ -61,14 +58,7 @@ proof fn pages_join(
     batch.starts.size == cells + 1 and batch.page < sorted.size and batch.is_in(sorted[batch.page])
   }
 
-  if end > 0 {
-    pages_join(by_page, sorted, unsorted, cells, end - 1)
-    earlier = by_page[..end - 1].flat_map(batches => batches)
-    prove all == earlier + by_page[end - 1]
-    prove entries_of(all) == entries_of(earlier) + entries_of(by_page[end - 1])
-    prove unsorted[..end].flat_map(page => page)
-      == unsorted[..end - 1].flat_map(page => page) + unsorted[end - 1]
-  }
+  if end > 0 { pages_join(by_page, sorted, unsorted, cells, end - 1) }
 }
 
 spec fn Batch.in_cell(self, cell: Int) -> [Entry] {
@@ -108,10 +98,7 @@ proof fn one_more_cell(batches: [Batch], cell: Int, entry: Entry) {
     == times_before(batches, cell, entry)
       + batches.flat_map(batch => batch.in_cell(cell)).count_of(entry)
 
-  if batches.last() is some(last) {
-    one_more_cell(batches[..batches.size - 1], cell, entry)
-    prove last.before_cell(cell + 1) == last.before_cell(cell) + last.in_cell(cell)
-  }
+  if batches.last() is some(last) { one_more_cell(batches[..batches.size - 1], cell, entry) }
 }
 
 proof fn cells_add_up(sorted: Sorted, cell: Int, entry: Entry) {
@@ -130,7 +117,6 @@ proof fn last_cell_ends_each_batch(batches: [Batch], cells: Int, entry: Entry) {
 
   if batches.last() is some(last) {
     last_cell_ends_each_batch(batches[..batches.size - 1], cells, entry)
-    prove last.before_cell(cells) == last.entries
   }
 }
 
@@ -143,6 +129,5 @@ proof fn cells_have_every_entry(sorted: Sorted, entries: [Entry]) {
   } by {
     cells_add_up(sorted, sorted.cells, entry)
     last_cell_ends_each_batch(sorted.batches, sorted.cells, entry)
-    permutation_count_of(entries_of(sorted.batches), entries, entry)
   }
 }

@@ -84,13 +84,6 @@ proof fn products_are_near(a: F64, x: F64, b: F64, y: F64) {
   claim (a * b - x * y).abs() <= 1.4e-7 * (x * y) + 1e-10
 }
 
-proof fn padding_adds_nothing(value: F32, factor: F32, unit: Int, scale: F64) {
-  require 0.0 <= value <= 2e19, is_factor(factor, 0, unit), 1e-10 <= scale <= 3e12
-  claim is_term(value, factor, scale, 0)
-
-  prove 0.0 <= F64(factor) <= 2e-40
-}
-
 proof fn error_grows(a: F64, x: F64, b: F64, y: F64, sum: F64, part: F64, slack: F64) {
   require 0.0 <= x <= 3e17, 0.0 <= y <= 3e17, 0.0 <= a <= 1e43, 0.0 <= b <= 1e43, 0.0 <= sum <= 1e44
   require 0.0 <= part <= 0.027, 0.0 <= slack <= 1e7
@@ -201,11 +194,6 @@ proof fn division_is_near(top: F64, exact: F64, bottom: F64, drift: F64) {
   require (top - exact).abs() <= drift * 4.3e-8 * exact + drift * 4e-9
   require (bottom - 1.0).abs() <= drift * 4.9e-8
   claim (top / bottom - exact).abs() <= drift * 1e-7 * exact + drift * 5e-9
-
-  part = drift * 4.9e-8
-  prove (top / bottom - exact / bottom).abs()
-    <= 1.06 * (top - exact).abs() + 1e-14 * exact + 1e-14 * top + 1e-20
-  prove (exact / bottom - exact).abs() <= (1.06 * part + 1e-12) * exact + 1e-20
 }
 
 // The area in millionths of a phi, from its sum and the total's.
@@ -259,13 +247,6 @@ proof fn total_is_near(total: F64, whole: Int, full: Int, steps: Int, drift: Int
   require full - drift <= whole <= full, 0.0 <= total <= 1e43
   require (total - F64(whole)).abs() <= F64(steps) * 1e-7 * F64(whole) + F64(steps) * 8.0
   claim (total / F64(full) - 1.0).abs() <= F64(drift) * 4.9e-8
-
-  prove F64(steps) <= 0.4201 * F64(drift)
-  prove F64(whole) <= F64(full)
-  prove (total - F64(whole)).abs() <= F64(drift) * 4.3e-8 * F64(full) + F64(drift) * 3.4
-  prove (F64(whole) - F64(full)).abs() <= F64(drift) * 1.01
-  prove F64(drift) * 4.5 <= F64(drift) * 4.3e-9 * F64(full)
-  prove (total - F64(full)).abs() <= F64(drift) * 4.8e-8 * F64(full)
 }
 
 // Brings a bound in floats back to whole numbers.
@@ -278,12 +259,7 @@ proof fn drift_is_enough(high: Int, low: Int, width: Int, drift: Int) {
   claim drift_scale * (high - low) <= width * drift
   claim if width > 0 { drift_scale * (high - low) < width * drift }
 
-  if width == 0 {
-    prove F64(high) - F64(low) <= 0.5
-  } else {
-    prove F64(drift) * 1e-8 <= F64(drift) * 1.01e-8 * F64(width)
-    prove F64(high) - F64(low) <= F64(width * drift) * 1.4e-7
-  }
+  if width == 0 {} else { prove F64(high) - F64(low) <= F64(width * drift) * 1.4e-7 }
 }
 
 proof fn rounded_area_is_close(

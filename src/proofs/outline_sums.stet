@@ -43,13 +43,6 @@ spec fn are_factors(sums: Sums, widths: [Span], fraction: Int) -> Bool {
   }
 }
 
-proof fn zeros_are_factors(widths: [Span], fraction: Int) {
-  require widths.sum() <= max_span, fraction > widths.size
-  claim are_factors([F32(0); 8], widths, fraction)
-
-  factor_is_near(0, unit_of(widths))
-}
-
 proof fn factors_are_right(sums: Sums, widths: [Span], fraction: Int) {
   require widths.sum() <= max_span,
     0 <= fraction <= widths.size,
@@ -61,7 +54,6 @@ proof fn factors_are_right(sums: Sums, widths: [Span], fraction: Int) {
 
   claim are_factors(sums, widths, fraction)
 
-  factor_is_near(0, unit_of(widths))
   prove every d in 0..dimensions {
     is_factor(sums[d], width_below(widths, fraction, d), unit_of(widths))
   } by {
@@ -127,17 +119,7 @@ proof fn parts_add_up(widths: [Span], fractions: [Nanograms], k: Int, fours: Int
       + exact_part(widths, fractions, 2, k, fours)
       + exact_part(widths, fractions, 3, k, fours)
 
-  if fours > 0 {
-    parts_add_up(widths, fractions, k, fours - 1)
-    prove exact_sum(widths, fractions, k, 4 * fours)
-        == exact_sum(widths, fractions, k, 4 * fours - 4)
-          + exact_term(widths, fractions, 4 * fours - 4, k)
-          + exact_term(widths, fractions, 4 * fours - 3, k)
-          + exact_term(widths, fractions, 4 * fours - 2, k)
-          + exact_term(widths, fractions, 4 * fours - 1, k) by {
-      unfold exact_sum(widths, fractions, k, 4 * fours) 4
-    }
-  }
+  if fours > 0 { parts_add_up(widths, fractions, k, fours - 1) }
 }
 
 proof fn part_is_near(
@@ -164,7 +146,6 @@ proof fn part_is_near(
     2.0,
   )
 
-  scale_is_in_range(outliner.unit, fractions.sum())
   if fours > 0 {
     part_is_near(outliner, values, fractions, j, k, fours - 1)
     (widths, i, factor) = (outliner.widths, 4 * (fours - 1) + j, outliner.factors[fours - 1][j][k])
@@ -174,8 +155,6 @@ proof fn part_is_near(
     prove is_factor(factor, exact_factor(widths, i, k), outliner.unit)
     if i < fractions.size {
       term_is_near(fractions[i], fractions.sum(), factor, exact_factor(widths, i, k), outliner.unit)
-    } else {
-      padding_adds_nothing(values[i], factor, outliner.unit, scale)
     }
 
     term_is_added(
@@ -188,12 +167,6 @@ proof fn part_is_near(
       fours + 3,
     )
   }
-}
-
-proof fn scale_is_in_range(unit: Int, total: Int) {
-  require 1 <= unit <= 2000, 1 <= total <= Int.max_value()
-  claim 1e-10 <= scale_for(unit, total) <= 3e12
-  claim is_near(0.0, scale_for(unit, total), 0, 4, 2.0)
 }
 
 proof fn sum_is_near(outliner: Outliner, values: [F32], fractions: [Nanograms], k: Int) {
@@ -236,15 +209,7 @@ proof fn terms_are_rounded_down(widths: [Span], fractions: [Nanograms], k: Int, 
     <= fine * weighted(widths, fractions, k, end)
     <= fractions.sum() * (sum + end)
 
-  if end > 0 {
-    terms_are_rounded_down(widths, fractions, k, end - 1)
-    if end <= fractions.size {
-      term = exact_term(widths, fractions, end - 1, k)
-      prove fractions.sum() * term
-        <= fractions[end - 1] * (exact_factor(widths, end - 1, k) * fine)
-        <= fractions.sum() * (term + 1)
-    }
-  }
+  if end > 0 { terms_are_rounded_down(widths, fractions, k, end - 1) }
 }
 
 proof fn total_is_weighted(widths: [Span], fractions: [Nanograms], end: Int) {
@@ -277,8 +242,6 @@ proof fn curve_is_weighted(widths: [Span], fractions: [Nanograms], d: Int, end: 
       (fractions[..end].sum(), widths[end - 1], curves.areas_of(widths, fractions)[end - 1])
     prove coarser == fractions[..end - 1].sum() + fractions[end - 1] and 0 <= coarser <= total
     prove area == coarser * width / total
-    prove total * area <= coarser * width <= total * (area + 1) and coarser * width <= total * width
-    prove 0 <= area <= width
     earlier = weighted(widths, fractions, d, end - 1)
       - fractions[..end - 1].sum() * width_below(widths, end - 1, d)
     prove so_far
@@ -316,12 +279,10 @@ proof fn exact_sums_are_right(widths: [Span], fractions: [Nanograms], d: Int, en
   terms_are_rounded_down(widths, fractions, total_lane, end)
   total_is_weighted(widths, fractions, end)
   (total, whole) = (fractions.sum(), exact_sum(widths, fractions, total_lane, end))
-  prove total * whole <= total * (unit_of(widths) * fine) <= total * (whole + end)
   terms_are_rounded_down(widths, fractions, d, end)
   curve_is_weighted(widths, fractions, d, widths.size)
   pan_adds_no_area(widths, fractions, d, end)
   prove total * (curve * fine) <= total * (exact + end)
-  prove total * exact <= total * ((curve + sieves) * fine)
   prove total * exact <= total * (in_dimension(widths, d) * fine)
 }
 
@@ -345,7 +306,6 @@ proof fn dimension_is_close(
   exact_sums_are_right(widths, fractions, d, values.size)
   sum_is_near(outliner, values, fractions, d)
   sum_is_near(outliner, values, fractions, total_lane)
-  scale_is_in_range(unit, fractions.sum())
   (exact, whole) = (
     exact_sum(widths, fractions, d, values.size),
     exact_sum(widths, fractions, total_lane, values.size),

@@ -58,14 +58,7 @@ proof fn gaps_cancel(a: [Int], b: [Int], end: Int) {
       + net_gap(a, b, 4, end)
     <= range_list(0, end).sum(i => (a[i] - b[i]).abs())
 
-  if end > 0 {
-    gaps_cancel(a, b, end - 1)
-    prove every d in 0..dimensions {
-      net_gap(a, b, d, end)
-        <= net_gap(a, b, d, end - 1)
-          + if dimension_of(end - 1, a.size) == d { (a[end - 1] - b[end - 1]).abs() } else { 0 }
-    }
-  }
+  if end > 0 { gaps_cancel(a, b, end - 1) }
 }
 
 proof fn one_gap(widths: [Span], a: Outline, b: Outline, own: [Int], other: [Int], d: Int) {

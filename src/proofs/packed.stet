@@ -7,13 +7,6 @@ spec fn is_power_of_ten(number: Int) -> Bool {
   number == 1 or (number >= 10 and number % 10 == 0 and is_power_of_ten(number / 10))
 }
 
-proof fn tenth_divides(number: Int, unit: Int) {
-  require number >= 0, unit >= 10, unit % 10 == 0, number % unit == 0
-  claim number % (unit / 10) == 0
-
-  prove number == (unit / 10) * (10 * (number / unit))
-}
-
 // Whether a record's bytes start with the running totals of the first `count` fractions.
 spec fn has_weights(bytes: [u8], size: Int, fractions: [Nanograms], unit: Int, count: Int) -> Bool {
   opaque
@@ -26,11 +19,6 @@ spec fn has_weights(bytes: [u8], size: Int, fractions: [Nanograms], unit: Int, c
     }
 }
 
-proof fn weight_stays(bytes: [u8], more: [u8], at: Int, size: Int) {
-  require bytes.is_prefix_of(more), 0 <= at, at + size <= bytes.size
-  claim weight_in(more, at, size) == weight_in(bytes, at, size)
-}
-
 proof fn weights_stay(
   bytes: [u8],
   more: [u8],
@@ -41,28 +29,6 @@ proof fn weights_stay(
 ) {
   require bytes.is_prefix_of(more), has_weights(bytes, size, fractions, unit, count)
   claim has_weights(more, size, fractions, unit, count)
-
-  prove every i in 0..count {
-    weight_in(more, 1 + size * i, size) == weight_in(bytes, 1 + size * i, size)
-  } by {
-    weight_stays(bytes, more, 1 + size * i, size)
-  }
-}
-
-proof fn one_more_weight(
-  bytes: [u8],
-  more: [u8],
-  size: Int,
-  fractions: [Nanograms],
-  unit: Int,
-  count: Int,
-) {
-  require bytes.is_prefix_of(more), has_weights(bytes, size, fractions, unit, count)
-  require 0 <= count < fractions.size, more.size >= 1 + size * count + size
-  require weight_in(more, 1 + size * count, size) * unit == fractions[..count + 1].sum()
-  claim has_weights(more, size, fractions, unit, count + 1)
-
-  weights_stay(bytes, more, size, fractions, unit, count)
 }
 
 // Whether all its weights are inside its page, so that what's added later can't change them.
@@ -96,16 +62,10 @@ proof fn keeps_its_proportions(
 
   (fractions, total) = (weights.fractions, record.weight(widths.size))
   weights_stay(bytes, record.bytes, size, fractions, unit, widths.size + 1)
-  prove every i in 0..fractions.size { record.weight(i) * unit == fractions[..i + 1].sum() } by {
-    prove record.weight(i) == weight_in(record.bytes, 1 + size * i, size)
-  }
+  prove every i in 0..fractions.size { record.weight(i) * unit == fractions[..i + 1].sum() }
 
-  prove total * unit == fractions.sum() and total > 0
-  prove every i in 0..widths.size { 0 <= record.weight(i) <= total } by {
-    prove 0 <= record.weight(i) * unit <= total * unit
-  }
+  prove every i in 0..widths.size { 0 <= record.weight(i) <= total }
 
-  prove record.has_shares()
   prove every i in 0..widths.size {
     record.areas(widths)[i] == curves.areas_of(widths, fractions)[i]
   } by {
@@ -118,13 +78,7 @@ proof fn record_stays(record: Record, longer: Record, widths: [Span], weights: W
   require record.bytes.is_prefix_of(longer.bytes), record.has_curve_of(widths, weights)
   claim longer.has_curve_of(widths, weights)
 
-  size = Int(record.bytes[0] & 0xf)
-  prove every i in 0..widths.size + 1 { longer.weight(i) == record.weight(i) } by {
-    weight_stays(record.bytes, longer.bytes, 1 + size * i, size)
-  }
-
-  prove longer.has_shares()
-  prove longer.areas(widths) == record.areas(widths)
+  prove every i in 0..widths.size + 1 { longer.weight(i) == record.weight(i) }
 }
 
 spec fn Page.record_at(self, at: u32, sieves: Size) -> Record {
@@ -192,7 +146,6 @@ proof fn page_grows(pages: [Page], open: Page, grown: Page, widths: [Span], spec
     is_packed(pages, grown, entry, widths, specimens[i].weights)
       and (entry.page < open.number or (entry.page == open.number and entry.at < open.records.size))
   } by {
-    prove is_packed(pages, open, entry, widths, specimens[i].weights)
     if entry.page >= pages.size {
       entry_stays(open, grown, entry, widths, specimens[i].weights)
     }
@@ -216,11 +169,6 @@ proof fn page_is_turned(
   claim are_packed(pages + [finished], next, widths, specimens)
 
   page_grows(pages, open, finished, widths, specimens)
-  entries = pages.flat_map(page => page.entries) + open.entries
-  prove (pages + [finished]).flat_map(page => page.entries) + next.entries == entries
-  prove every i, entry in entries {
-    is_packed(pages + [finished], next, entry, widths, specimens[i].weights)
-  }
 }
 
 proof fn one_more_is_packed(
@@ -243,13 +191,6 @@ proof fn one_more_is_packed(
   claim are_packed(pages, grown, widths, specimens + [specimen])
 
   page_grows(pages, open, grown, widths, specimens)
-  earlier = pages.flat_map(page => page.entries) + open.entries
-  prove added.page == open.number and open.number == pages.size
-  prove pages.flat_map(page => page.entries) + grown.entries == earlier + [added]
-  prove every entry in earlier { entry.address() < added.address() }
-  prove every i, entry in earlier + [added] {
-    is_packed(pages, grown, entry, widths, (specimens + [specimen])[i].weights)
-  }
 }
 
 spec fn PackedSheet.has_specimens(self, specimens: [Specimen]) -> Bool {
@@ -264,17 +205,10 @@ proof fn all_are_packed(sheet: PackedSheet, pages: [Page], last: Page, specimens
   claim sheet.is_sound() and sheet.has_specimens(specimens)
 
   (entries, widths) = (sheet.entries(), sheet.stack.widths())
-  prove entries == pages.flat_map(page => page.entries) + last.entries
-    and entries.size == specimens.size
   prove every i, entry in entries {
     sheet.is_right(entry)
       and sheet.areas_at(entry.address()) == curves.areas_of(widths, specimens[i].weights.fractions)
   } by {
     prove is_packed(pages, last, entry, widths, specimens[i].weights)
-    prove entry.page < sheet.pages.size
-      and sheet.pages[entry.page].has(entry, widths, specimens[i].weights)
-    prove entry.address() >> 32 == entry.page and entry.address() & 0xffff_ffff == entry.at
-    prove sheet.record_at(entry.address())
-      == sheet.pages[entry.page].record_at(entry.at, widths.size)
   }
 }

@@ -50,20 +50,9 @@ proof fn lowest_bit_is_first(tree: Index, hit: Hit, rest: Hit, lane: Int, end: I
 
   if end == lane + 1 {
     no_bits_no_entries(tree, hit, lane)
-    no_bits_no_entries(tree, rest, end)
   } else {
     lowest_bit_is_first(tree, hit, rest, lane, end - 1)
   }
-}
-
-proof fn lowest_bit_is_cleared(bits: u32, lane: Int, rest: u32) {
-  require bits != 0, lane == bits.trailing_zeros(), rest == bits & (bits -% 1)
-  claim 0 <= lane < lanes and has_bit(bits, lane)
-  claim every k in 0..32 {
-    if k < lane { not has_bit(bits, k) }
-  }
-
-  claim every k in 0..32 { has_bit(rest, k) == (k != lane and has_bit(bits, k)) }
 }
 
 proof fn first_lane_is_taken(tree: Index, hits: [Hit], lane: Int, rest: u32) {
@@ -75,7 +64,6 @@ proof fn first_lane_is_taken(tree: Index, hits: [Hit], lane: Int, rest: u32) {
     == entry_as_list(tree, left.block, lane)
       + entries_hit(tree, if rest == 0 { hits[1..] } else { [left] + hits[1..] })
 
-  lowest_bit_is_cleared(hits[0].bits, lane, rest)
   lowest_bit_is_first(tree, hits[0], left, lane, lanes)
   prove hits == [hits[0]] + hits[1..]
   prove entries_hit(tree, hits) == entries_of(tree, hits[0], lanes) + entries_hit(tree, hits[1..])

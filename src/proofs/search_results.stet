@@ -40,38 +40,6 @@ spec fn Library.are_rankings(
   }
 }
 
-proof fn one_more_ranking(
-  library: Library,
-  samples: PackedSheet,
-  batch: [Query],
-  query: Query,
-  matches: [Match],
-  best: [Match],
-  length: Int,
-) {
-  require matches.size == batch.size * length,
-    length >= 1,
-    library.are_rankings(samples, batch, matches, length)
-  require library.is_ranking_for(samples, query.entry, best, length)
-  claim if best.size >= length {
-    library.are_rankings(samples, batch + [query], matches + best[..length], length)
-  }
-
-  if best.size >= length {
-    all = matches + best[..length]
-    prove every i in 0..batch.size {
-      nth_ranking(all, i, length) == nth_ranking(matches, i, length)
-    } by {
-      prove 0 <= i * length and i * length + length <= batch.size * length
-    }
-
-    prove nth_ranking(all, batch.size, length) == best[..length]
-    prove if library.references.is_sound() and samples.is_right(query.entry) {
-      best[..length] == best
-    }
-  }
-}
-
 spec fn batch_of(queries: [Query], number: Int, size: Int) -> [Query] {
   (from, to) = (number * size, min((number + 1) * size, queries.size))
   if 0 <= from <= to { queries[from..to] } else { [] }
@@ -103,13 +71,6 @@ proof fn turn_has_its_ranking(
     rankings.matches_of(sample),
     rankings.length,
   )
-
-  (turn, size) = (rankings.turns[sample], rankings.batch_size)
-  (number, place) = (turn / size, turn % size)
-  prove 0 <= number < rankings.batches.size and number * size + place == turn
-  batch = batch_of(queries, number, size)
-  prove place < batch.size and batch[place] == queries[turn]
-  prove library.are_rankings(samples, batch, rankings.batches[number], rankings.length)
 }
 
 // The plain matches, with addresses in place of positions, are a ranking too.
@@ -127,17 +88,10 @@ proof fn rankings_agree(
 
   entries = references.entries()
   references_are_in_order(references)
-  prove every i, entry in entries {
-    distance_to(references, sample.areas, entry.address()) == apart(sample.areas, all[i].areas)
-  }
 
-  prove every found in plain { found.reference < entries.size }
   moved = plain.map(found => by_address(entries, found))
-  prove every found in moved { is_true(references, sample.areas, found) }
   prove every i in 0..moved.size {
     every j in 0..i { beats(moved[j], moved[i]) }
-  } by {
-    prove beats(plain[j], plain[i])
   }
 
   prove every at, entry in entries {
@@ -147,14 +101,9 @@ proof fn rankings_agree(
   } by {
     if plain.find_where(found => found.reference == at) is some(place) {
       prove moved[place].reference == entry.address()
-    } else {
-      prove every place, found in plain {
-        not would_beat(references, sample.areas, entry.address(), moved[place])
-      }
     }
   }
 
-  prove is_ranking(references, sample.areas, moved, plain.size)
   there_is_one_ranking(references, sample.areas, fast, moved, plain.size)
 }
 
@@ -197,16 +146,4 @@ proof fn next_is_not_beaten(
     is_ranking(references, sample, b, b.size)
   require 0 <= place < b.size, every i in 0..place { a[i] == b[i] }
   claim not beats(a[place], b[place])
-
-  own = a[place]
-  prove is_true(references, sample, own)
-  if references.entries().first_where(entry => entry.address() == own.reference) is some(entry) {
-    if b.find_where(found => found.reference == own.reference) is some(other) {
-      prove is_true(references, sample, b[other]) and b[other] == own
-      prove if other < place { beats(a[other], own) }
-      prove if other > place { beats(b[place], b[other]) }
-    } else {
-      prove not would_beat(references, sample, entry.address(), b[place])
-    }
-  }
 }

@@ -77,22 +77,12 @@ spec fn Search.accounts_for(self, library: Library, entry: Entry) -> Bool {
       or not would_beat(library.references, @sample, entry.address(), @last_place))
 }
 
-proof fn addresses_rise(entries: [Entry], i: Int, j: Int) {
-  require every k in 1..entries.size { entries[k - 1].address() < entries[k].address() }
-  require 0 <= i < j < entries.size
-  claim entries[i].address() < entries[j].address()
-
-  if i < j - 1 { addresses_rise(entries, i, j - 1) }
-}
-
 proof fn references_are_in_order(references: PackedSheet) {
   require references.is_sound()
 
   spec entries = references.entries()
   claim every j in 0..entries.size {
     every i in 0..j { entries[i].address() < entries[j].address() }
-  } by {
-    addresses_rise(entries, i, j)
   }
 }
 
@@ -102,11 +92,6 @@ proof fn is_listed_once(references: PackedSheet, entry: Entry) {
   claim every other in references.entries() { other == entry or other.address() != entry.address() }
 
   references_are_in_order(references)
-  entries = references.entries()
-  if entries.find(entry) is some(at) {
-    prove entries == entries[..at] + [entry] + entries[at + 1..]
-    prove entries[..at].count_of(entry) == 0 and entries[at + 1..].count_of(entry) == 0
-  }
 }
 
 // The open blocks have a reference at most once, and do have it if it's within the horizon.
@@ -127,10 +112,6 @@ proof fn blocks_have(search: Search, library: Library, entry: Entry) {
 proof fn stays_within_the_stack(a: [Int], b: [Int], widths: [Int]) {
   require are_areas(a, widths), are_areas(b, widths)
   claim apart(a, b) <= widths.sum()
-
-  prove every end in 0..=widths.size {
-    range_list(0, end).sum(i => (a[i] - b[i]).abs()) <= widths[..end].sum()
-  }
 }
 
 spec fn Search.can_measure(self, library: Library, at: Address) -> Bool {
@@ -147,13 +128,11 @@ proof fn reference_can_be_measured(search: Search, library: Library, entry: Entr
   require library.references.entries().has(entry)
   claim search.can_measure(library, entry.address())
 
-  is_listed_once(library.references, entry)
   stays_within_the_stack(
     search.sample,
     library.references.areas_at(entry.address()),
     library.widths.numbers,
   )
-  prove library.widths.numbers.sum() <= sieves.max_span
 }
 
 proof fn candidate_can_be_measured(search: Search, library: Library, i: Int) {
@@ -162,28 +141,9 @@ proof fn candidate_can_be_measured(search: Search, library: Library, i: Int) {
   claim is_reference(library.references, search.candidates[i].reference)
 
   at = addresses_of(search.candidates)[i]
-  prove is_reference(library.references, at)
   if library.references.entries().first_where(entry => entry.address() == at) is some(entry) {
     reference_can_be_measured(search, library, entry)
   }
-}
-
-proof fn starts_on_track(search: Search, library: Library, record: Record) {
-  require library.can_rank(record, search.outline, search.length)
-  require search.sample == record.areas(library.widths.numbers),
-    areas.are_lanes(search.sample_areas, search.sample)
-  require search.blocks
-    == library.index.blocks_in(search.outline, Ring { inner: 0, outer: search.horizon })
-  require are_gaps(library.index, search.outline, search.blocks, search.gaps)
-  require search.ring.inner == 0, search.ring.outer <= search.horizon, search.gathered == 0
-  require search.best.is_empty(),
-    search.candidates.is_empty(),
-    search.last_place == nobody,
-    not search.is_last_ring
-  claim search.is_on_track(library)
-
-  prove knows_sample(library, search.sample, search.sample_areas, search.outline)
-  prove search.has_blocks(library.index)
 }
 
 proof fn addresses_count_alike(entries: [Entry], entry: Entry) {
@@ -209,7 +169,6 @@ proof fn gathering_keeps_track(before: Search, after: Search, library: Library, 
   claim after.is_on_track(library)
 
   (tree, blocks, from, to) = (library.index, before.blocks, before.gathered, after.gathered)
-  prove library.references.is_sound()
   prove blocks[..to] == blocks[..from] + blocks[from..to] and blocks == blocks[..to] + blocks[to..]
   prove every entry: Entry {
     tree.times(blocks[..from], entry) + tree.times(blocks[from..to], entry)
@@ -217,19 +176,14 @@ proof fn gathering_keeps_track(before: Search, after: Search, library: Library, 
       and tree.times(blocks[..to], entry) <= Int(library.references.entries().has(entry))
   } by {
     blocks_have(before, library, entry)
-    prove tree.times(blocks, entry)
-      == tree.times(blocks[..to], entry) + tree.times(blocks[to..], entry)
   }
 
-  prove every entry in added { library.references.entries().has(entry) } by {
-    prove added.count_of(entry) > 0
-  }
+  prove every entry in added { library.references.entries().has(entry) }
 
   prove every entry in added { is_reference(library.references, entry.address()) }
   prove every entry in library.references.entries() { after.accounts_for(library, entry) } by {
     is_listed_once(library.references, entry)
     addresses_count_alike(added, entry)
-    prove before.accounts_for(library, entry)
     prove times_held(after.candidates, entry.address())
       == times_held(before.candidates, entry.address()) + added.count_of(entry)
   }
@@ -266,7 +220,6 @@ proof fn one_more_is_measured(
     search.candidates[..i + 1],
   )
 
-  candidate_can_be_measured(search, library, i)
   prove addresses_of(search.candidates[..i + 1])
     == addresses_of(search.candidates[..i]) + [found.reference]
   prove addresses_of(winners + [found]) == addresses_of(winners) + [found.reference]
@@ -279,11 +232,6 @@ proof fn measuring_keeps_track(before: Search, after: Search, library: Library, 
   claim after.is_on_track(library)
 
   prove addresses_of(after.best) == addresses_of(before.best) + addresses_of(winners)
-  prove every entry in library.references.entries() { after.accounts_for(library, entry) } by {
-    prove before.accounts_for(library, entry)
-    prove times_held(after.best, entry.address())
-      == times_held(before.best, entry.address()) + times_held(winners, entry.address())
-  }
 }
 
 spec fn Search.is_trimmed(self) -> Bool {
@@ -310,22 +258,10 @@ proof fn keeps_the_best(search: Search, sorted: [Match], all: [Match]) {
 
   require search.best == sorted[..search.length], search.last_place == sorted[search.length - 1]
   claim search.is_trimmed() and search.has_best_of(all)
-
-  permutation_map(sorted, all, found => found.reference)
-  prove addresses_of(sorted) == addresses_of(search.best) + addresses_of(sorted[search.length..])
-  prove every at: Address { times_held(search.best, at) <= times_held(all, at) } by {
-    permutation_count_of(addresses_of(sorted), addresses_of(all), at)
-  }
-
-  prove every found in all { sorted.has(found) }
-  prove every found in sorted { all.has(found) }
 }
 
 proof fn held_is_found(matches: [Match], at: Address) {
   claim (times_held(matches, at) > 0) == any found in matches { found.reference == at }
-
-  count_of_positive(addresses_of(matches), at)
-  prove every i, found in matches { addresses_of(matches)[i] == found.reference }
 }
 
 proof fn trimming_keeps_track(before: Search, after: Search, library: Library) {
@@ -341,30 +277,10 @@ proof fn trimming_keeps_track(before: Search, after: Search, library: Library) {
 
   if before.best.size >= before.length {
     prove before.best.has(after.last_place) and not beats(before.last_place, after.last_place)
-    prove every found in after.best {
-      is_true(library.references, after.sample, found) and not beats(after.last_place, found)
-    }
 
     prove every entry in library.references.entries() { after.accounts_for(library, entry) } by {
-      prove before.accounts_for(library, entry)
       held_is_found(before.best, entry.address())
-      held_is_found(after.best, entry.address())
-      prove times_held(after.best, entry.address()) <= times_held(before.best, entry.address())
     }
-  }
-}
-
-proof fn narrowing_keeps_track(before: Search, after: Search, library: Library) {
-  require before.is_on_track(library)
-  require identical(after, Search { ..before, ring: after.ring, is_last_ring: after.is_last_ring })
-  require after.ring.inner == before.ring.inner, after.ring.outer <= before.ring.outer
-  require identical(after, before)
-    or (after.is_last_ring
-      and outlines.is_enough(library.widths.numbers, after.ring.outer, after.last_place.distance))
-  claim after.is_on_track(library)
-
-  prove every entry in library.references.entries() { after.accounts_for(library, entry) } by {
-    prove before.accounts_for(library, entry)
   }
 }
 
@@ -382,8 +298,6 @@ proof fn horizon_moves_out(before: Search, after: Search, tree: Index, ring: Rin
       == tree.times(tree.blocks_in(after.outline, Ring { inner: 0, outer: after.horizon }), entry)
   } by {
     tree.rings_add_up(before.outline, Ring { inner: 0, outer: before.horizon }, ring, entry)
-    prove tree.times(before.blocks, entry)
-      == tree.times(tree.blocks_in(before.outline, Ring { inner: 0, outer: before.horizon }), entry)
   }
 }
 
@@ -404,11 +318,8 @@ proof fn widening_keeps_track(before: Search, after: Search, library: Library) {
   require before.ring.outer <= after.ring.outer <= after.horizon
   claim after.is_on_track(library)
 
-  prove library.references.is_sound()
   prove every entry in library.references.entries() { after.accounts_for(library, entry) } by {
-    prove before.accounts_for(library, entry)
     blocks_have(before, library, entry)
-    prove before.blocks[..before.gathered] == before.blocks
   }
 }
 
@@ -424,15 +335,12 @@ proof fn winner_is_held(search: Search, library: Library, entry: Entry) {
   prove library.references.is_sound() and search.accounts_for(library, entry)
 
   if would_beat(library.references, search.sample, entry.address(), search.last_place) {
-    is_listed_once(library.references, entry)
     other = library.references.areas_at(entry.address())
-    prove apart(search.sample, other) <= search.last_place.distance
     outlines.is_taken_in(
       library.widths.numbers, search.outline, entry.outline, search.sample, other,
       search.ring.outer,
     )
     blocks_have(search, library, entry)
-    prove search.blocks[..search.gathered] == search.blocks
   }
 }
 
@@ -461,23 +369,16 @@ proof fn ends_with_the_ranking(search: Search, library: Library) {
     pigeonhole(entries, entry => entry.address(), addresses_of(best))
   }
 
-  prove search.is_trimmed()
   prove every i in 0..best.size {
     every j in 0..i { beats(best[j], best[i]) }
   } by {
     none_is_held_twice(search, library, j, i)
   }
 
-  prove every found in best {
-    is_true(references, search.sample, found) and not beats(search.last_place, found)
-  }
-
   prove every entry in entries {
     (any found in best { found.reference == entry.address() }) or every found in best {
       not would_beat(references, search.sample, entry.address(), found)
     }
-  } by {
-    held_is_found(best, entry.address())
   }
 }
 
@@ -486,12 +387,7 @@ proof fn none_is_held_twice(search: Search, library: Library, i: Int, j: Int) {
   claim search.best[i].reference != search.best[j].reference
 
   (held, at) = (addresses_of(search.best), search.best[i].reference)
-  prove is_reference(library.references, at)
   if library.references.entries().first_where(entry => entry.address() == at) is some(entry) {
-    prove search.accounts_for(library, entry)
-    prove held == held[..j] + held[j..]
-      and held[..j][i] == at
-      and held[j..][0] == search.best[j].reference
     prove held[..j].count_of(at) > 0
   }
 }

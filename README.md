@@ -74,22 +74,50 @@ Other input gets the same answers, more slowly:
 
 ## What's proved
 
-These hold for the plain code, which defines the right answers.
+The proofs are about calls that return, so they don't rule out a panic or a search that never ends.
+The longer ones are in `src/proofs/`.
 
+**The plain code,** which defines the right answers:
+- A sieve's spacing is the way between the middles of the fractions on each side of it. A stack is
+  refused only if it's empty, has an opening that isn't positive, or is out of order. This starts
+  from each opening's place on the phi scale, and the logarithm that finds that is only tested.
+- An accepted row has exactly the weights that are written in its cells, and none is negative.
+  Splitting a file into cells is only tested.
 - A curve holds the share of the weight that's coarser than each sieve, times that sieve's spacing.
-- Doubling all the weights, or multiplying them by any other positive whole number, gives the same
-  curve.
+- If the numbers in one accepted row are double those in another, or any other whole multiple, the
+  two have the same curve.
 - The distance is the sum of the gaps between two curves. It's zero from a curve to itself, and to
   no other curve. The gaps that the plain comparison draws add up to it.
 - The plain ranking lists as many references as were asked for, or all of them, with their true
   distances, in order and none twice. None that it leaves out is closer, or should have won a tie.
 
+**The quick search,** `Library.rank_all`, which `rank` and `compare` run. These hold for any *sound*
+packed sheet. That's one whose entries are in the file's order, where each leads to a record with
+some sand, and has an outline that's close to that record's curve.
+- Each sample gets exactly the plain ranking of the records' curves, with the same distances and the
+  same ties. So a sand that's among the references has a best match at distance zero, and doubling a
+  sample's weights can't change its ranking.
+- The areas and distances that are worked out in vector lanes are exact, though they're floats.
+- No reference that's passed over could have been on the list. The index has each one just once, its
+  boxes hold their outlines, and `Outliner.reach` allows for all the rounding in an outline.
+
+**Packing,** on up to a million sieves:
+- Packing the plain parser's rows makes a sound sheet with the same curves. So for a file that's
+  read that way, the proof runs from those rows to the ranking.
+- The arithmetic that turns weights into an outline, which the vector scanner shares, gives one
+  that's close to their curve.
+
 ## What's only tested
 
-- The quick code, which `rank` and `compare` run, gives exactly the plain code's answers. Its rows,
-  curves, distances, rankings and reports are each compared with the plain ones on generated input,
-  with many ties and damaged files. The built program is checked against `--plain` on all the usual
-  made-up data, and on 40 samples against 500,000 references.
-- Packing a row keeps its name, its kind and its proportions.
-- The sieves' spacing is right, so that the distance matches a model that really moves the sand.
-- Reading the files and refusing their mistakes, the printed reports, and the made-up data.
+- **The quick loader** (`loading`, `scanning`), which reads most files. The proofs don't show that
+  it takes the right numbers from the text, writes them to the right record, or makes a sound sheet.
+  Its rows and outlines are compared with the plain parser's on generated and damaged files, and a
+  `tested claim` checks that the sheets it makes there are sound.
+- **The reports,** including the percentages and bars in `compare`. The quick ones are compared with
+  the plain ones on generated input.
+- **The whole commands.** `--plain` shares no packing, searching or quick report with the usual run.
+  `rank` and `compare` are checked against it on generated files, and on all the usual made-up data
+  written in seven ways. So is `rank` for 40 samples against 500,000 references.
+- That the distance matches a model that really moves the sand.
+- That a file's mistakes are refused with their lines, that packing keeps names and kinds, that
+  `--sample` picks the right rows, and the made-up data.

@@ -206,7 +206,7 @@ proof fn box_is_no_farther(
   require boxes.holds(lane, block), times_in(block, entry, end) > 0
   claim boxes.gap_to(lane, outline) <= outlines.gap(outline, entry.outline)
 
-  if entry_in(block, end - 1) == entry {} else {
+  if entry_in(block, end - 1) != entry {
     box_is_no_farther(boxes, lane, block, outline, entry, end - 1)
   }
 }

@@ -259,7 +259,7 @@ proof fn drift_is_enough(high: Int, low: Int, width: Int, drift: Int) {
   claim drift_scale * (high - low) <= width * drift
   claim if width > 0 { drift_scale * (high - low) < width * drift }
 
-  if width == 0 {} else { prove F64(high) - F64(low) <= F64(width * drift) * 1.4e-7 }
+  if width > 0 { prove F64(high) - F64(low) <= F64(width * drift) * 1.4e-7 }
 }
 
 proof fn rounded_area_is_close(

@@ -50,7 +50,7 @@ These are whole runs on the made-up data, on four cores of a Xeon, with the outp
 | References | Samples | `rank` | `compare` | Memory |
 |-|-|-|-|-|
 | 20,000 | 300 | 2.8 ms | 2.7 ms | 5 MB |
-| 500,000 | 30,000 | 33 ms | 32 ms | 57 MB |
+| 500,000 | 30,000 | 33 ms | 32 ms | 64 MB |
 
 With `--plain`, `rank` and `compare` use the plain parser and reports, and check one reference at a
 time. That takes 220 ms on the smaller data. The quick way has four stages, and each uses every

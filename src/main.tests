@@ -161,6 +161,16 @@ test "bad data is refused, and nothing is ranked" with scenarios {
   })
 }
 
+// Excel's usual export on Windows writes É as this one byte.
+test "a name that isn't UTF-8 is refused with its line" with scenarios {
+  with_tool(() => {
+    write_file("excel", concat([samples, "\n", [0xc9], "lise,1,2,3,4\n"]))
+    command = each("rank", "rank --plain", "compare", "compare --plain")
+    expect run_command("{command} {each("refs excel", "excel class")}")
+      == refused(1, "excel: line 4: this isn't UTF-8 text, so save the file as UTF-8")
+  })
+}
+
 test "a wrong command line exits with 2" with scenarios {
   with_tool(() => {
     expect run_command("rank refs x") == refused(2, "x: no such file or folder")

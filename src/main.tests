@@ -1,5 +1,6 @@
 // These tests run the real main on a simulated machine.
 import random { Rng }
+import sim
 import server/scenarios { CommandResult, run_command, start_command, write_file }
 
 const references = """
@@ -168,6 +169,24 @@ test "a name that isn't UTF-8 is refused with its line" with scenarios {
     command = each("rank", "rank --plain", "compare", "compare --plain")
     expect run_command("{command} {each("refs excel", "excel class")}")
       == refused(1, "excel: line 4: this isn't UTF-8 text, so save the file as UTF-8")
+  })
+}
+
+test "whatever bytes spoil a row, a refusal gives its line" (junk: List<u8>) with scenarios {
+  var lines = references.lines().map(line => copy line.bytes)
+  row = 1 + Sim.below(lines.size - 1)
+  at = Sim.below(lines[row].size + 1)
+  lines[row] = concat([lines[row][..at], junk.filter(byte => byte != '\n'), lines[row][at..]])
+  with_tool(() => {
+    write_file("spoiled", lines.join("\n".bytes))
+    outcome = run_command("rank spoiled class")
+    expect outcome == run_command("rank spoiled class --plain")
+
+    // Some text does no harm, as in a name.
+    if outcome.exit_code != 0 or lines[row].utf8() is none {
+      expect (outcome.exit_code, outcome.stdout) == (1, "")
+      expect outcome.stderr.starts_with("sand: spoiled: line {row + 1}: ")
+    }
   })
 }
 

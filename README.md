@@ -16,8 +16,8 @@ for a wrong option or a file that can't be read.
 
 ## Your own sand
 
-Both files are CSV. The header has each sieve's opening in millimeters, coarsest first, and then
-`pan`. A row has the grams that stayed on each. A `kind` column after the name is optional.
+Both files are CSV, in UTF-8. The header has each sieve's opening in millimeters, coarsest first,
+and then `pan`. A row has the grams that stayed on each. A `kind` column after the name is optional.
 
     printf 'name,kind,2,1,0.25,pan\nGull Cove,beach,0,10,80,10\nOtter Ford,riverbed,30,30,30,10\n' > places.csv
     printf 'name,2,1,0.25,pan\nmine,2.5,3,4.5,0\n' > mine.csv

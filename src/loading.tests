@@ -18,7 +18,7 @@ fn outline_areas(sheet: PackedSheet) -> List<Int> {
 // Returns whether the text was loaded, having checked that the plain parser reads it the same way.
 fn loads(text: [u8], plan: Plan = Plan { parts: 1 }) -> Bool {
   loaded = load(:bytes(text), text.size, plan) catch GaveUp {} { return false }
-  plain = PackedSheet(sheets.parse(text.utf8() else panic("bad UTF-8 was loaded")))
+  plain = PackedSheet(sheets.parse(text))
   expect loaded.stack == plain.stack
   expect contents(loaded) == contents(plain)
 
@@ -101,7 +101,7 @@ fn any_plan() -> Plan {
 
 test "a generated sheet is loaded as the plain parser reads it" (rows: u8) {
   text = any_sheet(rows % 12)
-  is_valid = (sheets.parse(text.utf8_lossy()).stack.sieves.size > 0) catch _ { false }
+  is_valid = (sheets.parse(text).stack.sieves.size > 0) catch _ { false }
   expect loads(text, any_plan()) == is_valid
 }
 

@@ -63,12 +63,12 @@ fn load_in_pieces(path: Path) -> PackedSheet? {
   }
 }
 
-fn read_text(file: cli.File) -> Text {
-  io.read_text(file.path()) catch e { fail Failure.read_failed("{e.unquoted()}") }
+fn read_bytes(file: cli.File) -> List<u8> {
+  io.read(file.path()) catch e { fail Failure.read_failed("{e.unquoted()}") }
 }
 
-fn parse(file: cli.File, text: Str) -> Sheet {
-  sheets.parse(text) catch e { fail Failure.bad_data("{file.text()}: {e}") }
+fn parse(file: cli.File, bytes: [u8]) -> Sheet {
+  sheets.parse(bytes) catch e { fail Failure.bad_data("{file.text()}: {e}") }
 }
 
 fn check_has_rows(file: cli.File, rows: Size) {
@@ -91,9 +91,9 @@ fn check_name_was_found(file: cli.File, name: Str, rows: Size) {
 }
 
 fn load_whole(file: cli.File) -> PackedSheet {
-  text = read_text(file)
-  quick = some(loading.load(:bytes(text), text.size, Plan.for_size(text.size))) catch _ { none }
-  quick else PackedSheet(parse(file, text))
+  bytes = read_bytes(file)
+  quick = some(loading.load(:bytes(bytes), bytes.size, Plan.for_size(bytes.size))) catch _ { none }
+  quick else PackedSheet(parse(file, bytes))
 }
 
 fn read_sheet(file: cli.File) -> PackedSheet {
@@ -115,7 +115,7 @@ fn read_samples(file: cli.File, stack: Stack, only: Text?) -> PackedSheet {
 }
 
 fn read_sheet_plainly(file: cli.File) -> Sheet {
-  sheet = parse(file, read_text(file))
+  sheet = parse(file, read_bytes(file))
   check_has_rows(file, sheet.specimens.size)
   sheet
 }

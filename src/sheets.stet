@@ -18,6 +18,7 @@ pub data Sheet { stack: Stack, specimens: List<Specimen> }
 pub data Mistake { line: Int, problem: Problem }
 
 pub type Problem =
+  | not_utf8
   | bad_csv(csv.ErrorKind)
   | bad_header
   | bad_opening(Text)
@@ -31,6 +32,7 @@ pub type Problem =
 Mistake is Shown {
   fn text(self) -> Text {
     reason: Text = match @problem {
+      :not_utf8 => "this isn't UTF-8 text, so save the file as UTF-8"
       :bad_csv(kind) => "{kind.message()}"
       :bad_header => "expected a header such as name,2,0.5,0.125,pan"
       :bad_opening(cell) => "\"{cell}\" isn't an opening in millimeters, with up to 9 decimals"
@@ -49,14 +51,20 @@ Mistake is Shown {
 // What the header says about the rows below it.
 pub data Layout { has_kind: Bool, stack: Stack }
 
-pub fn parse(text: Str) -> Sheet {
-  var reader = csv.reader(text, ',')
+pub fn parse(bytes: [u8]) -> Sheet {
+  var reader = csv.reader(decode(bytes), ',')
   parse_rows(edit reader) catch e {
     fail match e {
       csv.ParseError(error) => Mistake { line: error.line, problem: :bad_csv(error.kind) }
       Problem(problem) => Mistake { line: reader.line, problem }
     }
   }
+}
+
+fn decode(bytes: [u8]) -> Str {
+  if bytes.utf8() is some(text) { return text }
+  at = bytes.find_invalid_utf8() else panic("the bytes aren't UTF-8")
+  fail Mistake { line: bytes[..at].count(byte => byte == '\n') + 1, problem: :not_utf8 }
 }
 
 // Reads a file's first line by itself. Returns none unless it's the whole header, with no mistake.

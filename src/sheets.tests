@@ -1,5 +1,5 @@
-fn mistake_in(text: Str) -> Text {
-  _ = parse(text) catch e { return e.text() }
+fn mistake_in(bytes: [u8]) -> Text {
+  _ = parse(bytes) catch e { return e.text() }
   "no mistake"
 }
 
@@ -62,6 +62,12 @@ test "a mistake in the header is refused" {
   expect mistake_in("name,1,0,pan") == "line 1: a sieve's opening has to be more than 0 mm"
   expect mistake_in("name,2mm,pan")
     == `line 1: "2mm" isn't an opening in millimeters, with up to 9 decimals`
+}
+
+test "bytes that aren't UTF-8 are refused with their own line" {
+  reason = "this isn't UTF-8 text, so save the file as UTF-8"
+  expect mistake_in([0xff, 0xfe, 'n', 0]) == "line 1: {reason}"
+  expect mistake_in(concat(["name,1,pan\r\n\r\n\"a\r\nb", [0xc3]])) == "line 4: {reason}"
 }
 
 fn mistake_in_row(row: Str) -> Text { mistake_in("name,kind,1,pan\ngood,beach,1,2\n\n{row}\n") }

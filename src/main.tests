@@ -136,6 +136,32 @@ test "a file that the quick loader gives up on is still read" with scenarios {
   })
 }
 
+test "spaces around a quoted cell are ignored" with scenarios {
+  with_tool(() => {
+    write_file("typed", "name, kind, 2, 1, 0.25, pan\n\"Cove, north\" , \"beach\", 0, 1, 8, 1\n")
+    expect run_command("{each("rank", "rank --plain")} typed class --sample Ann")
+      == printed("Ann\n  1.  0.000000 phi  beach  Cove, north")
+  })
+}
+
+// A cell that's pasted from a web page often ends with a no-break space.
+test "no-break spaces around a name are ignored" with scenarios {
+  with_tool(() => {
+    command = each("rank -n 1", "rank -n 1 --plain")
+    write_file("pasted", "name,2,1,0.25,pan\nAnn,0,1,8,1\nAnn\u{a0},3,3,3,1\n")
+    expect run_command("{command} refs pasted --sample Ann") == printed("""
+      Ann
+        1.  0.000000 phi  beach  Gull Cove
+
+      Ann
+        1.  0.000000 phi  riverbed  Otter Ford
+      """)
+
+    write_file("blank", "name,2,1,0.25,pan\n\u{a0},0,1,8,1\n")
+    expect run_command("{command} refs blank") == refused(1, "blank: line 2: the name is blank")
+  })
+}
+
 test "a name can't send escapes to the terminal" with scenarios {
   with_tool(() => {
     write_file("odd", "name,1,pan\na\u{1b}b,1,1")

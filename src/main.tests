@@ -162,6 +162,27 @@ test "no-break spaces around a name are ignored" with scenarios {
   })
 }
 
+// Between them, they take one, two and three bytes.
+const spaces: List<Text> = ["", " ", "\t ", "\u{b}", "\u{a0}", " \u{202f}", "\u{3000}"]
+
+// Most cells stay as they are, so that the scanner meets rows where only the name has spaces.
+fn with_any_spaces(cell: Str) -> Text {
+  if Sim.below(4) < 3 { return cell }
+  spaced = "{sim.one_of(spaces)}{cell}{sim.one_of(spaces)}"
+  if Sim.below(2) == 0 { return spaced }
+  "{sim.one_of(spaces[..3])}\"{spaced}\"{sim.one_of(spaces[..3])}"
+}
+
+test "spaces around any cells change nothing" (has_mark: Bool) with scenarios {
+  lines = references.lines().map(line => line.split(',').map(with_any_spaces).join(","))
+  with_tool(() => {
+    write_file("spaced", "{if has_mark { "\u{feff}" } else { "" }}{lines.join("\n")}\n")
+    expected = run_command("rank refs refs")
+    expect run_command("rank spaced spaced") == expected
+    expect run_command("rank spaced spaced --plain") == expected
+  })
+}
+
 test "a name can't send escapes to the terminal" with scenarios {
   with_tool(() => {
     write_file("odd", "name,1,pan\na\u{1b}b,1,1")

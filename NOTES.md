@@ -24,7 +24,8 @@
   name, a kind other than beach or riverbed, and a file with no rows.
 - One mistake refuses the whole file, even if `--sample` names another row.
 - Two sieves whose openings round to the same millionth of a phi are refused as out of order.
-- Spaces around a cell are ignored, and so is the case of the header's words and of a kind.
+- Spaces around a cell are ignored, even no-break ones, but outside its quotes only ordinary spaces
+  and tabs are allowed. The case of the header's words and of a kind is ignored too.
 - Names needn't be unique. `--sample` shows every sample that has exactly that name.
 - If several sieves add equally to a distance, `compare` names the coarsest. Its bars are scaled to
   that sample's largest gap, so they can't be compared between samples.

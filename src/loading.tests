@@ -35,6 +35,7 @@ test loads_rows {
   "b,riverbed,1.00,2.00"          => true
   "\n\r\nb,beach,1.00,2.00\r\n\n" => true
   "\"b, c\", Beach ,1e2, 2\n"     => true
+  " \"b, c\" , \"beach\",1,2\n"   => true
   "Étretat,beach,1.00,2.00\n"     => true
   "b,beach,1.00,2.00\r"           => false
   "b,beach,0.00,0.00\n"           => false
@@ -42,6 +43,7 @@ test loads_rows {
   " \n"                           => false
   "\u{feff}b,beach,1.00,2.00\n"   => true
   "\u{feff}b,beach,1.00,2e0\n"    => false
+  " \"b\nc\",beach,1.00,2.00\n"   => false
   "\"b\nc\",beach,1.00,2.00\n"    => false
 }
 

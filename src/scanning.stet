@@ -6,6 +6,7 @@
 // It takes a few kilobytes at a time, in three passes. The first finds where each cell ends, the
 // second converts every cell as if it were a weight, and the third checks and packs each row.
 import masks
+import unicode
 import ./outlines { Outliner, total_lane }
 import ./packed { Entry, Page }
 import ./sheets { Layout }
@@ -274,7 +275,8 @@ const name_stops = ascii_set_where(c => c < ' ' or c == ',' or c == '"')
 
 fn long_or_foreign_name(row: [u8]) -> [u8]? {
   size = try row.find_in(name_stops)
-  if row[size] == ',' and row[..size].utf8() is not none { row[..size] } else { none }
+  name = try row[..size].utf8()
+  if row[size] == ',' and unicode.trim(name).size == size { name.bytes } else { none }
 }
 
 const beach_word = "beach,".bytes.load_le64_padded()

@@ -38,6 +38,7 @@ test is_usual {
   "a,riverbeds,1,2"            => false
   "a ,beach,1,2"               => false
   " a,beach,1,2"               => false
+  "a\u{a0},beach,1,2"          => false
   ",beach,1,2"                 => false
   "\"a\",beach,1,2"            => false
   "É\",beach,1,2"              => false

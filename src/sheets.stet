@@ -6,6 +6,7 @@
 // The header has each sieve's opening in millimeters, and a row has the grams that stayed on each.
 // The `kind` column may be left out.
 import csv
+import unicode
 import ./curves { Curve, Nanograms, Weights, WeightsError }
 import ./sieves { Millimeters, Stack, StackError }
 
@@ -52,7 +53,8 @@ Mistake is Shown {
 pub data Layout { has_kind: Bool, stack: Stack }
 
 pub fn parse(bytes: [u8]) -> Sheet {
-  var reader = csv.reader(decode(bytes), ',')
+  text = strict_csv(decode(bytes))
+  var reader = csv.reader(text, ',')
   parse_rows(edit reader) catch e {
     fail match e {
       csv.ParseError(error) => Mistake { line: error.line, problem: :bad_csv(error.kind) }
@@ -67,9 +69,21 @@ fn decode(bytes: [u8]) -> Str {
   fail Mistake { line: bytes[..at].count(byte => byte == '\n') + 1, problem: :not_utf8 }
 }
 
+// Drops the spaces around quoted cells, which a reader would refuse. No line's number changes.
+fn strict_csv(text: Str) -> Text {
+  // Repairing takes about as long as reading, and few files need it.
+  if not has_space_by_quote(text) { return text }
+  csv.repair(text, ',', csv.Leniency { trim_around_quotes: true })
+}
+
+fn has_space_by_quote(text: Str) -> Bool {
+  text.has('"') and [" \"", "\" ", "\t\"", "\"\t"].any(pair => text.contains(pair))
+}
+
 // Reads a file's first line by itself. Returns none unless it's the whole header, with no mistake.
 pub fn parse_layout(line: Str) -> Layout? {
-  var reader = csv.reader(line, ',')
+  text = strict_csv(line)
+  var reader = csv.reader(text, ',')
   (if reader.next() { some(parse_header(reader.row)) } else { none }) catch _ { none }
 }
 
@@ -81,7 +95,8 @@ pub fn parse_line(line: Str, layout: Layout) -> Line {
   // A new reader would drop this mark, which is part of the name anywhere but at the file's start.
   if line.starts_with("\u{feff}") { return :unknown }
 
-  var reader = csv.reader(line, ',')
+  text = strict_csv(line)
+  var reader = csv.reader(text, ',')
   (if reader.next() { Line.row(parse_specimen(reader.row, layout)) } else { :blank }) catch _ {
     :unknown
   }
@@ -103,7 +118,7 @@ fn parse_header(cells: [Text]) -> Layout {
 
   has_kind = is_word(cells[1], "kind")
   openings = cells[label_count(has_kind)..cells.size - 1].map(cell => {
-    Millimeters.read(cell.trim()) else fail Problem.bad_opening(cell)
+    Millimeters.read(unicode.trim(cell)) else fail Problem.bad_opening(cell)
   })
 
   Layout { has_kind, stack: Stack(openings) catch e { fail Problem.bad_stack(e) } }
@@ -122,7 +137,7 @@ fn parse_specimen(cells: [Text], layout: Layout) -> Specimen {
   expected = labels + layout.stack.sieves.size + 1
   if cells.size != expected { fail Problem.wrong_cell_count(cells.size, expected) }
 
-  name = cells[0].trim()
+  name = unicode.trim(cells[0])
   if name.is_empty() { fail Problem.no_name }
   kind: Kind? = if layout.has_kind { parse_kind(cells[1]) } else { none }
   fractions = cells[labels..].map(cell => parse_weight(cell) else fail Problem.bad_weight(cell))
@@ -134,7 +149,7 @@ fn label_count(has_kind: Bool) -> Size {
   if has_kind { 2 } else { 1 }
 }
 
-fn is_word(cell: Str, word: Str) -> Bool { cell.trim().equals_no_case_ascii(word) }
+fn is_word(cell: Str, word: Str) -> Bool { unicode.trim(cell).equals_no_case_ascii(word) }
 
 fn parse_kind(cell: Str) -> Kind {
   Kind.all.first_where(kind => is_word(cell, kind.name)) else fail Problem.bad_kind(cell)
@@ -145,14 +160,14 @@ fn parse_weight(cell: Str) -> Nanograms? {
   claim (result is not none) == (nanograms_in(cell) is some(exact) and exact >= 0)
   claim if result is some(weight) { nanograms_in(cell) == weight }
   claim every weight: Nanograms {
-    if cell.trim().bytes == fixed_point_text(weight, 9) { result == weight }
+    if unicode.trim(cell).bytes == fixed_point_text(weight, 9) { result == weight }
   }
 
-  Nanograms.of((try Grams.read(cell.trim())).units)
+  Nanograms.of((try Grams.read(unicode.trim(cell))).units)
 }
 
 // The number that's written in a cell, times a billion. std proves that `read` is exact.
-spec fn nanograms_in(cell: Str) -> Int? { (try Grams.read(cell.trim())).units }
+spec fn nanograms_in(cell: Str) -> Int? { (try Grams.read(unicode.trim(cell))).units }
 
 // Only the proportions of the numbers in a row count, however they're written.
 pub proof fn scaling_a_row_changes_nothing(

@@ -73,13 +73,16 @@ test "bytes that aren't UTF-8 are refused with their own line" {
 fn mistake_in_row(row: Str) -> Text { mistake_in("name,kind,1,pan\ngood,beach,1,2\n\n{row}\n") }
 
 test mistake_in_row {
-  "a,beach,1"       => "line 4: expected 4 cells, but found 3"
-  "a,beach,1,2,5"   => "line 4: expected 4 cells, but found 5"
-  " ,beach,1,2"     => "line 4: the name is blank"
-  "a,dune,1,2"      => `line 4: "dune" isn't beach or riverbed`
-  "a,beach,,2"      => `line 4: "" isn't a weight of 0 g or more, with up to 9 decimals`
-  "a,beach,-1,2"    => `line 4: "-1" isn't a weight of 0 g or more, with up to 9 decimals`
-  "a,beach,0,0.0"   => "line 4: every weight is zero"
-  "a,beach,9e9,9e9" => "line 4: the weights add up to more than 9,000 tonnes"
-  "\"a,beach,1,2"   => "line 4: a quote isn't closed"
+  "a,beach,1"          => "line 4: expected 4 cells, but found 3"
+  "a,beach,1,2,5"      => "line 4: expected 4 cells, but found 5"
+  " ,beach,1,2"        => "line 4: the name is blank"
+  "a,dune,1,2"         => `line 4: "dune" isn't beach or riverbed`
+  "a,beach,,2"         => `line 4: "" isn't a weight of 0 g or more, with up to 9 decimals`
+  "a,beach,-1,2"       => `line 4: "-1" isn't a weight of 0 g or more, with up to 9 decimals`
+  "a,beach,0,0.0"      => "line 4: every weight is zero"
+  "a,beach,9e9,9e9"    => "line 4: the weights add up to more than 9,000 tonnes"
+  "\"a\" b,beach,1,2"  => "line 4: there's text after a cell's closing quote"
+  "a \"b\",beach,1,2"  => "line 4: an unquoted cell contains a quote"
+  "a,beach,1\u{a0}0,2" => "line 4: \"1\u{a0}0\" isn't a weight of 0 g or more, with up to 9 decimals"
+  "\"a,beach,1,2"      => "line 4: a quote isn't closed"
 }

@@ -11,8 +11,8 @@ sizes are most like them.
     ./sand rank references.csv samples.csv --sample student-001 --top 10
     ./sand compare references.csv samples.csv --sample student-001
 
-`generate` also takes `--count` and `--seed`. The exit code is 1 for a mistake in the data, and 2
-for a wrong option or a file that can't be read.
+`generate` also takes `--count` and `--seed`. The exit code is 1 for a mistake in the data, 2 for
+a wrong option or a file that can't be read, and 3 if the output couldn't be written.
 
 ## Your own sand
 
@@ -39,8 +39,9 @@ That prints the two cumulative curves, and what each sieve adds to the distance:
 Sizes are on the phi scale, where one phi finer is half the size. The earth mover's distance is how
 far the average grain would have to move along that scale to turn one sand into the other, with
 each fraction's grains at its middle. It's the sum of the gaps between the two cumulative curves,
-each times the spacing at its sieve. Each curve is rounded to a millionth of a phi at each sieve,
-and all that follows is exact. A tie goes to the reference that's first in its file.
+each times the spacing at its sieve. Each curve is rounded down to a millionth of a phi at each
+sieve, and all that follows is exact. That can move a distance by up to a millionth for each sieve.
+If two references are at the same distance after that rounding, the first in its file wins.
 
 ## Speed
 
@@ -68,8 +69,8 @@ core:
 Other input gets the same answers, more slowly:
 - A file takes about five times as long if its rows have quotes, spare spaces, weights of over seven
   characters, or mixed numbers of decimals, as in `1.5,2.25`.
-- A file with a mistake, or with a line break inside a name, is read again by the plain parser, on
-  one core.
+- A file with a mistake, a blank first line or a line break inside a name is read again by the plain
+  parser, on one core.
 - Every reference that ties for a place is measured, so thousands of copies of one sand are slow.
 
 ## What's proved
@@ -80,14 +81,17 @@ The longer ones are in `src/proofs/`.
 **The plain code,** which defines the right answers:
 - A sieve's spacing is the way between the middles of the fractions on each side of it. A stack is
   refused only if it's empty, has an opening that isn't positive, or is out of order. This starts
-  from each opening's place on the phi scale, and the logarithm that finds that is only tested.
+  from each opening's place on the phi scale. Reading the openings from the header, and the
+  logarithm that places them, are only tested.
 - An accepted row has exactly the weights that are written in its cells, and none is negative.
-  Splitting a file into cells is only tested.
-- A curve holds the share of the weight that's coarser than each sieve, times that sieve's spacing.
+  Splitting a file into cells is only tested, and so is that a good row is accepted.
+- A curve holds the share of the weight that's coarser than each sieve, times that sieve's spacing,
+  rounded down.
 - If the numbers in one accepted row are double those in another, or any other whole multiple, the
   two have the same curve.
 - The distance is the sum of the gaps between two curves. It's zero from a curve to itself, and to
-  no other curve. The gaps that the plain comparison draws add up to it.
+  no other curve. The gaps that the plain comparison works out add up to it. That each is shown at
+  the right sieve, and rightly as finer or coarser, is only tested.
 - The plain ranking lists as many references as were asked for, or all of them, with their true
   distances, in order and none twice. None that it leaves out is closer, or should have won a tie.
 
@@ -103,7 +107,8 @@ some sand, and has an outline that's close to that record's curve.
 
 **Packing,** on up to a million sieves:
 - Packing the plain parser's rows makes a sound sheet with the same curves. So for a file that's
-  read that way, the proof runs from those rows to the ranking.
+  read that way, the proof runs from those rows to the ranking. Few are: the quick loader reads even
+  files with quotes or spare spaces, and it's only tested.
 - The arithmetic that turns weights into an outline, which the vector scanner shares, gives one
   that's close to their curve.
 

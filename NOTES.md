@@ -7,6 +7,15 @@
   between samples that differ mostly in gravel or mud.
 - **May a sample use other sieves than the references?** The spec speaks of a shared set, so such a
   file is refused, and no curve is interpolated.
+- **Should a file have to end with a line break?** CSV doesn't ask for one, so it needn't. But then a
+  file that's cut off inside its last weight looks whole: a pan of `100` is read as `10`, and the
+  best match can change with no warning. Asking for one would refuse many hand-typed files.
+- **Is rounding allowed to settle a tie?** Curves are rounded before they're compared. On one sieve,
+  references of `1,2` and `2,1` are equally far from a sample of `1,1`, but they come out at 0.166667
+  and 0.166666 phi, so the second wins. Exact fractions would keep the tie, at a cost in speed.
+- **Will the references ever have thousands of copies of one sand?** Each tie is measured, so 20,000
+  copies take 0.1 s for a class of 300, and 500,000 take minutes for 30,000 samples. Grouping equal
+  curves would cure that, at the cost of another pass over every file.
 
 ## Rules that must always hold
 1. I get exactly the distances and the ranking that checking one reference at a time would give.

@@ -1,21 +1,7 @@
 # Notes
 
 ## Open questions
-- **How large are the grains on the top sieve and in the pan?** The spec doesn't say, and sieving
-  can't tell. Each of those two fractions is taken to be one phi wide, so the first reaches up to
-  twice the coarsest opening and the pan down to half of the finest. That understates the distance
-  between samples that differ mostly in gravel or mud.
-- **May a sample use other sieves than the references?** The spec speaks of a shared set, so such a
-  file is refused, and no curve is interpolated.
-- **Should a file have to end with a line break?** CSV doesn't ask for one, so it needn't. But then a
-  file that's cut off inside its last weight looks whole: a pan of `100` is read as `10`, and the
-  best match can change with no warning. Asking for one would refuse many hand-typed files.
-- **Is rounding allowed to settle a tie?** Curves are rounded before they're compared. On one sieve,
-  references of `1,2` and `2,1` are equally far from a sample of `1,1`, but they come out at 0.166667
-  and 0.166666 phi, so the second wins. Exact fractions would keep the tie, at a cost in speed.
-- **Will the references ever have thousands of copies of one sand?** Each tie is measured, so 20,000
-  copies take 0.1 s for a class of 300, and 500,000 take minutes for 30,000 samples. Grouping equal
-  curves would cure that, at the cost of another pass over every file.
+None. The owner has settled the earlier ones, and README.md gives the limits that follow.
 
 ## Rules that must always hold
 1. I get exactly the distances and the ranking that checking one reference at a time would give.
@@ -24,7 +10,14 @@
 4. No reference that's closer is left off my list, and none is listed twice.
 5. The distance is how far my sand would have to move along the size scale to match the reference,
    however unevenly the sieves are spaced.
-6. A file with a mistake in it is refused, with its line. I'm never given a ranking built on a guess.
+6. A file with a mistake in it is refused, with its line, even if the mistake is in a column that
+   isn't used. I'm never given a ranking built on a guess at what the file meant.
+7. On shared sieves, I get exactly the ranking that merging both files' columns by hand would give.
+   So a reference's own sand, sieved on just some of its sieves, is at distance zero from it.
+8. Nothing is estimated unless I ask and am told, and my own sample never is. An estimate lies
+   between the two shares that it came from, apart from rounding.
+9. On any stack, with estimates or without, only proportions count in either file, and `--plain`
+   gives exactly the same answer.
 
 ## Other rules
 - A weight or an opening has at most nine decimals, and a row's weights add up to at most about
@@ -38,3 +31,9 @@
 - Names needn't be unique. `--sample` shows every sample that has exactly that name.
 - If several sieves add equally to a distance, `compare` names the coarsest. Its bars are scaled to
   that sample's largest gap, so they can't be compared between samples.
+- A sieve that's within 3% of two in the other file is shared only with one that it equals. A second
+  sieve counts even if it has an equal of its own. What isn't shared can still be estimated.
+- The stacks differ unless they have exactly the same openings. So files of one or two sieves are
+  refused if one has 0.0625 where the other has 0.063.
+- A mistake in either file is reported before too few sieves are, and those before a `--sample` that
+  names nobody. None of them prints the lines about the sieves used.

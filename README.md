@@ -43,6 +43,18 @@ each times the spacing at its sieve. Each curve is rounded down to a millionth o
 sieve, and all that follows is exact. That can move a distance by up to a millionth for each sieve.
 If two references are at the same distance after that rounding, the first in its file wins.
 
+## Limits
+
+- **The top fraction and the pan are each taken to be one phi wide,** since sieving can't tell how
+  large their grains are. That understates the distance between sands that differ mostly in gravel
+  or mud.
+- **A file needn't end with a line break.** So one that's cut off inside its last weight looks whole:
+  a pan of `100` is read as `10`, and the best match can change with no warning.
+- **Rounding may settle a tie.** On one sieve, references of `1,2` and `2,1` are equally far from a
+  sample of `1,1`, but they come out at 0.166667 and 0.166666 phi, so the second wins.
+- **Thousands of equal curves are slow,** since every reference that ties for a place is measured.
+  20,000 copies of one sand take 0.1 s for a class of 300, and 500,000 take minutes for 30,000.
+
 ## Speed
 
 These are whole runs on the made-up data, on four cores of a Xeon, with the output thrown away.
@@ -71,7 +83,6 @@ Other input gets the same answers, more slowly:
   characters, or mixed numbers of decimals, as in `1.5,2.25`.
 - A file with a mistake, a blank first line or a line break inside a name is read again by the plain
   parser, on one core.
-- Every reference that ties for a place is measured, so thousands of copies of one sand are slow.
 
 ## What's proved
 

@@ -9,8 +9,10 @@
 part proofs/packed
 
 import masks
+import parallel
 import ./curves { Curve, Nanograms, Weights }
 import ./outlines { Outline, Outliner }
+import ./restacking { Restacking }
 import ./sheets { Kind, Sheet, Specimen }
 import ./sieves { Span, Stack }
 
@@ -242,6 +244,14 @@ pub fn PackedSheet.keep_named(edit self, name: Str) {
 
   prove every at: Address { @record_at(at) == (old self).record_at(at) }
   prove every entry in @entries() { (old self).entries().has(entry) }
+}
+
+// Packs its specimens again, on another stack.
+pub fn PackedSheet.restacked(take self, restacking: Restacking) -> PackedSheet {
+  if restacking.stack == @stack { return self }
+
+  specimens = parallel.map(@addresses(), at => restacking.specimen(@record(at).specimen()))
+  PackedSheet(Sheet { stack: restacking.stack, specimens })
 }
 
 // `bytes` runs from the record's start to the end of its page.

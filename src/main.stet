@@ -7,6 +7,7 @@ import system
 import ./loading { Plan }
 import ./made_up { Collection }
 import ./packed { PackedSheet }
+import ./pairing { Pairing }
 import ./quick_reports { Chart, Figures }
 import ./ranking { Count }
 import ./reports
@@ -77,10 +78,14 @@ fn check_has_rows(file: cli.File, rows: Size) {
   }
 }
 
-fn check_same_sieves(file: cli.File, own: Stack, references: Stack) {
-  if own != references {
-    labels = references.sieves.map(sieve => sieve.label()).join(",")
-    fail Failure.bad_data("{file.text()}: the header needs the references' sieves: {labels}")
+// `file` is the samples'.
+fn pair(file: cli.File, references: Stack, samples: Stack) -> Pairing {
+  Pairing(references, samples) catch e {
+    labels = references.sieves.map(sieve => sieve.label()).join(", ")
+    fail Failure.bad_data(
+      "{file.text()}: a match needs {pairing.fewest_sieves} sieves, and this file has {e.count} "
+        + "that can be used. The references' sieves are {labels}"
+    )
   }
 }
 
@@ -102,16 +107,29 @@ fn read_sheet(file: cli.File) -> PackedSheet {
   sheet
 }
 
-// Returns at least one sample, on the references' `stack`.
-fn read_samples(file: cli.File, stack: Stack, only: Text?) -> PackedSheet {
-  var samples = read_sheet(file)
-  check_same_sieves(file, samples.stack, stack)
+// Both files, on the sieves that are used. There's at least one row in each.
+data Inputs<T> { references: T, samples: T, paired: Pairing }
+
+fn read_inputs(
+  references_file: cli.File,
+  samples_file: cli.File,
+  only: Text?,
+) -> Inputs<PackedSheet> {
+  // They save a large run about 6% of its time, and a small one doesn't get any.
+  cores.use_huge_pages()
+  references = read_sheet(references_file)
+  var samples = read_sheet(samples_file)
+  paired = pair(samples_file, references.stack, samples.stack)
   if only is some(name) {
     samples.keep_named(name)
-    check_name_was_found(file, name, samples.count())
+    check_name_was_found(samples_file, name, samples.count())
   }
 
-  samples
+  Inputs {
+    references: references.restacked(paired.for_references()),
+    samples: samples.restacked(paired.for_samples()),
+    paired,
+  }
 }
 
 fn read_sheet_plainly(file: cli.File) -> Sheet {
@@ -120,22 +138,27 @@ fn read_sheet_plainly(file: cli.File) -> Sheet {
   sheet
 }
 
-fn read_samples_plainly(file: cli.File, stack: Stack, only: Text?) -> Sheet {
-  var samples = read_sheet_plainly(file)
-  check_same_sieves(file, samples.stack, stack)
+fn read_inputs_plainly(
+  references_file: cli.File,
+  samples_file: cli.File,
+  only: Text?,
+) -> Inputs<Sheet> {
+  references = read_sheet_plainly(references_file)
+  var samples = read_sheet_plainly(samples_file)
+  paired = pair(samples_file, references.stack, samples.stack)
   if only is some(name) {
     samples.specimens.retain(specimen => specimen.name == name)
-    check_name_was_found(file, name, samples.specimens.size)
+    check_name_was_found(samples_file, name, samples.specimens.size)
   }
 
-  samples
+  Inputs {
+    references: paired.for_references().sheet(references),
+    samples: paired.for_samples().sheet(samples),
+    paired,
+  }
 }
 
-// This comes before the samples are read, so that they can use the memory that it frees.
-fn read_library(file: cli.File) -> Library {
-  // They save a large run about 6% of its time, and a small one doesn't get any.
-  cores.use_huge_pages()
-  references = read_sheet(file)
+fn library_of(take references: PackedSheet) -> Library {
   depth = search.best_depth(references.count())
   Library(references, depth)
 }
@@ -183,24 +206,24 @@ fn generate(collection: Collection, options: GenerateOptions) {
 
 // The two plain commands are what the quick ones are tested against, so they pack nothing.
 fn rank_plainly(references_file: cli.File, samples_file: cli.File, options: RankOptions) {
-  references = read_sheet_plainly(references_file)
-  samples = read_samples_plainly(samples_file, references.stack, options.sample)
+  Inputs { references, samples, paired } =
+    read_inputs_plainly(references_file, samples_file, options.sample)
   rankings = ranking.rank_all(references.curves(), samples.curves(), options.top)
   print(
     add => for i, sample in samples.specimens {
-      if i > 0 { add("\n") }
+      if i > 0 { add("\n") } else { add(reports.sieves_text(paired)) }
       add(reports.ranking_text(sample, rankings[i], at => references.specimens[at]))
     }
   )
 }
 
 fn compare_plainly(references_file: cli.File, samples_file: cli.File, options: CompareOptions) {
-  references = read_sheet_plainly(references_file)
-  samples = read_samples_plainly(samples_file, references.stack, options.sample)
+  Inputs { references, samples, paired } =
+    read_inputs_plainly(references_file, samples_file, options.sample)
   rankings = ranking.rank_all(references.curves(), samples.curves(), 1)
   print(
     add => for i, sample in samples.specimens {
-      if i > 0 { add("\n") }
+      if i > 0 { add("\n") } else { add(reports.sieves_text(paired)) }
       best = references.specimens[rankings[i][0].reference]
       add(reports.comparison_text(references.stack, sample, best))
     }
@@ -208,13 +231,14 @@ fn compare_plainly(references_file: cli.File, samples_file: cli.File, options: C
 }
 
 fn rank(references_file: cli.File, samples_file: cli.File, options: RankOptions) {
-  library = read_library(references_file)
-  class = read_samples(samples_file, library.sheet.stack, options.sample)
+  Inputs { references, samples: class, paired } =
+    read_inputs(references_file, samples_file, options.sample)
+  library = library_of(references)
   rankings = library.rank_all(class, options.top)
   samples = class.addresses()
   print_reports(samples.size, rankings.length + 2, (edit text, from, to) => {
     for i in from..to {
-      if i > 0 { text.push('\n') }
+      if i > 0 { text.push('\n') } else { text.extend(reports.sieves_text(paired)) }
       rankings.prefetch(i, library.sheet)
       sample = class.record(samples[i])
       quick_reports.add_ranking(edit text, sample, rankings.of(i), library.sheet)
@@ -223,15 +247,16 @@ fn rank(references_file: cli.File, samples_file: cli.File, options: RankOptions)
 }
 
 fn compare(references_file: cli.File, samples_file: cli.File, options: CompareOptions) {
-  library = read_library(references_file)
-  class = read_samples(samples_file, library.sheet.stack, options.sample)
+  Inputs { references, samples: class, paired } =
+    read_inputs(references_file, samples_file, options.sample)
+  library = library_of(references)
   rankings = library.rank_all(class, 1)
   samples = class.addresses()
   chart = Chart(class.stack)
   print_reports(samples.size, class.stack.sieves.size + 6, (edit text, from, to) => {
     var figures = Figures(chart)
     for i in from..to {
-      if i > 0 { text.push('\n') }
+      if i > 0 { text.push('\n') } else { text.extend(reports.sieves_text(paired)) }
       rankings.prefetch(i, library.sheet)
       best = rankings.of(i)[0]
       (sample, reference) = (class.record(samples[i]), library.sheet.record(best.reference))

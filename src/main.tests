@@ -26,6 +26,11 @@ fn refused(exit_code: u8, message: Str) -> CommandResult {
   CommandResult { exit_code, stderr: "sand: {message}\n" }
 }
 
+fn too_few(file: Str, count: Int, sieves: Str) -> Text {
+  "{file}: a match needs 3 sieves, and this file has {count} that can be used. "
+    + "The references' sieves are {sieves}"
+}
+
 test "rank lists the closest references for each sample" with scenarios {
   with_tool(() => {
     expect run_command("rank refs class") == printed("""
@@ -200,8 +205,7 @@ test "bad data is refused, and nothing is ranked" with scenarios {
     expect run_command("{command} refs late") == refused(1, "late: line 4: every weight is zero")
     expect run_command("{command} refs late --sample Ann")
       == refused(1, "late: line 4: every weight is zero")
-    expect run_command("{command} refs other")
-      == refused(1, "other: the header needs the references' sieves: 2,1,0.25")
+    expect run_command("{command} refs other") == refused(1, too_few("other", 2, "2, 1, 0.25"))
     expect run_command("{command} bare class")
       == refused(1, "bare: there are no rows below the header")
     expect run_command("{command} refs class --sample Cy")
@@ -251,5 +255,128 @@ test "a reader that goes away ends the tool with 141" with scenarios {
     process = start_command("rank refs class")
     process.close_output()
     expect process.wait_for_exit(1m) == 141
+  })
+}
+
+// The rest are about samples on another stack than the references'.
+
+// Runs a command on these two files, and checks that --plain gives the same.
+fn run_on(places: Str, class: Str, command: Str, options: Str = "") -> CommandResult {
+  write_file("places", places)
+  write_file("students", class)
+  quick = run_command("{command} places students {options}")
+  expect quick == run_command("{command} places students {options} --plain")
+  quick
+}
+
+const seven_sieves = """
+  name,kind,4,2,1.4,1,0.5,0.25,0.125,pan
+  Otter Ford,riverbed,10,20,10,20,20,10,5,5
+  Gull Cove,beach,0,0,5,5,30,40,15,5
+  Tern Bay,beach,0,0,0,20,100,40,20,20
+  """
+
+test "samples on some of the references' sieves are matched on those" with scenarios {
+  with_tool(() => {
+    expect run_on(seven_sieves, "name,2,1,0.25,pan\nAnn,0,5,35,10\nBo,2.5,3,4.5,0\n", "rank")
+      == printed("""
+        Sieves used: 2, 1, 0.25
+
+        Ann
+          1.  0.000000 phi  beach     Gull Cove
+          2.  0.000000 phi  beach     Tern Bay
+          3.  1.200000 phi  riverbed  Otter Ford
+
+        Bo
+          1.  0.275000 phi  riverbed  Otter Ford
+          2.  1.225000 phi  beach     Gull Cove
+          3.  1.225000 phi  beach     Tern Bay
+        """)
+  })
+}
+
+const five_sieves = """
+  name,kind,4,2,1,0.25,0.063,pan
+  Otter Ford,riverbed,10,10,20,20,10,10
+  Gull Cove,beach,0,0,10,50,20,0
+  Tern Bay,beach,0,0,0,40,40,0
+  """
+
+const wider_class = """
+  name,8,2,0.5,0.25,0.0625,0.038,pan
+  Ann,0,0,10,18,4,0,0
+  Bo,2,2,6,2,2,1,1
+  """
+
+test "the output begins with the sieves that are taken as the same or left out" with scenarios {
+  with_tool(() => {
+    expect run_on(five_sieves, wider_class, "rank", "--top 2") == printed("""
+      Sieves used: 2, 0.25, 0.063
+      Taken as the same: 0.0625 = 0.063
+      Left out: 8, 0.5, 0.038
+
+      Ann
+        1.  0.311781 phi  beach  Gull Cove
+        2.  0.935344 phi  beach  Tern Bay
+
+      Bo
+        1.  0.000000 phi  riverbed  Otter Ford
+        2.  0.686782 phi  beach     Gull Cove
+      """)
+  })
+}
+
+test "a sieve that's close to two others is left out" with scenarios {
+  places = """
+    name,kind,4,2,1.02,1,0.5,0.25,0.125,pan
+    Otter Ford,riverbed,10,20,10,20,20,10,5,5
+    Gull Cove,beach,0,0,5,5,30,40,15,5
+    """
+  class = "name,4.12,2.061,1.01,0.505,0.5,0.252,0.248,0.122,pan\nAnn,0,1,2,3,4,5,2,2,1\n"
+  with_tool(() => {
+    expect run_on(places, class, "rank") == printed("""
+      Sieves used: 4, 0.5, 0.125
+      Taken as the same: 4.12 = 4, 0.122 = 0.125
+      Left out: 2.061, 1.01, 0.505, 0.252, 0.248
+
+      Ann
+        1.  0.250000 phi  beach     Gull Cove
+        2.  0.950000 phi  riverbed  Otter Ford
+      """)
+  })
+}
+
+test "only stacks that differ need three sieves" with scenarios {
+  places = "name,kind,1,pan\nOtter Ford,riverbed,3,1\nGull Cove,beach,1,3\n"
+  with_tool(() => {
+    expect run_on(places, "name,1.0,pan\nAnn,1,4\n", "rank") == printed("""
+      Ann
+        1.  0.050000 phi  beach     Gull Cove
+        2.  0.550000 phi  riverbed  Otter Ford
+      """)
+    expect run_on(places, "name,1.01,pan\nAnn,1,4\n", each("rank", "compare"))
+      == refused(1, too_few("students", 1, "1"))
+  })
+}
+
+test "a mistake in an unused column refuses its file" with scenarios {
+  reason = `"-1" isn't a weight of 0 g or more, with up to 9 decimals`
+  with_tool(() => {
+    command = each("rank", "compare")
+    expect run_on(seven_sieves.replace("0,0,5,5", "0,0,-1,5"), samples, command)
+      == refused(1, "places: line 3: {reason}")
+    expect run_on(five_sieves, wider_class.replace("Bo,2", "Bo,-1"), command)
+      == refused(1, "students: line 3: {reason}")
+  })
+}
+
+test "the sieves are told once, and only with a report" with scenarios {
+  var class = "name,2,1,0.25,pan\n"
+  for i in 0..batch_lines / 4 { class.add("s{i},{i},3,{i % 7},1\n") }
+  with_tool(() => {
+    command = each("rank", "compare")
+    expect run_on(seven_sieves, class, command).stdout.count("Sieves used: ") == 1
+    expect run_on(seven_sieves, class, command, "--sample Cy")
+      == refused(1, `students: no sample is named "Cy"`)
   })
 }

@@ -2,6 +2,7 @@
 import printf
 import unicode
 import ./curves { Curve, Weights }
+import ./pairing { Pairing }
 import ./ranking { Match }
 import ./sheets { Specimen }
 import ./sieves { Sieve, Stack }
@@ -12,6 +13,33 @@ type Percent = Decimal(1)
 // In characters.
 pub const curve_width = 20
 pub const gap_width = 10
+
+// What the output begins with: the sieves that are used, and then a blank line. It's empty if the
+// two files have the same stack.
+pub fn sieves_text(pairing: Pairing) -> Text {
+  if pairing.references == pairing.samples { return "" }
+
+  var used = List<Text>(), same = List<Text>(), left_out = List<Text>()
+  for own, sieve in pairing.samples.sieves {
+    match pairing.places[own] {
+      :shared(position) => {
+        other = pairing.references.sieves[position]
+        used.push(other.label())
+        if other.opening != sieve.opening { same.push("{sieve.label()} = {other.label()}") }
+      }
+      :below(_) | :outside => left_out.push(sieve.label())
+    }
+  }
+
+  listing("Sieves used", used)
+    + listing("Taken as the same", same)
+    + listing("Left out", left_out)
+    + "\n"
+}
+
+fn listing(heading: Str, items: [Text]) -> Text {
+  if items.is_empty() { "" } else { "{heading}: {items.join(", ")}\n" }
+}
 
 // The sample's name, and then a line for each match. `look_up` gives a match's reference.
 pub fn ranking_text(sample: Specimen, matches: [Match], look_up: fn(Size) -> Specimen) -> Text {

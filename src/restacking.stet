@@ -11,7 +11,9 @@ pub fn Restacking.specimen(self, take specimen: Specimen) -> Specimen {
   specimen
 }
 
-pub fn Restacking.sheet(self, sheet: Sheet) -> Sheet {
+pub fn Restacking.sheet(self, take sheet: Sheet) -> Sheet {
+  if sheet.stack == @stack { return sheet }
+
   Sheet { stack: @stack, specimens: sheet.specimens.map(specimen => @specimen(specimen)) }
 }
 

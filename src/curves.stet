@@ -25,6 +25,22 @@ pub fn Weights.new(take fractions: List<Nanograms>) -> Weights {
   Weights { fractions, total }
 }
 
+// The weight that's coarser than each sieve, and then the total.
+pub fn Weights.running_totals(self) -> List<Nanograms> {
+  var totals = copy @fractions
+  for i in 1..totals.size { totals[i] += totals[i - 1] }
+  totals
+}
+
+// `coarser` has the weight that's coarser than each sieve.
+pub fn from_running_totals(coarser: [Nanograms], total: Nanograms) -> Weights {
+  fractions = List.filled_by(coarser.size + 1, i => {
+    Nanograms((coarser.get(i) else total) - if i == 0 { 0 } else { coarser[i - 1] })
+  })
+
+  Weights(fractions) catch _ { panic("the total is more than zero") }
+}
+
 // For each sieve, the area under the cumulative curve across that sieve's width: the share of the
 // sand that's coarser than the sieve, times the width, rounded down to a millionth of a phi. With
 // the spacing built in, comparing two curves takes no multiplication.

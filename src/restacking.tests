@@ -1,4 +1,4 @@
-fn merged_fractions(kept: List<Size>) -> List<Nanograms> {
+fn merged_fractions(kept: List<Size>) -> List<curves.Nanograms> {
   merged(Weights([1, 2, 4, 8, 16]), kept).fractions
 }
 

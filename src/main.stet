@@ -27,12 +27,14 @@ type Command =
 data RankOptions {
   top: Count = 5,  // how many references to list
   sample: Text?,   // only the sample with this name
+  estimate: Bool,  // also use the samples' sieves that the references lack, by estimating
   plain: Bool,     // check one reference at a time, which is slower and gives the same answer
 }
 
 data CompareOptions {
-  sample: Text?,  // only the sample with this name
-  plain: Bool,    // check one reference at a time, which is slower and gives the same answer
+  sample: Text?,   // only the sample with this name
+  estimate: Bool,  // also use the samples' sieves that the references lack, by estimating
+  plain: Bool,     // check one reference at a time, which is slower and gives the same answer
 }
 
 data GenerateOptions {
@@ -79,12 +81,14 @@ fn check_has_rows(file: cli.File, rows: Size) {
 }
 
 // `file` is the samples'.
-fn pair(file: cli.File, references: Stack, samples: Stack) -> Pairing {
-  Pairing(references, samples) catch e {
+fn pair(file: cli.File, references: Stack, samples: Stack, may_estimate: Bool) -> Pairing {
+  Pairing(references, samples, may_estimate) catch e {
     labels = references.sieves.map(sieve => sieve.label()).join(", ")
+    is_curable = e.count_with_estimates >= pairing.fewest_sieves
+    advice = if is_curable { ". With --estimate there would be enough" } else { "" }
     fail Failure.bad_data(
       "{file.text()}: a match needs {pairing.fewest_sieves} sieves, and this file has {e.count} "
-        + "that can be used. The references' sieves are {labels}"
+        + "that can be used. The references' sieves are {labels}{advice}"
     )
   }
 }
@@ -114,12 +118,13 @@ fn read_inputs(
   references_file: cli.File,
   samples_file: cli.File,
   only: Text?,
+  may_estimate: Bool,
 ) -> Inputs<PackedSheet> {
   // They save a large run about 6% of its time, and a small one doesn't get any.
   cores.use_huge_pages()
   references = read_sheet(references_file)
   var samples = read_sheet(samples_file)
-  paired = pair(samples_file, references.stack, samples.stack)
+  paired = pair(samples_file, references.stack, samples.stack, may_estimate)
   if only is some(name) {
     samples.keep_named(name)
     check_name_was_found(samples_file, name, samples.count())
@@ -142,10 +147,11 @@ fn read_inputs_plainly(
   references_file: cli.File,
   samples_file: cli.File,
   only: Text?,
+  may_estimate: Bool,
 ) -> Inputs<Sheet> {
   references = read_sheet_plainly(references_file)
   var samples = read_sheet_plainly(samples_file)
-  paired = pair(samples_file, references.stack, samples.stack)
+  paired = pair(samples_file, references.stack, samples.stack, may_estimate)
   if only is some(name) {
     samples.specimens.retain(specimen => specimen.name == name)
     check_name_was_found(samples_file, name, samples.specimens.size)
@@ -207,7 +213,7 @@ fn generate(collection: Collection, options: GenerateOptions) {
 // The two plain commands are what the quick ones are tested against, so they pack nothing.
 fn rank_plainly(references_file: cli.File, samples_file: cli.File, options: RankOptions) {
   Inputs { references, samples, paired } =
-    read_inputs_plainly(references_file, samples_file, options.sample)
+    read_inputs_plainly(references_file, samples_file, options.sample, options.estimate)
   rankings = ranking.rank_all(references.curves(), samples.curves(), options.top)
   print(
     add => for i, sample in samples.specimens {
@@ -219,20 +225,21 @@ fn rank_plainly(references_file: cli.File, samples_file: cli.File, options: Rank
 
 fn compare_plainly(references_file: cli.File, samples_file: cli.File, options: CompareOptions) {
   Inputs { references, samples, paired } =
-    read_inputs_plainly(references_file, samples_file, options.sample)
+    read_inputs_plainly(references_file, samples_file, options.sample, options.estimate)
   rankings = ranking.rank_all(references.curves(), samples.curves(), 1)
+  estimated = paired.estimated()
   print(
     add => for i, sample in samples.specimens {
       if i > 0 { add("\n") } else { add(reports.sieves_text(paired)) }
       best = references.specimens[rankings[i][0].reference]
-      add(reports.comparison_text(references.stack, sample, best))
+      add(reports.comparison_text(references.stack, estimated, sample, best))
     }
   )
 }
 
 fn rank(references_file: cli.File, samples_file: cli.File, options: RankOptions) {
   Inputs { references, samples: class, paired } =
-    read_inputs(references_file, samples_file, options.sample)
+    read_inputs(references_file, samples_file, options.sample, options.estimate)
   library = library_of(references)
   rankings = library.rank_all(class, options.top)
   samples = class.addresses()
@@ -248,11 +255,11 @@ fn rank(references_file: cli.File, samples_file: cli.File, options: RankOptions)
 
 fn compare(references_file: cli.File, samples_file: cli.File, options: CompareOptions) {
   Inputs { references, samples: class, paired } =
-    read_inputs(references_file, samples_file, options.sample)
+    read_inputs(references_file, samples_file, options.sample, options.estimate)
   library = library_of(references)
   rankings = library.rank_all(class, 1)
   samples = class.addresses()
-  chart = Chart(class.stack)
+  chart = Chart(class.stack, paired.estimated())
   print_reports(samples.size, class.stack.sieves.size + 6, (edit text, from, to) => {
     var figures = Figures(chart)
     for i in from..to {

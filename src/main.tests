@@ -26,6 +26,8 @@ fn refused(exit_code: u8, message: Str) -> CommandResult {
   CommandResult { exit_code, stderr: "sand: {message}\n" }
 }
 
+const advice = ". With --estimate there would be enough"
+
 fn too_few(file: Str, count: Int, sieves: Str) -> Text {
   "{file}: a match needs 3 sieves, and this file has {count} that can be used. "
     + "The references' sieves are {sieves}"
@@ -205,7 +207,8 @@ test "bad data is refused, and nothing is ranked" with scenarios {
     expect run_command("{command} refs late") == refused(1, "late: line 4: every weight is zero")
     expect run_command("{command} refs late --sample Ann")
       == refused(1, "late: line 4: every weight is zero")
-    expect run_command("{command} refs other") == refused(1, too_few("other", 2, "2, 1, 0.25"))
+    expect run_command("{command} refs other")
+      == refused(1, too_few("other", 2, "2, 1, 0.25") + advice)
     expect run_command("{command} bare class")
       == refused(1, "bare: there are no rows below the header")
     expect run_command("{command} refs class --sample Cy")
@@ -314,6 +317,7 @@ test "the output begins with the sieves that are taken as the same or left out" 
       Sieves used: 2, 0.25, 0.063
       Taken as the same: 0.0625 = 0.063
       Left out: 8, 0.5, 0.038
+      --estimate would add: 0.5
 
       Ann
         1.  0.311781 phi  beach  Gull Cove
@@ -338,6 +342,7 @@ test "a sieve that's close to two others is left out" with scenarios {
       Sieves used: 4, 0.5, 0.125
       Taken as the same: 4.12 = 4, 0.122 = 0.125
       Left out: 2.061, 1.01, 0.505, 0.252, 0.248
+      --estimate would add: 2.061, 1.01, 0.505, 0.252, 0.248
 
       Ann
         1.  0.250000 phi  beach     Gull Cove
@@ -349,7 +354,7 @@ test "a sieve that's close to two others is left out" with scenarios {
 test "only stacks that differ need three sieves" with scenarios {
   places = "name,kind,1,pan\nOtter Ford,riverbed,3,1\nGull Cove,beach,1,3\n"
   with_tool(() => {
-    expect run_on(places, "name,1.0,pan\nAnn,1,4\n", "rank") == printed("""
+    expect run_on(places, "name,1.0,pan\nAnn,1,4\n", "rank", each("", "--estimate")) == printed("""
       Ann
         1.  0.050000 phi  beach     Gull Cove
         2.  0.550000 phi  riverbed  Otter Ford
@@ -378,5 +383,78 @@ test "the sieves are told once, and only with a report" with scenarios {
     expect run_on(seven_sieves, class, command).stdout.count("Sieves used: ") == 1
     expect run_on(seven_sieves, class, command, "--sample Cy")
       == refused(1, `students: no sample is named "Cy"`)
+  })
+}
+
+test "--estimate adds the sieves that lie within the references'" with scenarios {
+  with_tool(() => {
+    expect run_on(five_sieves, wider_class, "rank", "--top 2 --estimate") == printed("""
+      Sieves used: 2, 0.5, 0.25, 0.063
+      Taken as the same: 0.0625 = 0.063
+      Estimated: 0.5
+      Left out: 8, 0.038
+
+      Ann
+        1.  0.374281 phi  beach  Gull Cove
+        2.  0.654094 phi  beach  Tern Bay
+
+      Bo
+        1.  0.000000 phi  riverbed  Otter Ford
+        2.  0.843032 phi  beach     Gull Cove
+      """)
+  })
+}
+
+const three_sieves =
+  "name,kind,4,1,0.0625,pan\nOtter Ford,riverbed,20,20,40,0\nGull Cove,beach,0,0,60,20\n"
+
+const unshared_class = "name,2,0.5,0.125,pan\nAnn,0,1,1,2\nBo,4,8,3,1\n"
+
+test "compare marks each estimate, and nothing else" with scenarios {
+  with_tool(() => {
+    expect run_on(three_sieves, unshared_class, "compare", "--estimate --sample Bo") == printed("""
+      Sieves used: 2, 0.5, 0.125
+      Estimated: 2, 0.5, 0.125
+
+      Bo is closest to Otter Ford (riverbed), at 0.531250 phi.
+      The 0.5 mm sieve adds most to that, and there the sample is coarser.
+
+      sieve  sample   match  sample's curve            adds      the sample is
+         mm  % over  % over                             phi      finer | coarser
+          2    25.0   ~37.5  #####...............  0.187500    <<<<<<<<|
+        0.5    75.0   ~62.5  ###############.....  0.250000            |>>>>>>>>>>
+      0.125    93.8   ~87.5  ###################.  0.093750            |>>>>
+      """)
+
+    places = "name,4,1,0.25,pan\nall coarse,1,2,0,0\n"
+    expect run_on(places, "name,8,4,1,0.5,pan\nÉ,0,1,2,0,0\n", "compare", "--estimate")
+      == printed("""
+        Sieves used: 4, 1, 0.5
+        Estimated: 0.5
+        Left out: 8
+
+        É is closest to all coarse, at 0.000000 phi.
+        Their curves are the same.
+
+        sieve  sample   match  sample's curve            adds      the sample is
+           mm  % over  % over                             phi      finer | coarser
+            4    33.3    33.3  #######.............  0.000000            |
+            1   100.0   100.0  ####################  0.000000            |
+          0.5   100.0  ~100.0  ####################  0.000000            |
+        """)
+  })
+}
+
+test "--estimate is suggested only if it would make enough sieves" with scenarios {
+  with_tool(() => {
+    command = each("rank", "compare")
+    expect run_on(three_sieves, unshared_class, command)
+      == refused(1, too_few("students", 0, "4, 1, 0.0625") + advice)
+
+    class = "name,8,2,1,0.03,pan\nAnn,1,1,1,1,1\n"
+    expect run_on(three_sieves, class, command)
+      == refused(1, too_few("students", 1, "4, 1, 0.0625"))
+    expect run_on(three_sieves, class, command, "--estimate")
+      == refused(1, too_few("students", 2, "4, 1, 0.0625"))
   })
 }

@@ -43,6 +43,6 @@ test "only the specimens with exactly that name are kept" {
 
 test "a packed sheet is restacked as the plain one is" {
   sheet = sheets.parse("name,kind,4,2,1,pan\na,beach,1,2,3,4\nb,riverbed,0.5,0,1e-9,7")
-  restacking = Restacking { stack: Stack([2]), kept: [1] }
+  restacking = Restacking { stack: Stack([2]), method: :merge([1]) }
   expect PackedSheet(sheet, 1).restacked(restacking) == PackedSheet(restacking.sheet(sheet))
 }

@@ -103,6 +103,9 @@ fn piece(text: Str) -> Piece {
 const percent_words: List<u64> =
   List.filled_by(1001, n => "{n / 10}.{n % 10}".pad_start(8).bytes.load_le64(0))
 
+const estimate_words: List<u64> =
+  List.filled_by(1001, n => "~{n / 10}.{n % 10}".pad_start(8).bytes.load_le64(0))
+
 // By the bar's length. A gap's runs from `-gap_width` to `gap_width`, and ends the line.
 const curve_bars: List<Piece> =
   List.filled_by(curve_width + 1, n => piece("  {"#".repeat(n).pad_end(curve_width, '.')}  "))
@@ -120,6 +123,7 @@ const line_room = 72
 // share in halves of a tenth of a percent.
 pub type Chart {
   stack: Stack,
+  estimated: List<Bool>,
   labels: List<Text>,
   label_width: Size,
   margins: List<Piece>,
@@ -128,11 +132,12 @@ pub type Chart {
   half_permilles: Widths,
 }
 
-pub fn Chart.new(stack: Stack) -> Chart {
+pub fn Chart.new(stack: Stack, estimated: [Bool]) -> Chart {
   labels = stack.sieves.map(sieve => sieve.label())
   width = max(labels.map(label => label.size).max() else 0, "sieve".size)
   Chart {
     stack,
+    estimated,
     labels,
     label_width: width,
     margins: labels.map(label => piece(label.pad_start(width))),
@@ -216,7 +221,7 @@ pub simd fn Chart.add_comparison(
     reference.printable_name(),
     distance < too_far,
   ) else {
-    out.extend(reports.comparison_text(@stack, sample.specimen(), reference.specimen()))
+    out.extend(reports.comparison_text(@stack, @estimated, sample.specimen(), reference.specimen()))
     return
   }
 
@@ -248,9 +253,9 @@ pub simd fn Chart.add_comparison(
   for i, margin in @margins {
     out[at..at + 24].copy_from(margin)
     edit line = out[at + @label_width..][..line_room]
-    (percent, bar) = (figures.own_percents[i], figures.bars[i])
+    (percent, other, bar) = (figures.own_percents[i], figures.other_percents[i], figures.bars[i])
     line.store_le64(0, percent_words[percent])
-    line.store_le64(8, percent_words[figures.other_percents[i]])
+    line.store_le64(8, if @estimated[i] { estimate_words[other] } else { percent_words[other] })
     line[16..40].copy_from(curve_bars[(percent * curve_width + 500) / 1000])
     line.store_le64(40, phi_word(figures.gaps[i].abs()))
     line[48..].copy_from(gap_bars[gap_width + bar])

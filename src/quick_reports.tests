@@ -42,10 +42,12 @@ fn expect_plain_comparison(sheet: Sheet, sample: Size, reference: Size) {
   distance = curves.distance(Curve(sheet.stack, own.weights), Curve(sheet.stack, other.weights))
   packed_sheet = PackedSheet(sheet)
   records = packed_sheet.addresses().map(address => packed_sheet.record(address))
-  chart = Chart(sheet.stack)
+  period = each(1, 2, 100)
+  estimated = List.filled_by(sheet.stack.sieves.size, i => (i + 1) % period == 0)
+  chart = Chart(sheet.stack, estimated)
   var out = copy "before".bytes, figures = Figures(chart)
   chart.add_comparison(edit out, records[sample], records[reference], distance, edit figures)
-  expect out.utf8_lossy() == "before" + reports.comparison_text(sheet.stack, own, other)
+  expect out.utf8_lossy() == "before" + reports.comparison_text(sheet.stack, estimated, own, other)
 }
 
 test "a comparison is the plain one" (seed: Int) {

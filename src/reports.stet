@@ -19,7 +19,8 @@ pub const gap_width = 10
 pub fn sieves_text(pairing: Pairing) -> Text {
   if pairing.references == pairing.samples { return "" }
 
-  var used = List<Text>(), same = List<Text>(), left_out = List<Text>()
+  var used = List<Text>(), same = List<Text>(), estimated = List<Text>()
+  var left_out = List<Text>(), addable = List<Text>()
   for own, sieve in pairing.samples.sieves {
     match pairing.places[own] {
       :shared(position) => {
@@ -27,13 +28,23 @@ pub fn sieves_text(pairing: Pairing) -> Text {
         used.push(other.label())
         if other.opening != sieve.opening { same.push("{sieve.label()} = {other.label()}") }
       }
-      :below(_) | :outside => left_out.push(sieve.label())
+      :below(_) if pairing.may_estimate => {
+        used.push(sieve.label())
+        estimated.push(sieve.label())
+      }
+      :below(_) => {
+        left_out.push(sieve.label())
+        addable.push(sieve.label())
+      }
+      :outside => left_out.push(sieve.label())
     }
   }
 
   listing("Sieves used", used)
     + listing("Taken as the same", same)
+    + listing("Estimated", estimated)
     + listing("Left out", left_out)
+    + listing("--estimate would add", addable)
     + "\n"
 }
 
@@ -54,8 +65,13 @@ pub fn ranking_text(sample: Specimen, matches: [Match], look_up: fn(Size) -> Spe
 }
 
 // Shows the sample's cumulative curve beside its best match's, and what each sieve adds to the
-// distance between them.
-pub fn comparison_text(stack: Stack, sample: Specimen, reference: Specimen) -> Text {
+// distance between them. `estimated` says at which sieves the match's share is an estimate.
+pub fn comparison_text(
+  stack: Stack,
+  estimated: [Bool],
+  sample: Specimen,
+  reference: Specimen,
+) -> Text {
   (own_curve, other_curve) = (Curve(stack, sample.weights), Curve(stack, reference.weights))
   gaps = curves.gaps(own_curve, other_curve)
   widest = gaps.find_max_by(gap => gap.abs()) else panic("a stack has a sieve")
@@ -69,7 +85,7 @@ pub fn comparison_text(stack: Stack, sample: Specimen, reference: Specimen) -> T
     rows.push([
       sieve.label(),
       own[i].text(),
-      other[i].text(),
+      if estimated[i] { "~{other[i].text()}" } else { other[i].text() },
       curve_bar(own[i]),
       phi_text(gaps[i].abs()),
       gap_bar(gaps[i], gaps[widest].abs()),

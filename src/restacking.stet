@@ -1,13 +1,20 @@
 // Rewrites a file's rows as if they had been sieved on another stack.
 import ./curves { Weights }
+import ./estimates { Point }
 import ./sheets { Sheet, Specimen }
 import ./sieves { Stack }
 
-// `kept` has the position in the file of each of the new stack's sieves.
-pub data Restacking { stack: Stack, kept: List<Size> }
+// Each has an item for each of the new stack's sieves, which says where that is in the file.
+pub type Method = merge(List<Size>) | estimate(List<Point>)
+
+pub data Restacking { stack: Stack, method: Method }
 
 pub fn Restacking.specimen(self, take specimen: Specimen) -> Specimen {
-  specimen.weights = merged(specimen.weights, @kept)
+  specimen.weights = match @method {
+    :merge(kept) => merged(specimen.weights, kept)
+    :estimate(points) => estimates.estimated(specimen.weights, points)
+  }
+
   specimen
 }
 

@@ -1,4 +1,6 @@
-fn merged_fractions(kept: List<Size>) -> List<curves.Nanograms> {
+import ./curves { Nanograms }
+
+fn merged_fractions(kept: List<Size>) -> List<Nanograms> {
   merged(Weights([1, 2, 4, 8, 16]), kept).fractions
 }
 
@@ -16,6 +18,6 @@ test "the heaviest row can be merged" {
 
 test "a restacked sheet is the one that was merged by hand" {
   sheet = sheets.parse("name,kind,4,2,1,0.5,pan\na,beach,1,2,3,4,5\nb,riverbed,0.5,0,0,0,0.25")
-  expect Restacking { stack: Stack([2, 1]), kept: [1, 2] }.sheet(sheet)
+  expect Restacking { stack: Stack([2, 1]), method: :merge([1, 2]) }.sheet(sheet)
     == sheets.parse("name,kind,2,1,pan\na,beach,3,3,9\nb,riverbed,0.5,0,0.25")
 }

@@ -458,3 +458,59 @@ test "--estimate is suggested only if it would make enough sieves" with scenario
       == refused(1, too_few("students", 2, "4, 1, 0.0625"))
   })
 }
+
+fn any_sands(edit rng: Rng, count: Size, sieves: Size) -> List<List<Int>> {
+  heaviest = weight_limits[rng.below(4)]
+  List.filled_by(count, _ => List.filled_by(sieves + 1, i => rng.below(heaviest) + Int(i == 0)))
+}
+
+// Each row's weights are multiplied by `factor` of its number.
+fn file_of(openings: Str, sands: [List<Int>], factor: fn(Size) -> Int) -> Text {
+  var text = "name,{openings},pan\n"
+  for row, sand in sands {
+    text.add("row {row},{sand.map(weight => "{weight * factor(row)}").join(",")}\n")
+  }
+
+  text
+}
+
+test "on shared sieves, the reports are those for files merged by hand" (seed: Int) with scenarios {
+  var rng = random.new(seed)
+  (places, class) = (any_sands(edit rng, 40, 5), any_sands(edit rng, 3, 6))
+  merged_places = places.map(w => copy [w[0] + w[1], w[2] + w[3], w[4], w[5]][..])
+  merged_class = class.map(w => copy [w[0] + w[1], w[2] + w[3], w[4], w[5] + w[6]][..])
+  with_tool(() => {
+    command = ["rank", "compare"][rng.below(2)]
+    found = run_on(
+      file_of("4,2,1,0.25,0.063", places, _ => 1),
+      file_of("8,2,0.5,0.25,0.0625,0.038", class, _ => 1),
+      command,
+    )
+    by_hand = run_on(
+      file_of("2,0.25,0.063", merged_places, _ => 1),
+      file_of("2,0.25,0.063", merged_class, _ => 1),
+      command,
+    )
+    expect found.exit_code == 0
+    expect found.stdout.cut_text("\n\n").1 == by_hand.stdout
+  })
+}
+
+test "with estimates or without, only proportions count" (seed: Int) with scenarios {
+  var rng = random.new(seed)
+  (places, class) = (any_sands(edit rng, 40, 6), any_sands(edit rng, 3, 7))
+  (own, other) = ("8,2,1.18,0.3,0.25,0.15,0.0625", "4,2,1.4,0.25,0.18,0.063")
+  with_tool(() => {
+    command = ["rank", "compare"][rng.below(2)]
+    options = if rng.chance(0.7) { "--estimate" } else { "" }
+    light = run_on(file_of(other, places, _ => 1), file_of(own, class, _ => 1), command, options)
+    heavy = run_on(
+      file_of(other, places, row => 1 + 7 * row),
+      file_of(own, class, row => 2 + 499 * row),
+      command,
+      options,
+    )
+    expect light.exit_code == 0
+    expect heavy == light
+  })
+}

@@ -10,6 +10,18 @@ pub type Place =
 // The place of the samples' sieve at position `own`.
 pub fn place_of(references: Stack, samples: Stack, own: Size) -> Place {
   require own < samples.sieves.size
+  claim every other in 0..references.sieves.size {
+    (result == :shared(other)) == are_the_same(references, other, samples, own)
+  }
+
+  spec wanted = samples.sieves[own].opening
+  claim match result {
+    :shared(other) => other < references.sieves.size
+    :below(other) => other + 1 < references.sieves.size
+      and references.sieves[other].opening > wanted > references.sieves[other + 1].opening
+    :outside => (every sieve in references.sieves { sieve.opening > wanted })
+      or every sieve in references.sieves { sieve.opening < wanted }
+  }
 
   opening = samples.sieves[own].opening
   coarser = references.sieves.partition_point(sieve => sieve.opening > opening)
@@ -23,8 +35,30 @@ pub fn place_of(references: Stack, samples: Stack, own: Size) -> Place {
   if 0 < coarser < references.sieves.size { :below(coarser - 1) } else { :outside }
 }
 
+// Their openings are equal, or they're close and neither is close to a second in the other stack.
+pub spec fn are_the_same(references: Stack, other: Int, samples: Stack, own: Int) -> Bool {
+  if not (0 <= other < references.sieves.size and 0 <= own < samples.sieves.size) { return false }
+  (theirs, ours) = (references.sieves[other].opening, samples.sieves[own].opening)
+  theirs == ours
+    or (is_only_close(references, other, ours) and is_only_close(samples, own, theirs))
+}
+
+spec fn is_only_close(stack: Stack, position: Int, opening: Millimeters) -> Bool {
+  0 <= position < stack.sieves.size
+    and every i, sieve in stack.sieves { are_close(sieve.opening, opening) == (i == position) }
+}
+
+// The larger is at most 3% over the smaller.
+spec fn are_close(a: Millimeters, b: Millimeters) -> Bool {
+  100 * (max(a.units, b.units) - min(a.units, b.units)) <= 3 * min(a.units, b.units)
+}
+
 // Returns none if no sieve is close to the opening, or if several are.
 fn only_close_sieve(stack: Stack, opening: Millimeters) -> Size? {
+  require opening > 0
+  claim every i in 0..stack.sieves.size { (result == i) == is_only_close(stack, i, opening) }
+  claim if result is some(found) { found < stack.sieves.size }
+
   from = stack.sieves.partition_point(sieve => is_well_over(sieve.opening, opening))
   to = stack.sieves.partition_point(sieve => not is_well_over(opening, sieve.opening))
   if to - from == 1 { from } else { none }

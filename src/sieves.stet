@@ -22,6 +22,9 @@ pub data Sieve { opening: Millimeters, phi: Phi, width: Span }
 // The sieves, coarsest first.
 pub type Stack { pub readonly sieves: List<Sieve> }
   claim @sieves.sum(sieve => sieve.width) <= max_span
+  claim every i, sieve in @sieves {
+    sieve.opening > 0 and every j in 0..i { @sieves[j].opening > sieve.opening }
+  }
 
 pub table StackError | message: Str {
   empty              | "there has to be at least one sieve"
@@ -34,7 +37,9 @@ pub fn Stack.new(openings: [Millimeters]) -> Stack {
   claim succeeds
     == (openings.size > 0
       and (every opening in openings { opening > 0 })
-      and every i in 1..openings.size { phi_of(openings[i - 1]) < phi_of(openings[i]) })
+      and every i in 1..openings.size {
+        openings[i - 1] > openings[i] and phi_of(openings[i - 1]) < phi_of(openings[i])
+      })
 
   claim if succeeds {
     result.sieves.size == openings.size and every i, sieve in result.sieves {
@@ -67,6 +72,9 @@ pub fn Stack.new(openings: [Millimeters]) -> Stack {
     above = if i > 0 { phis[i - 1] } else { phi - one_phi }
     below = if i + 1 < phis.size { phis[i + 1] } else { phi + one_phi }
     if not (above < phi < below) { fail StackError.out_of_order }
+
+    // The places show this too, but a proof can't see into the logarithm.
+    if i > 0 and openings[i - 1] <= openings[i] { fail StackError.out_of_order }
     sieves.push(Sieve { opening: openings[i], phi, width: (below - above) / 2 })
   }
 

@@ -25,19 +25,52 @@ pub fn Weights.new(take fractions: List<Nanograms>) -> Weights {
   Weights { fractions, total }
 }
 
+// The weight that's coarser than a sieve. One past the last sieve, it's the total.
+pub spec fn Weights.coarser(self, sieve: Int) -> Int {
+  claim 0 <= result <= @total
+
+  if 0 <= sieve < @fractions.size { @fractions[..sieve + 1].sum() } else { 0 }
+}
+
+// Whether each of its weights is `factor` times the other's.
+pub spec fn Weights.is_multiple_of(self, other: Weights, factor: Int) -> Bool {
+  factor > 0
+    and @fractions.size == other.fractions.size
+    and every i in 0..@fractions.size { @fractions[i] == factor * other.fractions[i] }
+}
+
 // The weight that's coarser than each sieve, and then the total.
 pub fn Weights.running_totals(self) -> List<Nanograms> {
-  var totals = copy @fractions
-  for i in 1..totals.size { totals[i] += totals[i - 1] }
+  claim result.size == @fractions.size and every i, total in result { total == @coarser(i) }
+
+  var totals = List<Nanograms>(), coarser = 0
+  totals.reserve(@fractions.size)
+  for i, fraction in @fractions {
+    invariant coarser == @fractions[..i].sum()
+
+    coarser += fraction
+    totals.push(coarser)
+  }
+
   totals
 }
 
 // `coarser` has the weight that's coarser than each sieve.
 pub fn from_running_totals(coarser: [Nanograms], total: Nanograms) -> Weights {
-  fractions = List.filled_by(coarser.size + 1, i => {
-    Nanograms((coarser.get(i) else total) - if i == 0 { 0 } else { coarser[i - 1] })
-  })
+  claim result.total == total and result.fractions.size == coarser.size + 1
+  claim every i, weight in coarser { result.coarser(i) == weight }
 
+  var fractions = List<Nanograms>(), above = 0
+  fractions.reserve(coarser.size + 1)
+  for i, weight in coarser {
+    invariant above == fractions.sum() and fractions.size == i
+    invariant every j in 0..i { fractions[..j + 1].sum() == coarser[j] }
+
+    fractions.push(weight - above)
+    above = weight
+  }
+
+  fractions.push(total - above)
   Weights(fractions) catch _ { panic("the total is more than zero") }
 }
 
@@ -132,6 +165,44 @@ pub proof fn scaling_changes_nothing(stack: Stack, light: Weights, heavy: Weight
     sum_scales(light.fractions, heavy.fractions, factor)
     sum_scales(light.fractions[..i + 1], heavy.fractions[..i + 1], factor)
   }
+}
+
+pub proof fn running_total_scales(light: Weights, heavy: Weights, factor: Int, sieve: Int) {
+  require heavy.is_multiple_of(light, factor)
+  claim heavy.total == factor * light.total
+  claim heavy.coarser(sieve) == factor * light.coarser(sieve)
+
+  sum_scales(light.fractions, heavy.fractions, factor)
+  if 0 <= sieve < light.fractions.size {
+    sum_scales(light.fractions[..sieve + 1], heavy.fractions[..sieve + 1], factor)
+  }
+}
+
+// Two sands have the same curve if the same share of each is coarser than every sieve.
+pub proof fn equal_shares_make_one_curve(stack: Stack, a: Weights, b: Weights) {
+  require a.fractions.size == stack.sieves.size + 1, b.fractions.size == a.fractions.size
+  require every i in 0..stack.sieves.size { a.coarser(i) * b.total == b.coarser(i) * a.total }
+  claim Curve(stack, a) == Curve(stack, b)
+
+  prove every i in 0..stack.sieves.size {
+    area(stack.sieves[i].width, a.fractions, i) == area(stack.sieves[i].width, b.fractions, i)
+  } by {
+    equal_shares_make_one_area(a.coarser(i), a.total, b.coarser(i), b.total, stack.sieves[i].width)
+  }
+}
+
+proof fn equal_shares_make_one_area(a: Int, a_total: Int, b: Int, b_total: Int, width: Int) {
+  require a >= 0, b >= 0, a_total > 0, b_total > 0, width >= 0, a * b_total == b * a_total
+  claim a * width / a_total == b * width / b_total
+
+  factor_cancels(a * width, a_total, b_total)
+  factor_cancels(b * width, b_total, a_total)
+  prove a * width * b_total == b * width * a_total
+}
+
+proof fn factor_cancels(dividend: Int, divisor: Int, factor: Int) {
+  require dividend >= 0, divisor > 0, factor > 0
+  claim dividend * factor / (divisor * factor) == dividend / divisor
 }
 
 proof fn sum_scales(light: [Nanograms], heavy: [Nanograms], factor: Int) {

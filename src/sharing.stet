@@ -10,18 +10,7 @@ pub type Place =
 // The place of the samples' sieve at position `own`.
 pub fn place_of(references: Stack, samples: Stack, own: Size) -> Place {
   require own < samples.sieves.size
-  claim every other in 0..references.sieves.size {
-    (result == :shared(other)) == are_the_same(references, other, samples, own)
-  }
-
-  spec wanted = samples.sieves[own].opening
-  claim match result {
-    :shared(other) => other < references.sieves.size
-    :below(other) => other + 1 < references.sieves.size
-      and references.sieves[other].opening > wanted > references.sieves[other + 1].opening
-    :outside => (every sieve in references.sieves { sieve.opening > wanted })
-      or every sieve in references.sieves { sieve.opening < wanted }
-  }
+  claim is_place(references, samples, own, result)
 
   opening = samples.sieves[own].opening
   coarser = references.sieves.partition_point(sieve => sieve.opening > opening)
@@ -35,12 +24,27 @@ pub fn place_of(references: Stack, samples: Stack, own: Size) -> Place {
   if 0 < coarser < references.sieves.size { :below(coarser - 1) } else { :outside }
 }
 
+// A sieve is shared with just the one that's the same as it. Otherwise its opening gives its place.
+pub spec fn is_place(references: Stack, samples: Stack, own: Int, place: Place) -> Bool {
+  if not (0 <= own < samples.sieves.size) { return false }
+  (opening, others) = (samples.sieves[own].opening, references.sieves)
+  (every other in 0..others.size {
+    (place is :shared(found) and found == other) == are_the_same(references, other, samples, own)
+  })
+    and match place {
+      :shared(other) => other < others.size
+      :below(other) =>
+        other + 1 < others.size and others[other].opening > opening > others[other + 1].opening
+      :outside => (every sieve in others { sieve.opening > opening })
+        or every sieve in others { sieve.opening < opening }
+    }
+}
+
 // Their openings are equal, or they're close and neither is close to a second in the other stack.
 pub spec fn are_the_same(references: Stack, other: Int, samples: Stack, own: Int) -> Bool {
   if not (0 <= other < references.sieves.size and 0 <= own < samples.sieves.size) { return false }
   (theirs, ours) = (references.sieves[other].opening, samples.sieves[own].opening)
-  theirs == ours
-    or (is_only_close(references, other, ours) and is_only_close(samples, own, theirs))
+  theirs == ours or (is_only_close(references, other, ours) and is_only_close(samples, own, theirs))
 }
 
 spec fn is_only_close(stack: Stack, position: Int, opening: Millimeters) -> Bool {

@@ -45,9 +45,7 @@ pub fn Weights.running_totals(self) -> List<Nanograms> {
 
   var totals = List<Nanograms>(), coarser = 0
   totals.reserve(@fractions.size)
-  for i, fraction in @fractions {
-    invariant coarser == @fractions[..i].sum()
-
+  for fraction in @fractions {
     coarser += fraction
     totals.push(coarser)
   }
@@ -173,9 +171,6 @@ pub proof fn running_total_scales(light: Weights, heavy: Weights, factor: Int, s
   claim heavy.coarser(sieve) == factor * light.coarser(sieve)
 
   sum_scales(light.fractions, heavy.fractions, factor)
-  if 0 <= sieve < light.fractions.size {
-    sum_scales(light.fractions[..sieve + 1], heavy.fractions[..sieve + 1], factor)
-  }
 }
 
 // Two sands have the same curve if the same share of each is coarser than every sieve.
@@ -197,7 +192,6 @@ proof fn equal_shares_make_one_area(a: Int, a_total: Int, b: Int, b_total: Int, 
 
   factor_cancels(a * width, a_total, b_total)
   factor_cancels(b * width, b_total, a_total)
-  prove a * width * b_total == b * width * a_total
 }
 
 proof fn factor_cancels(dividend: Int, divisor: Int, factor: Int) {

@@ -29,9 +29,14 @@ pub fn Pairing.new(references: Stack, samples: Stack, may_estimate: Bool) -> Pai
 
   claim if references == samples { succeeds }
 
+  if references == samples {
+    places = List.filled_by(samples.sieves.size, own => Place.shared(own))
+    return Pairing { references, samples, places, may_estimate }
+  }
+
   places = List.filled_by(samples.sieves.size, own => sharing.place_of(references, samples, own))
   count = places.count(place => is_used(place, may_estimate))
-  if references != samples and count < fewest_sieves {
+  if count < fewest_sieves {
     fail TooFewSieves { count, count_with_estimates: places.count(place => is_used(place, true)) }
   }
 
@@ -83,6 +88,7 @@ fn Pairing.point(self, own: Size) -> Point {
 }
 
 fn Pairing.stack(self) -> Stack {
+  if @references == @samples { return @references }
   Stack(@used().map(own => @opening(own))) catch _ { panic("the sieves used are in order") }
 }
 

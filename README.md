@@ -34,6 +34,34 @@ That prints the two cumulative curves, and what each sieve adds to the distance:
         1    55.0    60.0  ###########.........  0.075000       <<<<<|
      0.25   100.0    90.0  ####################  0.150000            |>>>>>>>>>>
 
+## Samples on other sieves
+
+The two files needn't have the same stack. Two sieves are *shared* if their openings are equal, or if
+the larger is at most 3% over the smaller and neither is that close to a second sieve in the other
+file. The references' opening is then the one that's used and shown. Only shared sieves are used, and
+in both files, what stayed on any other joins the next finer one that's used, or the pan. If the
+stacks differ, the output begins by saying how:
+
+    printf 'name,8,2,1,0.5,0.248,pan\nmine,0,2.5,3,3,1.5,0\n' > school.csv
+    ./sand rank places.csv school.csv
+
+    Sieves used: 2, 1, 0.25
+    Taken as the same: 0.248 = 0.25
+    Left out: 8, 0.5
+    --estimate would add: 0.5
+
+    mine
+      1.  0.275000 phi  riverbed  Otter Ford
+      2.  1.075000 phi  beach     Gull Cove
+
+With `--estimate`, each of the samples' other sieves is used too, if it lies between the references'
+coarsest and finest. A reference's share there is read from a straight line, on the phi scale,
+between its own nearest sieves on each side. Samples are never estimated. The output lists those
+sieves after `Estimated:`, and `compare` puts `~` before each estimated percentage.
+
+Stacks that differ need at least three sieves that can be used, or the exit code is 1. Distances
+from runs that used different sieves can't be compared.
+
 ## The distance
 
 Sizes are on the phi scale, where one phi finer is half the size. The earth mover's distance is how
@@ -42,6 +70,10 @@ each fraction's grains at its middle. It's the sum of the gaps between the two c
 each times the spacing at its sieve. Each curve is rounded down to a millionth of a phi at each
 sieve, and all that follows is exact. That can move a distance by up to a millionth for each sieve.
 If two references are at the same distance after that rounding, the first in its file wins.
+
+In a run with estimates, a reference's share at every sieve used is first rounded up, by about a
+trillionth of its sand at most. That can tip its curve over to the next millionth of a phi, so it
+can move a distance by one more millionth for each sieve used.
 
 ## Limits
 
@@ -54,6 +86,8 @@ If two references are at the same distance after that rounding, the first in its
   sample of `1,1`, but they come out at 0.166667 and 0.166666 phi, so the second wins.
 - **Thousands of equal curves are slow,** since every reference that ties for a place is measured.
   20,000 copies of one sand take 0.1 s for a class of 300, and 500,000 take minutes for 30,000.
+  Merging can make curves equal too. On just the 16, 8 and 4 mm sieves, which catch little of the
+  made-up sand, that larger run takes about 7 s.
 
 ## Speed
 
@@ -77,6 +111,10 @@ core:
 3. **Searching** (`search`, `areas`). A sample's outline is compared with a block at a time, in
    vector lanes. Of 500,000 references, about 30 need their exact distance worked out.
 4. **Printing** (`quick_reports`), from tables of ready-made pieces.
+
+Samples on another stack take longer, since each row is then unpacked, merged or estimated
+(`pairing`, `restacking`), and packed again. On a machine where the larger run takes 60 ms, it takes
+0.2 s and 170 MB on a school's six sieves, and 0.3 s and 190 MB with a seventh to estimate.
 
 Other input gets the same answers, more slowly:
 - A file takes about five times as long if its rows have quotes, spare spaces, weights of over seven
@@ -106,6 +144,18 @@ The longer ones are in `src/proofs/`.
 - The plain ranking lists as many references as were asked for, or all of them, with their true
   distances, in order and none twice. None that it leaves out is closer, or should have won a tie.
 
+**Other stacks,** for `--plain` and the usual run alike:
+- The sieves that are shared are exactly those that the 3% rule gives, and those are the ones used.
+  Estimating adds just the samples' other sieves that lie between two of the references'.
+- Merging keeps a row's total, and the weight that's coarser than each sieve that's kept. So without
+  `--estimate`, a reference's own sand is at distance zero from it on the shared sieves.
+- A sample is only ever merged, and so is a reference unless estimating is allowed. Passing the option
+  on, and telling the student, are only tested.
+- An estimate lies between the two shares that it came from, and on the straight line between them,
+  to within two parts in 10^18. How far along that line its sieve lies takes a logarithm, which is
+  only tested.
+- A row and any whole multiple of it have the same curve, after merging or estimating.
+
 **The quick search,** `Library.rank_all`, which `rank` and `compare` run. These hold for any *sound*
 packed sheet. That's one whose entries are in the file's order, where each leads to a record with
 some sand, and has an outline that's close to that record's curve.
@@ -134,6 +184,10 @@ some sand, and has an outline that's close to that record's curve.
 - **The whole commands.** `--plain` shares no packing, searching or quick report with the usual run.
   `rank` and `compare` are checked against it on generated files, and on all the usual made-up data
   written in seven ways. So is `rank` for 40 samples against 500,000 references.
+- **The rest of matching another stack:** the openings and the spacing of the sieves used, the
+  refusal of too few, and unpacking rows to pack them again. `--plain` shares the choice of sieves,
+  the merging and the estimating, so those are also compared with a slow model on generated stacks,
+  and the reports with those for files that were merged by hand, up to 500,000 references.
 - That the distance matches a model that really moves the sand.
 - That a file's mistakes are refused with their lines, that packing keeps names and kinds, that
   `--sample` picks the right rows, and the made-up data.

@@ -36,11 +36,11 @@ That prints the two cumulative curves, and what each sieve adds to the distance:
 
 ## Samples on other sieves
 
-The two files needn't have the same stack. Two sieves are *shared* if their openings are equal, or if
-the larger is at most 3% over the smaller and neither is that close to a second sieve in the other
-file. The references' opening is then the one that's used and shown. Only shared sieves are used, and
-in both files, what stayed on any other joins the next finer one that's used, or the pan. If the
-stacks differ, the output begins by saying how:
+The two files needn't have the same stack. Two sieves are *shared* if their openings are equal, or
+if the larger is at most 3% over the smaller and neither is that close to a second sieve in the
+other file. The references' opening is then the one that's used and shown. Only shared sieves are
+used, and in both files, what stayed on any other joins the next finer one that's used, or the pan.
+If the stacks differ, the output begins by saying how:
 
     printf 'name,8,2,1,0.5,0.248,pan\nmine,0,2.5,3,3,1.5,0\n' > school.csv
     ./sand rank places.csv school.csv
@@ -80,8 +80,8 @@ can move a distance by one more millionth for each sieve used.
 - **The top fraction and the pan are each taken to be one phi wide,** since sieving can't tell how
   large their grains are. That understates the distance between sands that differ mostly in gravel
   or mud.
-- **A file needn't end with a line break.** So one that's cut off inside its last weight looks whole:
-  a pan of `100` is read as `10`, and the best match can change with no warning.
+- **A file needn't end with a line break.** So one that's cut off inside its last weight looks
+  whole: a pan of `100` is read as `10`, and the best match can change with no warning.
 - **Rounding may settle a tie.** On one sieve, references of `1,2` and `2,1` are equally far from a
   sample of `1,1`, but they come out at 0.166667 and 0.166666 phi, so the second wins.
 - **Thousands of equal curves are slow,** since every reference that ties for a place is measured.
@@ -149,8 +149,8 @@ The longer ones are in `src/proofs/`.
   Estimating adds just the samples' other sieves that lie between two of the references'.
 - Merging keeps a row's total, and the weight that's coarser than each sieve that's kept. So without
   `--estimate`, a reference's own sand is at distance zero from it on the shared sieves.
-- A sample is only ever merged, and so is a reference unless estimating is allowed. Passing the option
-  on, and telling the student, are only tested.
+- A sample is only ever merged, and so is a reference unless estimating is allowed. Passing the
+  option on, and telling the student, are only tested.
 - An estimate lies between the two shares that it came from, and on the straight line between them,
   to within two parts in 10^18. How far along that line its sieve lies takes a logarithm, which is
   only tested.

@@ -1,7 +1,9 @@
 # Notes
 
 ## Open questions
-None. The owner has settled the earlier ones, and README.md gives the limits that follow.
+- Should `--csv` guard against a name that starts with `=`, `+`, `-` or `@`? A spreadsheet may run it
+  as a formula, and the names may come from students. The usual guard is a `'` before the name, but
+  a name has to be written as the list shows it, so for now it's left as it is.
 
 ## Rules that must always hold
 1. I get exactly the distances and the ranking that checking one reference at a time would give.
@@ -18,6 +20,9 @@ None. The owner has settled the earlier ones, and README.md gives the limits tha
    between the two shares that it came from, apart from rounding.
 9. On any stack, with estimates or without, only proportions count in either file, and `--plain`
    gives exactly the same answer.
+10. The `--csv` table has exactly the matches, the order and the distances of the usual list, with
+    `--plain` or without.
+11. Every line of the table reads back as five cells, whatever is in a name.
 
 ## Other rules
 - A weight or an opening has at most nine decimals, and a row's weights add up to at most about
@@ -37,3 +42,8 @@ None. The owner has settled the earlier ones, and README.md gives the limits tha
   refused if one has 0.0625 where the other has 0.063.
 - A mistake in either file is reported before too few sieves are, and those before a `--sample` that
   names nobody. None of them prints the lines about the sieves used.
+- With `--csv`, standard output has only the table. So that rule 8 holds, the lines about the sieves
+  used go to standard error, before the table and with no blank line after them.
+- In the list and the table alike, a control character in a name, such as a tab or a line break, is
+  shown as U+FFFD. So are the invisible direction marks U+200E, U+200F and U+061C in a sample's name,
+  but they're left out of a reference's.

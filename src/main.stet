@@ -27,6 +27,7 @@ type Command =
 data RankOptions {
   top: Count = 5,  // how many references to list
   sample: Text?,   // only the sample with this name
+  csv: Bool,       // print the matches as a CSV table, for a spreadsheet
   estimate: Bool,  // also use the samples' sieves that the references lack, by estimating
   plain: Bool,     // check one reference at a time, which is slower and gives the same answer
 }
@@ -210,15 +211,27 @@ fn generate(collection: Collection, options: GenerateOptions) {
   print(add => made_up.write(collection, count, options.seed, add))
 }
 
+// Nothing but the table may go to standard output, yet a student has to be told of any estimates.
+fn report_sieves(paired: Pairing) {
+  text = reports.sieves_text(paired)
+  if not text.is_empty() { io.print_error(text.trim_end()) }
+}
+
 // The two plain commands are what the quick ones are tested against, so they pack nothing.
 fn rank_plainly(references_file: cli.File, samples_file: cli.File, options: RankOptions) {
   Inputs { references, samples, paired } =
     read_inputs_plainly(references_file, samples_file, options.sample, options.estimate)
   rankings = ranking.rank_all(references.curves(), samples.curves(), options.top)
+  if options.csv { report_sieves(paired) }
   print(
     add => for i, sample in samples.specimens {
-      if i > 0 { add("\n") } else { add(reports.sieves_text(paired)) }
-      add(reports.ranking_text(sample, rankings[i], at => references.specimens[at]))
+      if options.csv {
+        if i == 0 { add(reports.csv_header) }
+        add(reports.ranking_csv(sample, rankings[i], at => references.specimens[at]))
+      } else {
+        if i > 0 { add("\n") } else { add(reports.sieves_text(paired)) }
+        add(reports.ranking_text(sample, rankings[i], at => references.specimens[at]))
+      }
     }
   )
 }
@@ -243,12 +256,24 @@ fn rank(references_file: cli.File, samples_file: cli.File, options: RankOptions)
   library = library_of(references)
   rankings = library.rank_all(class, options.top)
   samples = class.addresses()
+  if options.csv { report_sieves(paired) }
   print_reports(samples.size, rankings.length + 2, (edit text, from, to) => {
     for i in from..to {
-      if i > 0 { text.push('\n') } else { text.extend(reports.sieves_text(paired)) }
       rankings.prefetch(i, library.sheet)
       sample = class.record(samples[i])
-      quick_reports.add_ranking(edit text, sample, rankings.of(i), library.sheet)
+      if options.csv {
+        if i == 0 { text.extend(reports.csv_header) }
+        text.extend(
+          reports.ranking_csv(
+            sample.specimen(),
+            rankings.of(i),
+            at => library.sheet.record(at).specimen(),
+          )
+        )
+      } else {
+        if i > 0 { text.push('\n') } else { text.extend(reports.sieves_text(paired)) }
+        quick_reports.add_ranking(edit text, sample, rankings.of(i), library.sheet)
+      }
     }
   })
 }

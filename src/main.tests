@@ -514,3 +514,135 @@ test "with estimates or without, only proportions count" (seed: Int) with scenar
     expect heavy == light
   })
 }
+
+// The rest are about `rank --csv`.
+
+fn table_of(rows: Str) -> CommandResult { printed("sample,rank,phi,kind,reference\n{rows}") }
+
+const three_places = """
+  name,kind,2,1,0.25,pan
+  Gull Cove,beach,0,10,80,10
+  Otter Ford,riverbed,30,30,30,10
+  Tern Bay,beach,0,20,160,20
+  """
+
+const ann_and_bo = "name,2,1,0.25,pan\nAnn,0,5,40,5\nBo,2.5,3,4.5,0\n"
+
+test "--csv prints a row for each match" with scenarios {
+  with_tool(() => {
+    expect run_on(three_places, ann_and_bo, "rank", "--csv") == table_of("""
+      Ann,1,0.000000,beach,Gull Cove
+      Ann,2,0.000000,beach,Tern Bay
+      Ann,3,1.050000,riverbed,Otter Ford
+      Bo,1,0.275000,riverbed,Otter Ford
+      Bo,2,1.075000,beach,Gull Cove
+      Bo,3,1.075000,beach,Tern Bay
+      """)
+    expect run_on(three_places, "{ann_and_bo}Ann,4,3,2,1\n", "rank", "--csv --sample Ann --top 2")
+      == table_of("""
+        Ann,1,0.000000,beach,Gull Cove
+        Ann,2,0.000000,beach,Tern Bay
+        Ann,1,0.250000,riverbed,Otter Ford
+        Ann,2,1.300000,beach,Gull Cove
+        """)
+  })
+}
+
+test "the table's kind is empty if the references have none" with scenarios {
+  places = three_places.replace("kind,", "").replace("beach,", "").replace("riverbed,", "")
+  with_tool(() => {
+    expect run_on(places, ann_and_bo, "rank", "--csv --top 1")
+      == table_of("Ann,1,0.000000,,Gull Cove\nBo,1,0.275000,,Otter Ford")
+  })
+}
+
+test "the table quotes a name with a comma or a double quote" with scenarios {
+  places = [
+    "name,kind,2,1,0.25,pan",
+    `"Hythe, Kent",beach,0,10,80,10`,
+    `"The ""Narrows""",riverbed,30,30,30,10`,
+    "Plage d'Été; nord,beach,10,10,70,10\n",
+  ].join("\n")
+  lee = `"Lee, ""Jo"""`
+  rows: List<Text> = [
+    `1,0.350000,riverbed,"The ""Narrows"""`,
+    "2,0.750000,beach,Plage d'Été; nord",
+    `3,1.000000,beach,"Hythe, Kent"`,
+  ]
+  with_tool(() => {
+    expect run_on(places, "name,2,1,0.25,pan\n{lee},1,1,2,0\n", "rank", "--csv")
+      == table_of(rows.map(row => "{lee},{row}").join("\n"))
+  })
+}
+
+test "the table has a name as the list shows it, and quotes nothing else" with scenarios {
+  (name, as_sample, as_reference) = each(
+    ("a\r\n\tb\u{1b}", "a\u{fffd}\u{fffd}\u{fffd}b\u{fffd}", "a\u{fffd}\u{fffd}\u{fffd}b\u{fffd}"),
+    ("a\u{200e}b", "a\u{fffd}b", "ab"),
+    ("\u{200f}", "\u{fffd}", ""),
+    ("\u{feff}a", "\u{feff}a", "\u{feff}a"),
+    ("=1+1", "=1+1", "=1+1"),
+  )
+  file = "name,1,pan\n\"{name}\",1,1\n"
+  with_tool(() => {
+    expect run_on(file, file, "rank", "--csv") == table_of("{as_sample},1,0.000000,,{as_reference}")
+  })
+}
+
+test "the table doesn't pad a place or a distance" with scenarios {
+  var places = "name,kind,16,0.0078125,pan\n"
+  for i in 0..=10 {
+    places.add("Bar {i},{if i % 3 == 0 { "riverbed" } else { "beach" }},{i},0,{10 - i}\n")
+  }
+
+  with_tool(() => {
+    expect run_on(places, "name,16,0.0078125,pan\nCy,1,0,0\n", "rank", "--csv --top 11")
+      == table_of("""
+        Cy,1,0.000000,beach,Bar 10
+        Cy,2,1.200000,riverbed,Bar 9
+        Cy,3,2.400000,beach,Bar 8
+        Cy,4,3.600000,beach,Bar 7
+        Cy,5,4.800000,riverbed,Bar 6
+        Cy,6,6.000000,beach,Bar 5
+        Cy,7,7.200000,beach,Bar 4
+        Cy,8,8.400000,riverbed,Bar 3
+        Cy,9,9.600000,beach,Bar 2
+        Cy,10,10.800000,beach,Bar 1
+        Cy,11,12.000000,riverbed,Bar 0
+        """)
+  })
+}
+
+test "with --csv, the sieves are told on standard error" with scenarios {
+  with_tool(() => {
+    expect run_on(five_sieves, wider_class, "rank", "--csv --top 1 --estimate") == CommandResult {
+      ..table_of("Ann,1,0.374281,beach,Gull Cove\nBo,1,0.000000,riverbed,Otter Ford"),
+      stderr: """
+        Sieves used: 2, 0.5, 0.25, 0.063
+        Taken as the same: 0.0625 = 0.063
+        Estimated: 0.5
+        Left out: 8, 0.038
+
+        """,
+    }
+  })
+}
+
+test "a refused run prints no part of the table" with scenarios {
+  with_tool(() => {
+    expect run_on(three_places, ann_and_bo.replace(",3,", ",-3,"), "rank", "--csv")
+      == refused(1, `students: line 3: "-3" isn't a weight of 0 g or more, with up to 9 decimals`)
+    expect run_on(each(three_places, seven_sieves), ann_and_bo, "rank", "--csv --sample Di")
+      == refused(1, `students: no sample is named "Di"`)
+    expect run_on(three_sieves, unshared_class, "rank", "--csv")
+      == refused(1, too_few("students", 0, "4, 1, 0.0625") + advice)
+    expect run_command("rank refs x --csv") == refused(2, "x: no such file or folder")
+  })
+}
+
+test "only rank takes --csv" with scenarios {
+  with_tool(() => {
+    expect run_command("{each("compare refs class", "generate samples")} --csv")
+      == refused(2, "unknown option --csv (see --help)")
+  })
+}

@@ -61,7 +61,34 @@ pub fn ranking_text(sample: Specimen, matches: [Match], look_up: fn(Size) -> Spe
     rows.push(["", "{place + 1}.", "{phi_text(found.distance)} phi", kind, reference.name])
   }
 
-  "{printf.replace_control_chars(sample.name)}\n{unicode.format_table(rows, [:left, :right, :right])}"
+  "{shown_sample(sample.name)}\n{unicode.format_table(rows, [:left, :right, :right])}"
+}
+
+pub const csv_header = "sample,rank,phi,kind,reference\n"
+
+// The same matches as `ranking_text`, as rows of a CSV table.
+pub fn ranking_csv(sample: Specimen, matches: [Match], look_up: fn(Size) -> Specimen) -> Text {
+  sample_name = shown_sample(sample.name)
+  var text = ""
+  for place, found in matches {
+    reference = look_up(found.reference)
+    (kind, name) = (reference.kind?.name else "", shown_reference(reference.name))
+    text.add(csv_line([sample_name, "{place + 1}", phi_text(found.distance), kind, name]))
+  }
+
+  text
+}
+
+pub fn shown_sample(name: Str) -> Text { printf.replace_control_chars(name) }
+
+// The list has a reference's name in a table, which drops some marks that `shown_sample` replaces.
+pub fn shown_reference(name: Str) -> Text { unicode.format_table([[name]], []).trim_suffix("\n") }
+
+fn csv_line(cells: [Text]) -> Text { "{cells.map(cell => csv_cell(cell)).join(",")}\n" }
+
+// A `csv.Writer` would also quote a name that starts with a byte-order mark.
+pub fn csv_cell(text: Str) -> Text {
+  if text.has(',') or text.has('"') { "\"{text.replace("\"", "\"\"")}\"" } else { text }
 }
 
 // Shows the sample's cumulative curve beside its best match's, and what each sieve adds to the

@@ -1,4 +1,5 @@
 // These tests run the real main on a simulated machine.
+import csv
 import random { Rng }
 import sim
 import server/scenarios { CommandResult, run_command, start_command, write_file }
@@ -95,7 +96,8 @@ test "a class that's printed in several batches comes out in order" with scenari
     var class = "name,2,1,0.25,pan\n"
     for i in 0..batch_lines / 4 { class.add("s{i},{i},3,{i % 7},1\n") }
     write_file("many", class)
-    expect run_command("rank refs many") == run_command("rank refs many --plain")
+    command = each("rank refs many", "rank refs many --csv")
+    expect run_command(command) == run_command("{command} --plain")
   })
 }
 
@@ -644,5 +646,80 @@ test "only rank takes --csv" with scenarios {
   with_tool(() => {
     expect run_command("{each("compare refs class", "generate samples")} --csv")
       == refused(2, "unknown option --csv (see --help)")
+  })
+}
+
+// The five cells of each match in a usual list, whose references have no kinds or only `kind`.
+fn cells_in_list(list: Str, kind: Str) -> List<List<Text>> {
+  var rows = List<List<Text>>()
+  for report in list.trim_suffix("\n").split_text("\n\n") {
+    // `lines` would drop a byte-order mark from the start of the sample's name.
+    lines = report.split('\n').list()
+    for line in lines[1..] {
+      (place, some(after_place)) = line.cut('.') else panic("a match has a place")
+      (phi, some(rest)) = after_place.cut_text(" phi") else panic("a match has a distance")
+
+      // A line has no spaces at its end if the name that's shown is empty.
+      name = rest.strip_prefix("  {kind}  ") else ""
+      rows.push([lines[0], place.trim(), phi.trim(), kind, name])
+    }
+  }
+
+  rows
+}
+
+// Whatever CSV, a terminal or the list's layout might treat specially.
+const name_pieces: List<Text> = [
+  "a",
+  " ",
+  ",",
+  "\"",
+  "\",\"",
+  ";",
+  "\\",
+  "'",
+  "=",
+  "é",
+  "\n",
+  "\r",
+  "\t",
+  "\u{0}",
+  "\u{85}",
+  "\u{61c}",
+  "\u{200e}",
+  "\u{2028}",
+  "\u{202e}",
+  "\u{feff}",
+  "a name of more than thirty-two bytes",
+]
+
+// `kind` is empty for a file with no such column.
+fn oddly_named(edit rng: Rng, count: Size, kind: Str) -> Text {
+  (heading, cell) = if kind.is_empty() { ("", "") } else { ("kind,", "{kind},") }
+  var text = "name,{heading}16,0.0078125,pan\n"
+  for sand in any_sands(edit rng, count, 2) {
+    var name = ""
+    while name.chars.all(c => c.is_space()) or rng.chance(0.6) {
+      name.add(name_pieces[rng.below(name_pieces.size)])
+    }
+
+    text.add("\"{name.replace("\"", "\"\"")}\",{cell}{sand[0]},{sand[1]},{sand[2]}\n")
+  }
+
+  text
+}
+
+test "whatever the names, each line reads back as a match on the list" (seed: Int) with scenarios {
+  var rng = random.new(seed)
+  kind = ["", "beach", "riverbed"][rng.below(3)]
+  top = 1 + rng.below(14)
+  with_tool(() => {
+    (places, class) = (oddly_named(edit rng, 12, kind), oddly_named(edit rng, 3, ""))
+    expected = cells_in_list(run_on(places, class, "rank", "--top {top}").stdout, kind)
+    expect expected.size == 3 * min(top, 12)
+
+    text = run_on(places, class, "rank", "--top {top} --csv").stdout
+    expect text.count("\n") == 1 + expected.size and not text.has('\r')
+    expect csv.rows(text, ',')[1..] == expected
   })
 }

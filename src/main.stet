@@ -263,13 +263,7 @@ fn rank(references_file: cli.File, samples_file: cli.File, options: RankOptions)
       sample = class.record(samples[i])
       if options.csv {
         if i == 0 { text.extend(reports.csv_header) }
-        text.extend(
-          reports.ranking_csv(
-            sample.specimen(),
-            rankings.of(i),
-            at => library.sheet.record(at).specimen(),
-          )
-        )
+        quick_reports.add_ranking_csv(edit text, sample, rankings.of(i), library.sheet)
       } else {
         if i > 0 { text.push('\n') } else { text.extend(reports.sieves_text(paired)) }
         quick_reports.add_ranking(edit text, sample, rankings.of(i), library.sheet)

@@ -90,6 +90,64 @@ inline fn add_usual_ranking(
   true
 }
 
+// Adds the text of `reports.ranking_csv`.
+pub simd fn add_ranking_csv(
+  edit out: List<u8>,
+  sample: Record,
+  matches: [Match],
+  references: PackedSheet,
+) {
+  start = out.size
+  if not add_usual_csv(edit out, sample, matches, references) {
+    out.truncate(start)
+    out.extend(
+      reports.ranking_csv(sample.specimen(), matches, at => references.record(at).specimen())
+    )
+  }
+}
+
+// May leave part of the text, if it returns false.
+inline fn add_usual_csv(
+  edit out: List<u8>,
+  sample: Record,
+  matches: [Match],
+  references: PackedSheet,
+) -> Bool {
+  sample_name = sample.printable_name() else return false
+  for i, found in matches {
+    reference = references.record(found.reference)
+    name = reference.printable_name() else return false
+    if found.distance >= too_far { return false }
+
+    add_cell(edit out, sample_name)
+    out.push(',')
+    out.extend_number(i + 1, 10)
+    out.push(',')
+    out.put_le64(phi_word(found.distance))
+    out.push(',')
+    out.extend(kind_names[reference.kind_number()])
+    out.push(',')
+    add_cell(edit out, name)
+    out.push('\n')
+  }
+
+  true
+}
+
+const quoted_bytes = ascii_set(",\"")
+
+inline fn add_cell(edit out: List<u8>, name: [u8]) {
+  if name.find_in(quoted_bytes) is none { return out.extend(name) }
+
+  out.push('"')
+  for byte in name {
+    if byte == '"' { out.push('"') }
+    out.push(byte)
+  }
+
+  out.push('"')
+}
+
 // A piece of a chart's line, with the spaces that separate it from its neighbors.
 type Piece = [u8; 24]
 

@@ -10,6 +10,8 @@ const names: List<Text> = [
   "~".repeat(31),
   "x".repeat(32),
   "y z".repeat(30),
+  "Hythe, Kent",
+  `"The" "" Narrows"`,
   "Étretat",
   "a\tb",
   "\u{7f}",
@@ -20,7 +22,7 @@ fn any_sheet(edit rng: Rng, count: Size) -> Sheet {
   sieves = 1 + rng.below(20)
   (power, unit) = (1 + rng.below(7), 10.pow(rng.below(10)))
   heaviest = [2, 9, 3000, 1 << 20, 1 << 50][rng.below(5)]
-  name_count = if rng.chance(0.8) { 5 } else { names.size }
+  name_count = if rng.chance(0.8) { 7 } else { names.size }
   kinds: [Kind?; 3] = [none, :beach, :riverbed]
   (first_kind, last_kind) = [(0, 0), (1, 1), (1, 2), (2, 2)][rng.below(4)]
   Sheet {
@@ -69,7 +71,7 @@ test "a comparison is the plain one at the edges of its rounding and its columns
   expect_plain_comparison(wide, each(0..3), each(0..3))
 }
 
-test "a ranking is the plain one" (seed: Int) {
+test "a ranking is the plain one, as a list and as CSV" (seed: Int) {
   var rng = random.new(seed)
   sheet = any_sheet(edit rng, 3)
   packed_sheet = PackedSheet(sheet)
@@ -85,4 +87,9 @@ test "a ranking is the plain one" (seed: Int) {
   add_ranking(edit out, packed_sheet.record(addresses[0]), by_address, packed_sheet)
   expect out.utf8_lossy()
     == "before" + reports.ranking_text(sheet.specimens[0], matches, i => sheet.specimens[i])
+
+  out = copy "before".bytes
+  add_ranking_csv(edit out, packed_sheet.record(addresses[0]), by_address, packed_sheet)
+  expect out.utf8_lossy()
+    == "before" + reports.ranking_csv(sheet.specimens[0], matches, i => sheet.specimens[i])
 }

@@ -79,15 +79,15 @@ pub fn ranking_csv(sample: Specimen, matches: [Match], look_up: fn(Size) -> Spec
   text
 }
 
-pub fn shown_sample(name: Str) -> Text { printf.replace_control_chars(name) }
+fn shown_sample(name: Str) -> Text { printf.replace_control_chars(name) }
 
 // The list has a reference's name in a table, which drops some marks that `shown_sample` replaces.
-pub fn shown_reference(name: Str) -> Text { unicode.format_table([[name]], []).trim_suffix("\n") }
+fn shown_reference(name: Str) -> Text { unicode.format_table([[name]], []).trim_suffix("\n") }
 
 fn csv_line(cells: [Text]) -> Text { "{cells.map(cell => csv_cell(cell)).join(",")}\n" }
 
 // A `csv.Writer` would also quote a name that starts with a byte-order mark.
-pub fn csv_cell(text: Str) -> Text {
+fn csv_cell(text: Str) -> Text {
   if text.has(',') or text.has('"') { "\"{text.replace("\"", "\"\"")}\"" } else { text }
 }
 

@@ -1,4 +1,6 @@
 // The text that a student reads.
+part proofs/reports
+
 import printf
 import unicode
 import ./curves { Curve, Weights }
@@ -84,10 +86,25 @@ fn shown_sample(name: Str) -> Text { printf.replace_control_chars(name) }
 // The list has a reference's name in a table, which drops some marks that `shown_sample` replaces.
 fn shown_reference(name: Str) -> Text { unicode.format_table([[name]], []).trim_suffix("\n") }
 
-fn csv_line(cells: [Text]) -> Text { "{cells.map(cell => csv_cell(cell)).join(",")}\n" }
+fn csv_line(cells: [Text]) -> Text {
+  claim if cells.size > 0 and every cell in cells { is_one_line(cell) } {
+    reads_back(result, cells)
+  }
+
+  texts = cells.map(cell => csv_cell(cell))
+  prove if cells.size > 0 and every cell in cells { is_one_line(cell) } {
+    reads_back(texts.join(",") + "\n", cells)
+  } by {
+    reads_cells(cells, texts)
+  }
+
+  "{texts.join(",")}\n"
+}
 
 // A `csv.Writer` would also quote a name that starts with a byte-order mark.
 fn csv_cell(text: Str) -> Text {
+  claim result == written(text)
+
   if text.has(',') or text.has('"') { "\"{text.replace("\"", "\"\"")}\"" } else { text }
 }
 

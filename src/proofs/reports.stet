@@ -85,9 +85,7 @@ proof fn reads_doubled(so_far: Reading, text: [u8]) {
   if text.find_bytes("\"") is some(at) {
     (before, rest) = (text[..at], text[at + 1..])
     reads_up_to_quote(so_far, before)
-    reads_in_turn(so_far, before, "\"\"")
     next = Reading { ..so_far, cell: so_far.cell + before + ['"'] }
-    prove read_on(so_far, before + "\"\"") == next
     reads_in_turn(so_far, before + "\"\"", rest.replace("\"", "\"\""))
     reads_doubled(next, rest)
     prove text == before + ['"'] + rest
@@ -127,7 +125,6 @@ proof fn reads_cells(cells: [List<u8>], texts: [List<u8>]) {
   reads_cell(cells[..last], cells[last])
   if last > 0 {
     reads_cells(cells[..last], texts[..last])
-    prove cells[..last] == cells[..last - 1] + [cells[last - 1]]
     prove read_on(after_cells([]), texts[..last].join(",") + ",") == after_cells(cells[..last])
     reads_in_turn(after_cells([]), texts[..last].join(",") + ",", texts[last])
   }

@@ -34,6 +34,23 @@ That prints the two cumulative curves, and what each sieve adds to the distance:
         1    55.0    60.0  ###########.........  0.075000       <<<<<|
      0.25   100.0    90.0  ####################  0.150000            |>>>>>>>>>>
 
+## Matches in a spreadsheet
+
+With `--csv`, `rank` prints the same matches as one CSV table, which can be saved and opened as it
+is. Its other options work as usual.
+
+    ./sand rank places.csv mine.csv --csv > matches.csv
+    cat matches.csv
+
+    sample,rank,phi,kind,reference
+    mine,1,0.275000,riverbed,Otter Ford
+    mine,2,1.075000,beach,Gull Cove
+
+`kind` is empty if the references have none. A name is written as the list shows it. If it has a
+comma or a double quote, it's put in double quotes, and each one inside it is doubled. If the two
+files' stacks differ, the lines that say how (see below) go to standard error, and aren't saved with
+the table.
+
 ## Samples on other sieves
 
 The two files needn't have the same stack. Two sieves are *shared* if their openings are equal, or
@@ -84,6 +101,9 @@ can move a distance by one more millionth for each sieve used.
   whole: a pan of `100` is read as `10`, and the best match can change with no warning.
 - **Rounding may settle a tie.** On one sieve, references of `1,2` and `2,1` are equally far from a
   sample of `1,1`, but they come out at 0.166667 and 0.166666 phi, so the second wins.
+- **A spreadsheet may change a name in the `--csv` table.** It may run one that starts with `=`, `+`,
+  `-` or `@` as a formula, or garble accents, since the table is UTF-8 with no byte-order mark. To
+  avoid both, import the table as UTF-8, with the two columns of names as text.
 - **Thousands of equal curves are slow,** since every reference that ties for a place is measured.
   20,000 copies of one sand take 0.1 s for a class of 300, and 500,000 take minutes for 30,000.
   Merging can make curves equal too. On just the 16, 8 and 4 mm sieves, which catch little of the
@@ -116,6 +136,9 @@ Samples on another stack take longer, since each row is then unpacked, merged or
 (`pairing`, `restacking`), and packed again. On a machine where the larger run takes 60 ms, it takes
 0.2 s and 170 MB on a school's six sieves, and 0.3 s and 190 MB with a seventh to estimate.
 
+With `--csv`, the larger run takes as long as the list does. With 50 or more matches for each sample,
+where printing is most of the work, it takes 10 to 30% longer.
+
 Other input gets the same answers, more slowly:
 - A file takes about five times as long if its rows have quotes, spare spaces, weights of over seven
   characters, or mixed numbers of decimals, as in `1.5,2.25`.
@@ -143,6 +166,9 @@ The longer ones are in `src/proofs/`.
   the right sieve, and rightly as finer or coarser, is only tested.
 - The plain ranking lists as many references as were asked for, or all of them, with their true
   distances, in order and none twice. None that it leaves out is closer, or should have won a tie.
+- A line of the plain CSV table reads back as exactly the cells that it was made from, whatever
+  commas and quotes they hold, so long as none has a line break. That a name's line breaks are
+  replaced first, and that those are the right five cells, are only tested.
 
 **Other stacks,** for `--plain` and the usual run alike:
 - The sieves that are shared are exactly those that the 3% rule gives, and those are the ones used.
@@ -181,6 +207,9 @@ some sand, and has an outline that's close to that record's curve.
   `tested claim` checks that the sheets it makes there are sound.
 - **The reports,** including the percentages and bars in `compare`. The quick ones are compared with
   the plain ones on generated input.
+- **That the `--csv` table has the list's matches,** order and distances. It's read back and compared
+  with the list, with `--plain` and without, on generated names full of quotes and control
+  characters. The usual run's table is also compared with its list for 500,000 references.
 - **The whole commands.** `--plain` shares no packing, searching or quick report with the usual run.
   `rank` and `compare` are checked against it on generated files, and on all the usual made-up data
   written in seven ways. So is `rank` for 40 samples against 500,000 references.

@@ -147,30 +147,44 @@ Other input gets the same answers, more slowly:
 
 ## What's proved
 
+`--plain` defines the right answers. The usual run's search is proved to give the same ones, **so
+long as both files were loaded correctly, and the usual run's loading is only tested.** So is all
+that either run prints, apart from one rule about `--csv` below.
+
 The proofs are about calls that return, so they don't rule out a panic or a search that never ends.
 The longer ones are in `src/proofs/`.
 
-**The plain code,** which defines the right answers:
-- A sieve's spacing is the way between the middles of the fractions on each side of it. A stack is
-  refused only if it's empty, has an opening that isn't positive, or is out of order. This starts
-  from each opening's place on the phi scale. Reading the openings from the header, and the
-  logarithm that places them, are only tested.
+**With `--plain`:**
+- A sieve's spacing runs from the middle of the fraction above it to the middle of the one below. A
+  stack is refused only if it's empty, has an opening that isn't positive, or is out of order.
+  Reading the openings from the header, and placing them on the phi scale, are only tested.
 - An accepted row has exactly the weights that are written in its cells, and none is negative.
-  Splitting a file into cells is only tested, and so is that a good row is accepted.
+  Splitting a file into rows and cells is only tested, and so is that every good row is kept.
 - A curve holds the share of the weight that's coarser than each sieve, times that sieve's spacing,
   rounded down.
 - If the numbers in one accepted row are double those in another, or any other whole multiple, the
   two have the same curve.
 - The distance is the sum of the gaps between two curves. It's zero from a curve to itself, and to
-  no other curve. The gaps that the plain comparison works out add up to it. That each is shown at
-  the right sieve, and rightly as finer or coarser, is only tested.
-- The plain ranking lists as many references as were asked for, or all of them, with their true
-  distances, in order and none twice. None that it leaves out is closer, or should have won a tie.
-- A line of the plain CSV table reads back as exactly the cells that it was made from, whatever
-  commas and quotes they hold, so long as none has a line break. That a name's line breaks are
-  replaced first, and that those are the right five cells, are only tested.
+  no other curve. The gaps that `compare` works out add up to it. That each is shown at the right
+  sieve, and rightly as finer or coarser, is only tested.
+- A ranking has as many references as were asked for, or all of them, with their true distances, in
+  order and none twice. None that it leaves out is closer, or should have won a tie.
+- Commas and quotes in a name can't break a line of the `--csv --plain` table: it reads back as the
+  cells that it was made from. That those are the right five cells, and that a name's line breaks
+  are replaced first, are only tested. Without `--plain`, the quoting is only tested too.
 
-**Other stacks,** for `--plain` and the usual run alike:
+**The usual run's search,** given correctly loaded files:
+- Each sample gets exactly the plain ranking, with the same distances and the same ties. Working in
+  vector lanes changes no distance, and no reference that's passed over could have been on the list.
+- So a sand that's among the references has a best match at distance zero, and doubling a sample's
+  weights can't change its ranking.
+
+A file is *correctly loaded* if its rows are packed in order, each with its own curve and an outline
+that's close to that curve (see Speed). Working out an outline is proved, and so is packing the rows
+of a file that the plain parser has read, both on up to a million sieves. But nearly every file goes
+through the quick loader instead, even one with quotes or spare spaces.
+
+**Samples on other sieves:**
 - The sieves that are shared are exactly those that the 3% rule gives, and those are the ones used.
   Estimating adds just the samples' other sieves that lie between two of the references'.
 - Merging keeps a row's total, and the weight that's coarser than each sieve that's kept. So without
@@ -182,29 +196,15 @@ The longer ones are in `src/proofs/`.
   only tested.
 - A row and any whole multiple of it have the same curve, after merging or estimating.
 
-**The quick search,** `Library.rank_all`, which `rank` and `compare` run. These hold for any *sound*
-packed sheet. That's one whose entries are in the file's order, where each leads to a record with
-some sand, and has an outline that's close to that record's curve.
-- Each sample gets exactly the plain ranking of the records' curves, with the same distances and the
-  same ties. So a sand that's among the references has a best match at distance zero, and doubling a
-  sample's weights can't change its ranking.
-- The areas and distances that are worked out in vector lanes are exact, though they're floats.
-- No reference that's passed over could have been on the list. The index has each one just once, its
-  boxes hold their outlines, and `Outliner.reach` allows for all the rounding in an outline.
-
-**Packing,** on up to a million sieves:
-- Packing the plain parser's rows makes a sound sheet with the same curves. So for a file that's
-  read that way, the proof runs from those rows to the ranking. Few are: the quick loader reads even
-  files with quotes or spare spaces, and it's only tested.
-- The arithmetic that turns weights into an outline, which the vector scanner shares, gives one
-  that's close to their curve.
+These cover choosing the sieves, and merging or estimating one row, with `--plain` or without. That
+every row of both files gets that treatment on its way to the ranking is only tested.
 
 ## What's only tested
 
 - **The quick loader** (`loading`, `scanning`), which reads most files. The proofs don't show that
-  it takes the right numbers from the text, writes them to the right record, or makes a sound sheet.
-  Its rows and outlines are compared with the plain parser's on generated and damaged files, and a
-  `tested claim` checks that the sheets it makes there are sound.
+  it takes the right numbers from the text, or packs them correctly. Its rows and outlines are
+  compared with the plain parser's on generated and damaged files, where a `tested claim` also
+  checks all that the search's proof assumes of their order and outlines.
 - **The reports,** including the percentages and bars in `compare`. The quick ones are compared with
   the plain ones on generated input.
 - **That the `--csv` table has the list's matches,** order and distances. It's read back and compared

@@ -246,6 +246,42 @@ test "whatever bytes spoil a row, a refusal gives its line" (junk: List<u8>) wit
   })
 }
 
+const two_places = """
+  name,kind,2,1,0.25,pan
+  Gull Cove,beach,0,10,80,10
+  Otter Ford,riverbed,30,30,30,10
+  """
+
+test "ditto marks don't swallow the rows between them" with scenarios {
+  class = "name,2,1,0.25,pan\nAnn,1,1,1,1\n\",9,1,1,1\nBo,1,2,3,4\nCy,4,3,2,1\n\",0,1,8,1\n"
+  with_tool(() => {
+    expect run_on(two_places, class, "rank") == refused(1, "students: line 3: a quote isn't closed")
+  })
+}
+
+test "a name or a weight can't take two lines" with scenarios {
+  places = "{two_places}\n\n\"Tern Bay\nnorth end\",beach,0,20,70,10\n".replace("\n", "\r\n")
+  class = "name,2,1,0.25,pan\nAnn,0,\"5\n\",40,5\nBo,2.5,3,4.5,0\n"
+  with_tool(() => {
+    expect run_on(places, ann_and_bo, "compare")
+      == refused(1, "places: line 5: a quote isn't closed")
+    expect run_on(two_places, class, "rank", "--csv --sample Bo")
+      == refused(1, "students: line 2: a quote isn't closed")
+  })
+}
+
+test "quoted commas and doubled quotes are read within a line" with scenarios {
+  (lee, ditto) = (`"Lee, Ann"`, `""""`)
+  class = "name,2,1,0.25,pan\n{lee},1,1,1,1\n{ditto},7,1,1,1\n{ditto},0,1,8,1\n"
+  with_tool(() => {
+    expect run_on(two_places, class, "rank", "--csv --top 1") == table_of("""
+      {lee},1,0.425000,riverbed,Otter Ford
+      {ditto},1,0.700000,riverbed,Otter Ford
+      {ditto},1,0.000000,beach,Gull Cove
+      """)
+  })
+}
+
 test "a wrong command line exits with 2" with scenarios {
   with_tool(() => {
     expect run_command("rank refs x") == refused(2, "x: no such file or folder")

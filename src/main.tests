@@ -282,6 +282,47 @@ test "quoted commas and doubled quotes are read within a line" with scenarios {
   })
 }
 
+// Ways to write a cell, which stands in place of the `_`.
+const sound_cells: List<Text> = ["_", "_", `"_"`, ` "_" `]
+const spoiled_cells: List<Text> = [`"`, `"_`, `_"`, ` "_`, `"_""`, `"""`]
+
+test "each line is one row, or the first bad one is refused" (seed: Int) with scenarios {
+  var rng = random.new(seed), lines = List<Text>(), first_bad: Int? = none
+  names = List.filled_by(1 + rng.below(5), i => "s{i}")
+
+  // A quote that's left open is likeliest to go unnoticed if it's closed in the same column.
+  column = rng.below(3)
+  for row in ["name,1,pan"] + names.map(name => "{name},1,3") {
+    if rng.chance(0.2) { lines.push("") }
+    var cells = row.split(',').map(cell => sound_cells[rng.below(4)].replace("_", cell))
+    if rng.chance(0.3) {
+      own = row.split(',').list()[column]
+      broken: List<Text> = ["\"{own}\n\"", "\"\n{own}\"", "\"{own}\r\n\r\n\""]
+      ways = broken + spoiled_cells.map(way => way.replace("_", own))
+      cells[column] = ways[rng.below(ways.size)]
+      first_bad = first_bad else (lines.size + 1)
+    }
+
+    lines.push(cells.join(","))
+  }
+
+  file = lines.join(if rng.chance(0.5) { "\n" } else { "\r\n" })
+  other = "name,1,pan\nother,1,3\n"
+  with_tool(() => {
+    as_references = run_on(file, other, "rank", "--csv")
+    as_samples = run_on(other, file, "rank", "--csv")
+    if first_bad is some(line) {
+      for (outcome, name) in [(as_references, "places"), (as_samples, "students")] {
+        expect (outcome.exit_code, outcome.stdout) == (1, "")
+        expect outcome.stderr.starts_with("sand: {name}: line {line}: ")
+      }
+    } else {
+      expect csv.rows(as_references.stdout, ',')[1..].map(cells => cells[4]) == names
+      expect csv.rows(as_samples.stdout, ',')[1..].map(cells => cells[0]) == names
+    }
+  })
+}
+
 test "a wrong command line exits with 2" with scenarios {
   with_tool(() => {
     expect run_command("rank refs x") == refused(2, "x: no such file or folder")

@@ -23,6 +23,8 @@
 10. The `--csv` table has exactly the matches, the order and the distances of the usual list, with
     `--plain` or without.
 11. Every line of the table reads back as five cells, whatever is in a name.
+12. Every line below the header that isn't blank is exactly one sample or reference, or the file is
+    refused with its line.
 
 ## Other rules
 - A weight or an opening has at most nine decimals, and a row's weights add up to at most about
@@ -44,6 +46,6 @@
   names nobody. None of them prints the lines about the sieves used.
 - With `--csv`, standard output has only the table. So that rule 8 holds, the lines about the sieves
   used go to standard error, before the table and with no blank line after them.
-- In the list and the table alike, a control character in a name, such as a tab or a line break, is
+- In the list and the table alike, a control character in a name, such as a tab or a quoted CR, is
   shown as U+FFFD. So are the invisible direction marks U+200E, U+200F and U+061C in a sample's name,
   but they're left out of a reference's.

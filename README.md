@@ -19,6 +19,9 @@ a wrong option or a file that can't be read, and 3 if the output couldn't be wri
 Both files are CSV, in UTF-8. The header has each sieve's opening in millimeters, coarsest first,
 and then `pan`. A row has the grams that stayed on each. A `kind` column after the name is optional.
 
+A row is one line. A cell may be in double quotes, with commas and doubled quotes inside. If a quote
+isn't closed on the line where it opens, the file is refused with that line.
+
     printf 'name,kind,2,1,0.25,pan\nGull Cove,beach,0,10,80,10\nOtter Ford,riverbed,30,30,30,10\n' > places.csv
     printf 'name,2,1,0.25,pan\nmine,2.5,3,4.5,0\n' > mine.csv
     ./sand compare places.csv mine.csv
@@ -142,8 +145,7 @@ where printing is most of the work, it takes 10 to 30% longer.
 Other input gets the same answers, more slowly:
 - A file takes about five times as long if its rows have quotes, spare spaces, weights of over seven
   characters, or mixed numbers of decimals, as in `1.5,2.25`.
-- A file with a mistake, a blank first line or a line break inside a name is read again by the plain
-  parser, on one core.
+- A file with a mistake or a blank first line is read again by the plain parser, on one core.
 
 ## What's proved
 

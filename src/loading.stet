@@ -1,7 +1,7 @@
 // Reads a sheet straight into its packed form, with a part of the file on each core.
 //
-// It only has to be right about the sheets that it accepts. It gives up on one that has a mistake
-// or a row of several lines, and the caller then leaves that file to `sheets.parse`.
+// It only has to be right about the sheets that it accepts. It gives up on one that has a mistake,
+// and the caller then leaves that file to `sheets.parse`.
 import cores
 import io
 import ./outlines { Outliner }

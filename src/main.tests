@@ -139,8 +139,8 @@ test "any two files get the plain ranking and comparison" (seed: Int) with scena
 
 test "a file that the quick loader gives up on is still read" with scenarios {
   with_tool(() => {
-    write_file("folded", "\nname,1,pan\n\"a\nb\",1,1\nc,1,3")
-    expect run_command("rank folded folded --sample c")
+    write_file("late", "\nname,1,pan\n\"a\rb\",1,1\nc,1,3")
+    expect run_command("rank late late --sample c")
       == printed("c\n  1.  0.000000 phi    c\n  2.  0.250000 phi    a\u{fffd}b")
   })
 }
@@ -656,7 +656,7 @@ test "the table quotes a name with a comma or a double quote" with scenarios {
 
 test "the table has a name as the list shows it, and quotes nothing else" with scenarios {
   (name, as_sample, as_reference) = each(
-    ("a\r\n\tb\u{1b}", "a\u{fffd}\u{fffd}\u{fffd}b\u{fffd}", "a\u{fffd}\u{fffd}\u{fffd}b\u{fffd}"),
+    ("a\r\tb\u{1b}", "a\u{fffd}\u{fffd}b\u{fffd}", "a\u{fffd}\u{fffd}b\u{fffd}"),
     ("a\u{200e}b", "a\u{fffd}b", "ab"),
     ("\u{200f}", "\u{fffd}", ""),
     ("\u{feff}a", "\u{feff}a", "\u{feff}a"),
@@ -757,7 +757,6 @@ const name_pieces: List<Text> = [
   "'",
   "=",
   "é",
-  "\n",
   "\r",
   "\t",
   "\u{0}",

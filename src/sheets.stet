@@ -4,8 +4,9 @@
 //     Gull Cove,beach,0.4,31.25,66.1,2
 //
 // The header has each sieve's opening in millimeters, and a row has the grams that stayed on each.
-// The `kind` column may be left out.
+// The `kind` column may be left out. A row is one line, so a quoted cell can't hold a line feed.
 import csv
+import system
 import unicode
 import ./curves { Curve, Nanograms, Weights, WeightsError }
 import ./sieves { Millimeters, Stack, StackError }
@@ -53,13 +54,52 @@ Mistake is Shown {
 pub data Layout { has_kind: Bool, stack: Stack }
 
 pub fn parse(bytes: [u8]) -> Sheet {
-  text = strict_csv(decode(bytes))
-  var reader = csv.reader(text, ',')
-  parse_rows(edit reader) catch e {
-    fail match e {
-      csv.ParseError(error) => Mistake { line: error.line, problem: :bad_csv(error.kind) }
-      Problem(problem) => Mistake { line: reader.line, problem }
+  // No row is lost: apart from the header, there's one for each line that isn't blank.
+  claim if succeeds {
+    bytes.utf8() is some(text)
+      and 1 + result.specimens.size == text.lines().count(line => not line.is_empty())
+  }
+
+  lines = decode(bytes).lines()
+  var reader = line_reader(), header: Layout? = none, specimens = List<Specimen>()
+  for i, line in lines {
+    invariant if header is none { specimens.is_empty() }
+    invariant Int(header is not none) + specimens.size
+      == lines[..i].count(each => not each.is_empty())
+
+    if line.is_empty() { continue }
+    {
+      read_row(edit reader, line)
+      match header {
+        none => header = parse_header(reader.row)
+        some(layout) => specimens.push(parse_specimen(reader.row, layout))
+      }
+    } catch problem {
+      fail Mistake { line: i + 1, problem }
     }
+  }
+
+  layout = header else fail Mistake { line: 1, problem: :bad_header }
+  Sheet { stack: layout.stack, specimens }
+}
+
+fn line_reader() -> csv.LineReader {
+  var reader = csv.line_reader(',')
+  reader.max_row_bytes = system.no_limit
+
+  // It would drop a byte-order mark from its first line, but `lines` has dropped the file's.
+  _ = reader.add_line("")
+  reader
+}
+
+// A row that would go on to the next line is refused, so that a stray quote can't swallow any.
+fn read_row(edit reader: csv.LineReader, line: Str) {
+  // Most lines needn't be copied.
+  outcome = if line.has('"') { reader.add_line(strict_csv(line)) } else { reader.add_line(line) }
+  match outcome {
+    :row => {}
+    :need_input => fail Problem.bad_csv(:unclosed_quote)
+    :invalid(kind) => fail Problem.bad_csv(kind)
   }
 }
 
@@ -69,7 +109,7 @@ fn decode(bytes: [u8]) -> Str {
   fail Mistake { line: bytes[..at].count(byte => byte == '\n') + 1, problem: :not_utf8 }
 }
 
-// Drops the spaces around quoted cells, which a reader would refuse. No line's number changes.
+// Drops the spaces around quoted cells, which a reader would refuse.
 fn strict_csv(text: Str) -> Text {
   // Repairing takes about as long as reading, and few files need it.
   if not has_space_by_quote(text) { return text }
@@ -87,7 +127,7 @@ pub fn parse_layout(line: Str) -> Layout? {
   (if reader.next() { some(parse_header(reader.row)) } else { none }) catch _ { none }
 }
 
-// Only `parse` can tell what an `unknown` line is: a mistake, or the start of a longer row.
+// An `unknown` line is left to `parse`. It's nearly always a mistake.
 pub type Line = row(Specimen) | blank | unknown
 
 // Reads a later line by itself, with its line ending.
@@ -100,15 +140,6 @@ pub fn parse_line(line: Str, layout: Layout) -> Line {
   (if reader.next() { Line.row(parse_specimen(reader.row, layout)) } else { :blank }) catch _ {
     :unknown
   }
-}
-
-fn parse_rows(edit reader: csv.Reader) -> Sheet {
-  if not reader.next() { fail Problem.bad_header }
-  layout = parse_header(reader.row)
-
-  var specimens = List<Specimen>()
-  while reader.next() { specimens.push(parse_specimen(reader.row, layout)) }
-  Sheet { stack: layout.stack, specimens }
 }
 
 fn parse_header(cells: [Text]) -> Layout {

@@ -332,6 +332,16 @@ test "a wrong command line exits with 2" with scenarios {
   })
 }
 
+test "a second --sample or --top doesn't hide the first" with scenarios {
+  with_tool(() => {
+    expect run_command("rank refs class --sample Ann --sample Bo") == given_twice("--sample")
+    expect run_command("compare refs class --sample Bo --sample Bo") == given_twice("--sample")
+    expect run_command("rank refs class -n 1 --top 2") == given_twice("--top")
+  })
+}
+
+fn given_twice(option: Str) -> CommandResult { refused(2, "{option} was given twice (see --help)") }
+
 test "a reader that goes away ends the tool with 141" with scenarios {
   with_tool(() => {
     process = start_command("rank refs class")

@@ -342,6 +342,24 @@ test "a second --sample or --top doesn't hide the first" with scenarios {
 
 fn given_twice(option: Str) -> CommandResult { refused(2, "{option} was given twice (see --help)") }
 
+test "every option in a command's help may be given once, and not twice" with scenarios {
+  command = each("rank refs class", "compare refs class", "generate samples")
+  with_tool(() => {
+    words = run_command("{command} --help").stdout.words().list()
+    for i, option in words {
+      if not option.starts_with("--") or option == "--help" { continue }
+      given = match words[i + 1] {
+        "N" => "{option} 2"
+        "NAME" => "{option} Bo"
+        else => "{option}"
+      }
+
+      expect run_command("{command} {given}").exit_code == 0
+      expect run_command("{command} {given} {given}") == given_twice(option)
+    }
+  })
+}
+
 test "a reader that goes away ends the tool with 141" with scenarios {
   with_tool(() => {
     process = start_command("rank refs class")

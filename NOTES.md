@@ -36,6 +36,8 @@
 - Spaces around a cell are ignored, even no-break ones, but outside its quotes only ordinary spaces
   and tabs are allowed. The case of the header's words and of a kind is ignored too.
 - Names needn't be unique. `--sample` shows every sample that has exactly that name.
+- A flag such as `--csv` is refused if it's given twice, like any other option. `--help` isn't, since
+  it prints the help as soon as it's read.
 - If several sieves add equally to a distance, `compare` names the coarsest. Its bars are scaled to
   that sample's largest gap, so they can't be compared between samples.
 - A sieve that's within 3% of two in the other file is shared only with one that it equals. A second

@@ -11,8 +11,9 @@ sizes are most like them.
     ./sand rank references.csv samples.csv --sample student-001 --top 10
     ./sand compare references.csv samples.csv --sample student-001
 
-`generate` also takes `--count` and `--seed`. The exit code is 1 for a mistake in the data, 2 for
-a wrong option or a file that can't be read, and 3 if the output couldn't be written.
+`generate` also takes `--count` and `--seed`. No option may be given twice, even with the same
+value, and `-n` is `--top`. The exit code is 1 for a mistake in the data, 2 for a wrong or repeated
+option or a file that can't be read, and 3 if the output couldn't be written.
 
 ## Your own sand
 

@@ -308,8 +308,25 @@ fn report_error(exit_code: u8, message: Str) -> u8 {
   io.report(exit_code, "sand: {system.unquoted_line(message)}")
 }
 
+// No option may be given twice.
+fn read_command() -> Command {
+  command = cli.read<Command>("sand", reject_repeats: true)
+
+  // That lets a flag be repeated. Each has only a long name, and no value or operand can look like
+  // one before a bare `--`.
+  var given = Set<Text>()
+  for argument in Env.args() {
+    if argument == "--" { break }
+    if argument.starts_with("--") and not given.add(argument) {
+      fail cli.invalid("sand", "{system.unquoted_line(argument)} was given twice")
+    }
+  }
+
+  command
+}
+
 fn main() -> u8 {
-  command = cli.read<Command>("sand") catch e { return cli.report(e) }
+  command = read_command() catch e { return cli.report(e) }
   run(command) catch failure {
     return match failure {
       :bad_data(message) => report_error(1, message)

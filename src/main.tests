@@ -360,6 +360,14 @@ test "every option in a command's help may be given once, and not twice" with sc
   })
 }
 
+test "a value or a file that's spelled like an option isn't a repeat" with scenarios {
+  with_tool(() => {
+    write_file("--csv", "name,1,pan\n--csv,1,1\n")
+    expect run_command("rank --csv --sample=--csv -- --csv --csv")
+      == table_of("--csv,1,0.000000,,--csv")
+  })
+}
+
 test "a reader that goes away ends the tool with 141" with scenarios {
   with_tool(() => {
     process = start_command("rank refs class")

@@ -4,6 +4,7 @@ import cli
 import cores
 import io
 import system
+import unix { Stderr }
 import ./loading { Plan }
 import ./made_up { Collection }
 import ./packed { PackedSheet }
@@ -292,6 +293,20 @@ fn compare(references_file: cli.File, samples_file: cli.File, options: CompareOp
 }
 
 fn run(command: Command) {
+  // No part of a table on another stack is printed until the lines about its sieves are written.
+  claim before io.with_stdout(_) {
+    if command is :rank(_, _, options) and options.csv {
+      any Pairing.new(references, samples, _) returned paired {
+        references == samples
+          or any Stderr.write(lines) returned :done {
+            lines == reports.sieves_text(paired).trim_end().bytes + "\n".bytes
+          }
+      }
+    }
+  }
+
+  claim never uses Stdout except [io.with_stdout]
+
   match command {
     :rank(references, samples, options) if options.plain =>
       rank_plainly(references, samples, options)

@@ -25,6 +25,7 @@
 11. Every line of the table reads back as five cells, whatever is in a name.
 12. Every line below the header that isn't blank is exactly one sample or reference, or the file is
     refused with its line.
+13. I never get a table on another stack unless the lines about its sieves were written first.
 
 ## Other rules
 - A weight or an opening has at most nine decimals, and a row's weights add up to at most about

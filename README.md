@@ -52,8 +52,8 @@ is. Its other options work as usual.
 
 `kind` is empty if the references have none. A name is written as the list shows it. If it has a
 comma or a double quote, it's put in double quotes, and each one inside it is doubled. If the two
-files' stacks differ, the lines that say how (see below) go to standard error, and aren't saved with
-the table.
+files' stacks differ, the lines that say how (see below) go to standard error first, and aren't saved
+with the table. If they can't be written, no part of the table is printed, and the exit code is 3.
 
 ## Samples on other sieves
 
@@ -152,7 +152,7 @@ Other input gets the same answers, more slowly:
 
 `--plain` defines the right answers. The usual run's search is proved to give the same ones, **so
 long as both files were loaded correctly, and the usual run's loading is only tested.** So is all
-that either run prints, apart from one rule about `--csv` below.
+that either run prints, apart from two rules about `--csv` below.
 
 The proofs are about calls that return, so they don't rule out a panic or a search that never ends.
 The longer ones are in `src/proofs/`.
@@ -161,8 +161,10 @@ The longer ones are in `src/proofs/`.
 - A sieve's spacing runs from the middle of the fraction above it to the middle of the one below. A
   stack is refused only if it's empty, has an opening that isn't positive, or is out of order.
   Reading the openings from the header, and placing them on the phi scale, are only tested.
+- An accepted file has as many rows as it has lines that aren't blank, apart from the header. That
+  each row comes from its own line, and which line a refusal names, are only tested.
 - An accepted row has exactly the weights that are written in its cells, and none is negative.
-  Splitting a file into rows and cells is only tested, and so is that every good row is kept.
+  Splitting a line into cells is only tested, and so is that a good file is accepted.
 - A curve holds the share of the weight that's coarser than each sieve, times that sieve's spacing,
   rounded down.
 - If the numbers in one accepted row are double those in another, or any other whole multiple, the
@@ -193,7 +195,10 @@ through the quick loader instead, even one with quotes or spare spaces.
 - Merging keeps a row's total, and the weight that's coarser than each sieve that's kept. So without
   `--estimate`, a reference's own sand is at distance zero from it on the shared sieves.
 - A sample is only ever merged, and so is a reference unless estimating is allowed. Passing the
-  option on, and telling the student, are only tested.
+  option on is only tested.
+- If the stacks differ, no part of a `--csv` table is printed until the lines about the sieves have
+  been written to standard error. What those lines say, the exit code if they can't be written, and
+  that the other reports begin with them, are only tested.
 - An estimate lies between the two shares that it came from, and on the straight line between them,
   to within two parts in 10^18. How far along that line its sieve lies takes a logarithm, which is
   only tested.

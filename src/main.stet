@@ -214,8 +214,12 @@ fn generate(collection: Collection, options: GenerateOptions) {
 
 // Nothing but the table may go to standard output, yet a student has to be told of any estimates.
 fn report_sieves(paired: Pairing) {
-  text = reports.sieves_text(paired)
-  if not text.is_empty() { io.print_error(text.trim_end()) }
+  if paired.references == paired.samples { return }
+
+  lines = reports.sieves_text(paired).trim_end() + "\n"
+  if Stderr.write(lines) is :failed(reason) {
+    fail Failure.write_failed("the lines about the sieves couldn't be written: {reason}")
+  }
 }
 
 // The two plain commands are what the quick ones are tested against, so they pack nothing.

@@ -384,6 +384,8 @@ inline fn fill_block(edit block: [u16], entries: [Entry]) -> Rows {
   rows
 }
 
+pub fn Index.block_count(self) -> Size { @blocks.size / block_size }
+
 pub spec fn Index.numbers_of(self, block: Int) -> [u16] { block_at(@blocks, block) }
 
 pub inline fn Index.block(self, number: Size) -> Block {

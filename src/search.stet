@@ -2,12 +2,14 @@
 // vector lane, and works out a true distance only for the few that could be a match.
 //
 // It searches in rings of growing radius, and stops once every reference that's left is out of
-// reach of the last place in the ranking.
-part proofs/search_steps, proofs/search_hits, proofs/search_results
+// reach of the last place in the ranking. Where outlines leave too many in reach, the library can
+// keep whole curves in lanes too, and those narrow the choice further.
+part proofs/search_steps, proofs/search_hits, proofs/search_curves, proofs/search_results
 
 import parallel
 import ./areas { Lanes, Widths }
 import ./counting
+import ./curve_blocks { Area, CurveBlock }
 import ./curves { Curve, apart }
 import ./index { Index, Ring, Row, in_every_lane, lanes }
 import ./outlines { Outline, Outliner }
@@ -17,20 +19,22 @@ import ./ranking { Count, Match, beats }
 import ./sheets { Sheet }
 import ./sieves
 
-// The references, ready to be searched. Their sheet keeps only its records. For proofs,
-// `references` is that sheet as it came.
+// The references, ready to be searched. Their sheet keeps only its records. `unpacked` is empty, or
+// has the curves of each of the index's blocks. For proofs, `references` is the sheet as it came.
 pub type Library {
   pub readonly sheet: PackedSheet,
   count: Size,
   index: Index,
   outliner: Outliner,
   widths: Widths,
+  unpacked: List<CurveBlock> = [],
   pub readonly references: ProofOnly<PackedSheet>,
 }
   claim @sheet.stack == @references.stack and @index.entries == @references.entries()
   claim every at: Address { @sheet.record_at(at) == @references.record_at(at) }
   claim @count == @references.entries().size
   claim @widths.numbers == @references.stack.widths() and @outliner.widths == @widths.numbers
+  claim every block, curves in @unpacked { are_curves_of(@references, @index, block, curves) }
 
 // On average, a cell has from one to two times this many references.
 const smallest_cell = 768
@@ -51,6 +55,31 @@ pub fn Library.new(take sheet: PackedSheet, depth: Depth) -> Library {
     widths: Widths(sheet.stack.widths()),
     sheet,
   }
+}
+
+// It changes no answer, and takes about as long as measuring every reference once.
+fn Library.unpack_curves(edit self) {
+  claim identical(self, Library { ..old self, unpacked: @unpacked })
+
+  @unpacked = parallel.filled_by(@index.block_count(), block => @curves_of(block))
+}
+
+inline fn Library.is_unpacked(self) -> Bool { not @unpacked.is_empty() }
+
+fn Library.curves_of(self, block: Size) -> CurveBlock {
+  claim are_curves_of(@references, @index, block, result)
+
+  var found = CurveBlock(@widths.numbers.size), curve = List<Area>()
+  for lane in 0..lanes {
+    invariant every k in 0..lane { is_curve_of(@references, @index, block, found, k) }
+
+    if @index.block(block).address(lane) is some(reference) {
+      curve_blocks.unpack(edit curve, @sheet.record(reference), @widths.numbers)
+      found.put(lane, curve)
+    }
+  }
+
+  found
 }
 
 // A core takes at most this many samples at a time.
@@ -381,11 +410,13 @@ fn queries_for(samples: PackedSheet, tree: Partition) -> List<Query> {
 //   except the `candidates`, which are waiting to be measured.
 // - `best` has the closest so far, and a reference has to beat `last_place` to join them.
 // - `is_last_ring` says that nothing outside `ring` could do that.
+// - `curve` has the sample's areas too, if the library has unpacked its own.
 // - For proofs, `sample` has the numbers that are in `sample_areas`.
 type Search {
   length: Size,
   sample_areas: List<Lanes>,
   sample: ProofOnly<List<Int>> = proof_only([]),
+  curve: List<Area> = [],
   outline: Outline = [0; outlines.dimensions],
   horizon: u16 = 0,
   blocks: List<Size> = [],
@@ -412,6 +443,10 @@ simd fn Search.start(edit self, library: Library, query: Query, record: Record) 
 
   areas.fill(edit @sample_areas, record, library.widths)
   @sample = proof_only(record.areas(library.widths.numbers))
+  if library.is_unpacked() {
+    curve_blocks.unpack(edit @curve, record, library.widths.numbers)
+  }
+
   @blocks.clear()
   @gaps.clear()
   @candidates.clear()
@@ -534,6 +569,9 @@ simd fn Search.open_blocks(edit self, index: Index, ring: Ring) {
 // After this many blocks their candidates are measured, which may narrow the ring for the rest.
 const blocks_per_step = 64
 
+// Whole curves let through all that beat the last place, so it pays to update that more often.
+const unpacked_blocks_per_step = 8
+
 // A block's number, and a bit for some of its lanes.
 data Hit { block: Size, bits: u32 }
 
@@ -544,13 +582,16 @@ simd fn Search.gather(edit self, library: Library) {
   claim if (old self).is_on_track(library) { @is_on_track(library) }
 
   var hits = [Hit { block: 0, bits: 0 }; blocks_per_step]
-  end = min(@gathered + blocks_per_step, @blocks.size)
-  count = @find_hits(end, edit hits, proof_only(library.index))
+  step = if library.is_unpacked() { unpacked_blocks_per_step } else { blocks_per_step }
+  end = min(@gathered + step, @blocks.size)
+  var count = @find_hits(end, edit hits, proof_only(library.index))
   spec found = hits[..count]
+  if library.is_unpacked() { count = @keep_near(edit hits[..count], library) }
+  spec kept = hits[..count]
   library.add_candidates(edit hits[..count], edit @candidates)
   @gathered = end
   prove if (old self).is_on_track(library) { @is_on_track(library) } by {
-    gathering_keeps_track(old self, self, library, found)
+    gathering_keeps_track(old self, self, library, found, kept)
   }
 }
 
@@ -586,6 +627,51 @@ inline fn Search.find_hits(
   }
 
   count
+}
+
+// Drops the lanes whose whole curves are farther off than the last place. It moves the hits that
+// have any left to the front, and returns how many do.
+simd fn Search.keep_near(self, edit hits: [Hit], library: Library) -> Size {
+  claim result <= hits.size and every hit in hits[..result] { hit.bits != 0 }
+  claim if curve_blocks.as_numbers(@curve) == @sample {
+    @keeps_winners(
+      library,
+      entries_hit(library.index, hits[..result]),
+      entries_hit(library.index, old hits),
+    )
+  }
+
+  var kept: Size = 0
+  for i in 0..hits.size {
+    invariant kept <= i and hits[i..] == (old hits)[i..]
+    invariant every hit in hits[..kept] { hit.bits != 0 }
+    invariant if curve_blocks.as_numbers(@curve) == @sample {
+      @keeps_winners(
+        library,
+        entries_hit(library.index, hits[..kept]),
+        entries_hit(library.index, (old hits)[..i]),
+      )
+    }
+
+    spec earlier = hits[..kept]
+    Hit { block, bits } = hits[i]
+    near = library.unpacked[block].lanes_within(@curve, u32(@last_place.distance))
+    hit = Hit { block, bits: bits & near }
+    hits[kept] = hit
+    kept += Int(hit.bits != 0)
+    prove hits[..kept] == if hit.bits != 0 { earlier + [hit] } else { earlier }
+    prove if curve_blocks.as_numbers(@curve) == @sample {
+      @keeps_winners(
+        library,
+        entries_hit(library.index, hits[..kept]),
+        entries_hit(library.index, (old hits)[..i + 1]),
+      )
+    } by {
+      one_more_is_narrowed(self, library, earlier, old hits, i, near)
+    }
+  }
+
+  kept
 }
 
 // Adds a candidate for each lane of each hit, unless it's a spare one.

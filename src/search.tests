@@ -17,7 +17,15 @@ fn ranked(references: Sheet, samples: Sheet, count: Count, depth: Depth) -> List
   // Small pages stand for the parts that several cores would read.
   sheet = PackedSheet(references, 2000)
   addresses = sheet.addresses()
-  rankings = Library(sheet, depth).rank_all(PackedSheet(samples, 100), count)
+  class = PackedSheet(samples, 100)
+  var library = Library(sheet, depth)
+  rankings = library.rank_all(class, count)
+
+  // Whole curves change nothing.
+  library.unpack_curves()
+  narrowed = library.rank_all(class, count)
+  for i in 0..class.count() { expect narrowed.of(i) == rankings.of(i) }
+
   List.filled_by(samples.specimens.size, sample => rankings.of(sample).map(found => Match {
     ..found,
     reference: addresses.find(found.reference) else panic("a match is a reference"),

@@ -20,6 +20,7 @@ spec fn Search.is_right(self, library: Library) -> Bool {
 spec fn Search.is_on_track(self, library: Library) -> Bool {
   opaque
   knows_sample(library, @sample, @sample_areas, @outline)
+    and (library.unpacked.is_empty() or curve_blocks.as_numbers(@curve) == @sample)
     and 1 <= @length <= library.count
     and @has_blocks(library.index)
     and @gathered <= @blocks.size
@@ -153,7 +154,13 @@ proof fn addresses_count_alike(entries: [Entry], entry: Entry) {
   if entries.size > 0 { addresses_count_alike(entries[..entries.size - 1], entry) }
 }
 
-proof fn gathering_keeps_track(before: Search, after: Search, library: Library, hits: [Hit]) {
+proof fn gathering_keeps_track(
+  before: Search,
+  after: Search,
+  library: Library,
+  hits: [Hit],
+  kept: [Hit],
+) {
   require before.is_on_track(library), before.are_hits(library.index, hits, after.gathered)
   require identical(after, Search {
     ..before,
@@ -161,8 +168,9 @@ proof fn gathering_keeps_track(before: Search, after: Search, library: Library, 
     candidates: after.candidates,
   })
 
-  spec added = entries_hit(library.index, hits)
+  spec added = entries_hit(library.index, kept)
 
+  require before.keeps_winners(library, added, entries_hit(library.index, hits))
   require addresses_of(after.candidates)
     == addresses_of(before.candidates) + added.map(entry => entry.address())
 

@@ -166,9 +166,19 @@ fn read_inputs_plainly(
   }
 }
 
-fn library_of(take references: PackedSheet) -> Library {
+// It's ready to give each of the class `count` matches.
+fn library_of(
+  take references: PackedSheet,
+  class: PackedSheet,
+  count: Count,
+  paired: Pairing,
+) -> Library {
   depth = search.best_depth(references.count())
-  Library(references, depth)
+  var library = Library(references, depth)
+
+  // Estimated curves are often hard to tell apart by their outlines, and are slow to measure.
+  if paired.estimated().has(true) { library.prepare_for(class, count) }
+  library
 }
 
 fn incomplete(error: io.Error) -> Failure {
@@ -258,7 +268,7 @@ fn compare_plainly(references_file: cli.File, samples_file: cli.File, options: C
 fn rank(references_file: cli.File, samples_file: cli.File, options: RankOptions) {
   Inputs { references, samples: class, paired } =
     read_inputs(references_file, samples_file, options.sample, options.estimate)
-  library = library_of(references)
+  library = library_of(references, class, options.top, paired)
   rankings = library.rank_all(class, options.top)
   samples = class.addresses()
   if options.csv { report_sieves(paired) }
@@ -280,7 +290,7 @@ fn rank(references_file: cli.File, samples_file: cli.File, options: RankOptions)
 fn compare(references_file: cli.File, samples_file: cli.File, options: CompareOptions) {
   Inputs { references, samples: class, paired } =
     read_inputs(references_file, samples_file, options.sample, options.estimate)
-  library = library_of(references)
+  library = library_of(references, class, 1, paired)
   rankings = library.rank_all(class, 1)
   samples = class.addresses()
   chart = Chart(class.stack, paired.estimated())

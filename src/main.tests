@@ -630,6 +630,47 @@ test "with estimates or without, only proportions count" (seed: Int) with scenar
   })
 }
 
+test "references on few sieves are estimated at many" with scenarios {
+  places = """
+    name,kind,4,1,0.0625,pan
+    Gull Cove,beach,0,10,85,5
+    Otter Ford,riverbed,20,40,35,5
+    Tern Bay,beach,0,20,170,10
+    Mill Race,riverbed,10,30,50,10
+    """
+  class = """
+    name,4,2,1,0.5,0.25,0.125,0.0625,pan
+    Ann,0,0,5,15,50,25,5,0
+    Bo,15,25,15,20,10,5,5,5
+    """
+  with_tool(() => {
+    expect run_on(places, class, "rank", "--estimate --top 3") == printed("""
+      Sieves used: 4, 2, 1, 0.5, 0.25, 0.125, 0.0625
+      Estimated: 2, 0.5, 0.25, 0.125
+
+      Ann
+        1.  0.650000 phi  beach     Gull Cove
+        2.  0.650000 phi  beach     Tern Bay
+        3.  1.350000 phi  riverbed  Mill Race
+
+      Bo
+        1.  0.275000 phi  riverbed  Otter Ford
+        2.  0.950000 phi  riverbed  Mill Race
+        3.  1.875000 phi  beach     Gull Cove
+      """)
+  })
+}
+
+// A class of this size has the references' curves unpacked.
+test "a whole class gets the plain answers from estimates" (seed: Int) with scenarios {
+  var rng = random.new(seed)
+  places = file_of("4,1,0.063", any_sands(edit rng, 70, 3), _ => 1)
+  class = file_of("4,2,1,0.5,0.25,0.125,0.063", any_sands(edit rng, 32, 7), _ => 1)
+  with_tool(() => {
+    expect run_on(places, class, "rank", "--estimate -n {5 + rng.below(3)}").exit_code == 0
+  })
+}
+
 // The rest are about `rank --csv`.
 
 fn table_of(rows: Str) -> CommandResult { printed("sample,rank,phi,kind,reference\n{rows}") }

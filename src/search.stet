@@ -57,6 +57,40 @@ pub fn Library.new(take sheet: PackedSheet, depth: Depth) -> Library {
   }
 }
 
+// Unpacks the references' curves, if that's likely to save time in ranking these samples.
+pub fn Library.prepare_for(edit self, samples: PackedSheet, count: Count) {
+  require samples.stack == @sheet.stack
+  claim identical(self, Library { ..old self, unpacked: @unpacked })
+
+  if @would_measure_over(2 * @count, samples, count) { @unpack_curves() }
+}
+
+// One sample in this many gets a trial, so that trials add little to the time.
+const samples_per_trial = 32
+const most_trials = 16
+
+// Guesses whether ranking all the samples would take over `limit` exact distances, from trials of a
+// few. It stops as soon as those have had their share.
+fn Library.would_measure_over(self, limit: Size, samples: PackedSheet, count: Count) -> Bool {
+  trials = min(samples.count() / samples_per_trial, most_trials)
+  if trials == 0 or @count == 0 { return false }
+
+  queries = queries_for(samples, @index.partition)
+  var search = Search { length: min(count, @count), sample_areas: copy @widths.runs }
+  var left = limit * trials / queries.size
+  for trial in 0..trials {
+    query = queries[trial * queries.size / trials]
+    search.start(self, query, samples.record(query.entry.address()))
+    while not search.is_done {
+      left -= search.candidates.size
+      if left < 0 { return true }
+      search.advance(self)
+    }
+  }
+
+  false
+}
+
 // It changes no answer, and takes about as long as measuring every reference once.
 fn Library.unpack_curves(edit self) {
   claim identical(self, Library { ..old self, unpacked: @unpacked })
@@ -203,27 +237,29 @@ pub fn Library.rank_all(self, samples: PackedSheet, count: Count) -> Rankings {
 }
 
 // On sound sheets, the search gives exactly the plain ranking, with each reference's address in
-// place of its position.
+// place of its position. That holds for any library, whatever its depth, and unpacked or not.
 pub proof fn is_the_plain_ranking(
-  references: PackedSheet,
+  library: Library,
   reference_curves: [Curve],
   samples: PackedSheet,
   sample_curves: [Curve],
   count: Count,
-  depth: Depth,
 ) {
+  spec references = library.references
+
   require references.is_sound(), references.has_curves(reference_curves)
   require samples.has_right_entries(),
     samples.has_curves(sample_curves),
     samples.stack == references.stack
   require sample_curves.size <= 1 << 48, reference_curves.size <= 1 << 48  // as in any list
-  claim if Library(references, depth).rank_all(samples, count) returns fast {
+
+  claim if library.rank_all(samples, count) returns fast {
     if ranking.rank_all(reference_curves, sample_curves, count) returns plain {
       every i in 0..sample_curves.size { are_the_same(references, fast.matches_of(i), plain[i]) }
     }
   }
 
-  if Library(references, depth).rank_all(samples, count) returns fast {
+  if library.rank_all(samples, count) returns fast {
     if ranking.rank_all(reference_curves, sample_curves, count) returns plain {
       prove every i in 0..sample_curves.size {
         are_the_same(references, fast.matches_of(i), plain[i])
@@ -239,13 +275,14 @@ pub proof fn packed_sheets_get_the_plain_ranking(
   references: Sheet,
   samples: Sheet,
   count: Count,
-  depth: Depth,
+  library: Library,
 ) {
   require samples.stack == references.stack,
     references.stack.sieves.size <= outlines.max_proved_sieves
   claim if PackedSheet(references) returns places and PackedSheet(samples) returns class {
     if references.curves() returns reference_curves and samples.curves() returns sample_curves {
-      if Library(places, depth).rank_all(class, count) returns fast
+      if identical(library.references, places)
+          and library.rank_all(class, count) returns fast
           and ranking.rank_all(reference_curves, sample_curves, count) returns plain {
         every i in 0..sample_curves.size { are_the_same(places, fast.matches_of(i), plain[i]) }
       }
@@ -254,7 +291,9 @@ pub proof fn packed_sheets_get_the_plain_ranking(
 
   if PackedSheet(references) returns places and PackedSheet(samples) returns class {
     if references.curves() returns reference_curves and samples.curves() returns sample_curves {
-      is_the_plain_ranking(places, reference_curves, class, sample_curves, count, depth)
+      if identical(library.references, places) {
+        is_the_plain_ranking(library, reference_curves, class, sample_curves, count)
+      }
     }
   }
 }

@@ -1,5 +1,8 @@
 import random { Rng }
 import ./curves { Nanograms, Weights }
+import ./made_up { Collection }
+import ./pairing { Pairing }
+import ./restacking { Restacking }
 import ./sheets { Specimen }
 import ./sieves { Millimeters, Stack }
 
@@ -136,4 +139,35 @@ test "each reference is at distance zero from itself, and from its double" (seed
   expected = List.filled_by(70, i => copy [Match { reference: i, distance: 0 }][..])
   expect ranked_sands(stack, references, references, 1, 2) == expected
   expect ranked_sands(stack, references, doubles, 1, 2) == expected
+}
+
+fn made_up_sheet(collection: Collection, count: Count) -> Sheet {
+  var text = List<u8>()
+  made_up.write(collection, count, 1, line => text.extend(line))
+  sheets.parse(text)
+}
+
+// The references are merged onto the 4, 1 and 0.063 mm sieves, and then estimated at the samples'.
+test "whole curves are unpacked for a class that would measure many estimates" {
+  class = made_up_sheet(:samples, 2 * samples_per_trial)
+  three = Restacking { stack: Stack([4, 1, 0.063]), method: :merge([2, 6, 19]) }
+  paired = Pairing(three.stack, class.stack, true)
+  references = paired.for_references().sheet(three.sheet(made_up_sheet(:references, 1500)))
+  samples = PackedSheet(paired.for_samples().sheet(class))
+  var library = Library(PackedSheet(references), 1)
+
+  // One sample can't repay the cost.
+  var one = copy samples
+  one.keep_named("student-001")
+  library.prepare_for(one, 1)
+  expect not library.is_unpacked()
+
+  library.prepare_for(samples, 1)
+  expect library.is_unpacked()
+}
+
+test "they aren't unpacked where outlines do well" {
+  var library = Library(PackedSheet(made_up_sheet(:references, 1500)), 1)
+  library.prepare_for(PackedSheet(made_up_sheet(:samples, 2 * samples_per_trial)), 1)
+  expect not library.is_unpacked()
 }

@@ -48,3 +48,13 @@ for command in rank compare; do
   head -n "$(wc -l < plain)" quick | cmp - plain
   STET_CORES=1 "$PROGRAM" "$command" references.csv extra.csv --estimate | cmp - quick
 done
+
+# So they do if the references have few sieves, and most are estimated.
+merge references.csv 3 4,1,0.25,0.063 > four.csv
+head -n 301 samples.csv > class.csv
+head -n 6 samples.csv > few.csv
+"$PROGRAM" rank four.csv class.csv --estimate > quick
+test "$(grep -c '^student-' quick)" -eq 300
+"$PROGRAM" rank four.csv few.csv --estimate --plain > plain
+test "$(grep -c '^student-' plain)" -eq 5
+head -n "$(wc -l < plain)" quick | cmp - plain

@@ -60,7 +60,8 @@ pub fn parse(bytes: [u8]) -> Sheet {
       and 1 + result.specimens.size == text.lines().count(line => not line.is_empty())
   }
 
-  lines = decode(bytes).lines()
+  whole = decode(bytes)
+  (lines, needs_repair) = (whole.lines(), has_space_by_quote(whole))
   var reader = line_reader(), header: Layout? = none, specimens = List<Specimen>()
   for i, line in lines {
     invariant if header is none { specimens.is_empty() }
@@ -69,7 +70,13 @@ pub fn parse(bytes: [u8]) -> Sheet {
 
     if line.is_empty() { continue }
     {
-      read_row(edit reader, line)
+      // One search of the whole file saves searching and copying each line.
+      if needs_repair {
+        read_row(edit reader, strict_csv(line))
+      } else {
+        read_row(edit reader, line)
+      }
+
       match header {
         none => header = parse_header(reader.row)
         some(layout) => specimens.push(parse_specimen(reader.row, layout))
@@ -94,9 +101,7 @@ fn line_reader() -> csv.LineReader {
 
 // A row that would go on to the next line is refused, so that a stray quote can't swallow any.
 fn read_row(edit reader: csv.LineReader, line: Str) {
-  // Most lines needn't be copied.
-  outcome = if line.has('"') { reader.add_line(strict_csv(line)) } else { reader.add_line(line) }
-  match outcome {
+  match reader.add_line(line) {
     :row => {}
     :need_input => fail Problem.bad_csv(:unclosed_quote)
     :invalid(kind) => fail Problem.bad_csv(kind)

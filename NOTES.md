@@ -1,9 +1,7 @@
 # Notes
 
 ## Open questions
-- Should `--csv` guard against a name that starts with `=`, `+`, `-` or `@`? A spreadsheet may run it
-  as a formula, and the names may come from students. The usual guard is a `'` before the name, but
-  a name has to be written as the list shows it, so for now it's left as it is.
+None.
 
 ## Rules that must always hold
 1. I get exactly the distances and the ranking that checking one reference at a time would give.
@@ -19,7 +17,7 @@
 8. Nothing is estimated unless I ask and am told, and my own sample never is. An estimate lies
    between the two shares that it came from, apart from rounding.
 9. On any stack, with estimates or without, only proportions count in either file, and `--plain`
-   gives exactly the same answer.
+   gives exactly the same answer or refusal.
 10. The `--csv` table has exactly the matches, the order and the distances of the usual list, with
     `--plain` or without.
 11. Every line of the table reads back as five cells, whatever is in a name.
@@ -30,6 +28,7 @@
 ## Other rules
 - A weight or an opening has at most nine decimals, and a row's weights add up to at most about
   9,000 tonnes. Anything else is refused, since rounding it could break rule 3.
+- A line is blank only if it's empty. One that has just spaces or commas is refused.
 - An empty cell isn't taken as zero. It's refused, as are a negative weight, a row of zeros, a blank
   name, a kind other than beach or riverbed, and a file with no rows.
 - One mistake refuses the whole file, even if `--sample` names another row.

@@ -20,6 +20,9 @@ option or a file that can't be read, and 3 if the output couldn't be written.
 Both files are CSV, in UTF-8. The header has each sieve's opening in millimeters, coarsest first,
 and then `pan`. A row has the grams that stayed on each. A `kind` column after the name is optional.
 
+**A 0 means that a sieve was used and caught nothing.** If a sieve wasn't used, leave out its column.
+With zeros under fourteen unused sieves, 299 of the 300 made-up samples got another best match.
+
 A row is one line. A cell may be in double quotes, with commas and doubled quotes inside. If a quote
 isn't closed on the line where it opens, the file is refused with that line.
 
@@ -105,13 +108,21 @@ can move a distance by one more millionth for each sieve used.
   whole: a pan of `100` is read as `10`, and the best match can change with no warning.
 - **Rounding may settle a tie.** On one sieve, references of `1,2` and `2,1` are equally far from a
   sample of `1,1`, but they come out at 0.166667 and 0.166666 phi, so the second wins.
+- **Sands that differ only below the finest sieve used, or above the coarsest, look alike,** and may
+  even be at distance zero. Try `--estimate`, or use more of the references' sieves.
+- **`--sample` needs exactly the name's characters.** An accent can be encoded in two ways that look
+  the same, and those are different names. Copy the name from the file.
 - **A spreadsheet may change a name in the `--csv` table.** It may run one that starts with `=`, `+`,
-  `-` or `@` as a formula, or garble accents, since the table is UTF-8 with no byte-order mark. To
-  avoid both, import the table as UTF-8, with the two columns of names as text.
+  `-` or `@` as a formula. Such a name is written unguarded, since a guard would change real names
+  such as `-2 m depth`. It may also garble accents, since the table is UTF-8 with no byte-order mark.
+  To avoid both, import the table as UTF-8, with the two columns of names as text.
+- **A saved table doesn't show which sieves were used or estimated.** Save standard error beside it,
+  as with `> matches.csv 2> sieves.txt`.
 - **Thousands of equal curves are slow,** since every reference that ties for a place is measured.
   20,000 copies of one sand take 0.1 s for a class of 300, and 500,000 take minutes for 30,000.
   Merging can make curves equal too. On just the 16, 8 and 4 mm sieves, which catch little of the
   made-up sand, that larger run takes about 7 s.
+- **References on few sieves are slow too,** if they're estimated at many. See Speed for the times.
 
 ## Speed
 
@@ -137,8 +148,28 @@ core:
 4. **Printing** (`quick_reports`), from tables of ready-made pieces.
 
 Samples on another stack take longer, since each row is then unpacked, merged or estimated
-(`pairing`, `restacking`), and packed again. On a machine where the larger run takes 60 ms, it takes
-0.2 s and 170 MB on a school's six sieves, and 0.3 s and 190 MB with a seventh to estimate.
+(`pairing`, `restacking`), and packed again. On a machine where the larger run takes 65 ms, it takes
+0.2 s and 170 MB on a school's six sieves, and 0.4 s and 190 MB with a seventh to estimate.
+
+Outlines rule out few references if a sample's curve crosses theirs many times, as it does those
+that are estimated from a few sieves. So with `--estimate`, a few samples are tried first. If they
+need many exact distances, every reference's whole curve is unpacked (`curve_blocks`), and 32 of
+those are compared with a sample at once.
+
+**These runs stay slow.** They have 500,000 references and 30,000 samples on twenty sieves, on that
+same machine. The search's time is in proportion to the number of samples.
+
+| References' sieves | Run | Time |
+|-|-|-|
+| 2, 1, 0.5, 0.25, 0.125, 0.063 | `--estimate` | 1 s |
+| 4, 1, 0.25, 0.063 | `--estimate` | 2.3 s |
+| 4, 1, 0.063 | `--estimate` | 7 s, or 16 s with `--top 100` |
+| 2, 0.063 | `--estimate` | 17 s |
+| 4, 1, 0.25, 0.063 | with the estimates written into the file | 8 s |
+| 4, 1, 0.063 | with the estimates written into the file | 41 s |
+| All twenty | with zeros under fourteen of the samples' sieves | 10 s |
+
+Those with `--estimate` take about 270 MB. `slow/few_sieves.sh` times them, and checks their answers.
 
 With `--csv`, the larger run takes as long as the list does. With 50 or more matches for each sample,
 where printing is most of the work, it takes 10 to 30% longer.
@@ -180,7 +211,8 @@ The longer ones are in `src/proofs/`.
 
 **The usual run's search,** given correctly loaded files:
 - Each sample gets exactly the plain ranking, with the same distances and the same ties. Working in
-  vector lanes changes no distance, and no reference that's passed over could have been on the list.
+  vector lanes changes no distance, and no reference that's passed over, by its outline or by its
+  whole curve, could have been on the list.
 - So a sand that's among the references has a best match at distance zero, and doubling a sample's
   weights can't change its ranking.
 
@@ -226,5 +258,7 @@ every row of both files gets that treatment on its way to the ranking is only te
   the merging and the estimating, so those are also compared with a slow model on generated stacks,
   and the reports with those for files that were merged by hand, up to 500,000 references.
 - That the distance matches a model that really moves the sand.
-- That a file's mistakes are refused with their lines, that packing keeps names and kinds, that
-  `--sample` picks the right rows, and the made-up data.
+- **That each line is one row, or the file is refused with its line,** in the usual run. It's tried on
+  generated files with stray quotes and folded cells in any column, with `--plain` and without.
+- That a file's other mistakes are refused with their lines, that a repeated option is refused, that
+  packing keeps names and kinds, that `--sample` picks the right rows, and the made-up data.

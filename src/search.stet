@@ -672,25 +672,12 @@ inline fn Search.find_hits(
 // have any left to the front, and returns how many do.
 simd fn Search.keep_near(self, edit hits: [Hit], library: Library) -> Size {
   claim result <= hits.size and every hit in hits[..result] { hit.bits != 0 }
-  claim if curve_blocks.as_numbers(@curve) == @sample {
-    @keeps_winners(
-      library,
-      entries_hit(library.index, hits[..result]),
-      entries_hit(library.index, old hits),
-    )
-  }
+  claim @are_narrowed(library, hits[..result], old hits)
 
   var kept: Size = 0
   for i in 0..hits.size {
     invariant kept <= i and hits[i..] == (old hits)[i..]
-    invariant every hit in hits[..kept] { hit.bits != 0 }
-    invariant if curve_blocks.as_numbers(@curve) == @sample {
-      @keeps_winners(
-        library,
-        entries_hit(library.index, hits[..kept]),
-        entries_hit(library.index, (old hits)[..i]),
-      )
-    }
+    invariant @are_narrowed(library, hits[..kept], (old hits)[..i])
 
     spec earlier = hits[..kept]
     Hit { block, bits } = hits[i]
@@ -698,14 +685,7 @@ simd fn Search.keep_near(self, edit hits: [Hit], library: Library) -> Size {
     hit = Hit { block, bits: bits & near }
     hits[kept] = hit
     kept += Int(hit.bits != 0)
-    prove hits[..kept] == if hit.bits != 0 { earlier + [hit] } else { earlier }
-    prove if curve_blocks.as_numbers(@curve) == @sample {
-      @keeps_winners(
-        library,
-        entries_hit(library.index, hits[..kept]),
-        entries_hit(library.index, (old hits)[..i + 1]),
-      )
-    } by {
+    prove if @has_curve() { @are_narrowed(library, hits[..kept], (old hits)[..i + 1]) } by {
       one_more_is_narrowed(self, library, earlier, old hits, i, near)
     }
   }

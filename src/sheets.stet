@@ -64,7 +64,6 @@ pub fn parse(bytes: [u8]) -> Sheet {
   (lines, needs_repair) = (whole.lines(), has_space_by_quote(whole))
   var reader = line_reader(), header: Layout? = none, specimens = List<Specimen>()
   for i, line in lines {
-    invariant if header is none { specimens.is_empty() }
     invariant Int(header is not none) + specimens.size
       == lines[..i].count(each => not each.is_empty())
 

@@ -26,6 +26,8 @@ spec fn are_curves_of(
   every lane in 0..lanes { is_curve_of(references, tree, block, curves, lane) }
 }
 
+spec fn Search.has_curve(self) -> Bool { curve_blocks.as_numbers(@curve) == @sample }
+
 spec fn Search.is_winner(self, library: Library, entry: Entry) -> Bool {
   library.references.record_at(entry.address()).has_shares()
     and would_beat(library.references, @sample, entry.address(), @last_place)
@@ -36,6 +38,13 @@ spec fn Search.keeps_winners(self, library: Library, kept: [Entry], all: [Entry]
   every entry: Entry {
     kept.count_of(entry) == all.count_of(entry)
       or (kept.count_of(entry) < all.count_of(entry) and not @is_winner(library, entry))
+  }
+}
+
+// The same for hits, if the search has its sample's curve.
+spec fn Search.are_narrowed(self, library: Library, kept: [Hit], all: [Hit]) -> Bool {
+  if @has_curve() {
+    @keeps_winners(library, entries_hit(library.index, kept), entries_hit(library.index, all))
   }
 }
 
@@ -85,12 +94,6 @@ proof fn one_more_is_narrowed(
     entries_hit(tree, all[..i + 1]),
   )
 
-  prove are_curves_of(library.references, tree, hit.block, library.unpacked[hit.block])
-  prove search.has_winners(library, hit.block, near)
   hit_keeps_winners(search, library, all[i], near, lanes)
   if hit.bits == 0 { no_bits_no_entries(tree, hit, lanes) }
-  prove all[..i + 1] == all[..i] + [all[i]]
-  prove entries_hit(tree, all[..i + 1])
-    == entries_hit(tree, all[..i]) + entries_of(tree, all[i], lanes)
-  prove entries_hit(tree, kept + [hit]) == entries_hit(tree, kept) + entries_of(tree, hit, lanes)
 }

@@ -1,29 +1,25 @@
 # Notes
 
-## Open questions
-None.
-
 ## Rules that must always hold
-1. I get exactly the distances and the ranking that checking one reference at a time would give.
+1. I get exactly the distances and the ranking that checking one reference at a time would give. So
+   `--plain` gives the same answer or refusal, in every report, on any stack, with estimates or
+   without.
 2. My sample is at distance zero from itself.
-3. Only proportions count: doubling all my weights changes nothing.
+3. Only proportions count, in either file, on any stack, with estimates or without. So doubling all
+   my weights changes nothing.
 4. No reference that's closer is left off my list, and none is listed twice.
 5. The distance is how far my sand would have to move along the size scale to match the reference,
    however unevenly the sieves are spaced.
-6. A file with a mistake in it is refused, with its line, even if the mistake is in a column that
-   isn't used. I'm never given a ranking built on a guess at what the file meant.
+6. Every line below the header that isn't blank is exactly one sample or reference. A file with a
+   mistake is refused, with its line, even if the mistake is in a column that isn't used. I'm never
+   given a ranking built on a guess at what the file meant.
 7. On shared sieves, I get exactly the ranking that merging both files' columns by hand would give.
    So a reference's own sand, sieved on just some of its sieves, is at distance zero from it.
-8. Nothing is estimated unless I ask and am told, and my own sample never is. An estimate lies
-   between the two shares that it came from, apart from rounding.
-9. On any stack, with estimates or without, only proportions count in either file, and `--plain`
-   gives exactly the same answer or refusal.
-10. The `--csv` table has exactly the matches, the order and the distances of the usual list, with
-    `--plain` or without.
-11. Every line of the table reads back as five cells, whatever is in a name.
-12. Every line below the header that isn't blank is exactly one sample or reference, or the file is
-    refused with its line.
-13. I never get a table on another stack unless the lines about its sieves were written first.
+8. I never get a report or a table on another stack unless the lines about its sieves were written
+   first. Nothing is estimated unless I ask and those lines say so, and my own sample never is. An
+   estimate lies between the two shares that it came from, apart from rounding.
+9. The `--csv` table has exactly the matches, the order and the distances of the usual list. Each of
+   its lines reads back as five cells, whatever is in a name.
 
 ## Other rules
 - A weight or an opening has at most nine decimals, and a row's weights add up to at most about
@@ -36,8 +32,7 @@ None.
 - Spaces around a cell are ignored, even no-break ones, but outside its quotes only ordinary spaces
   and tabs are allowed. The case of the header's words and of a kind is ignored too.
 - Names needn't be unique. `--sample` shows every sample that has exactly that name.
-- A flag such as `--csv` is refused if it's given twice, like any other option. `--help` isn't, since
-  it prints the help as soon as it's read.
+- `--help` is the one option that may be repeated, since it prints the help as soon as it's read.
 - If several sieves add equally to a distance, `compare` names the coarsest. Its bars are scaled to
   that sample's largest gap, so they can't be compared between samples.
 - A sieve that's within 3% of two in the other file is shared only with one that it equals. A second
@@ -46,8 +41,7 @@ None.
   refused if one has 0.0625 where the other has 0.063.
 - A mistake in either file is reported before too few sieves are, and those before a `--sample` that
   names nobody. None of them prints the lines about the sieves used.
-- With `--csv`, standard output has only the table. So that rule 8 holds, the lines about the sieves
-  used go to standard error, before the table and with no blank line after them.
+- With `--csv`, no blank line follows the lines about the sieves on standard error.
 - In the list and the table alike, a control character in a name, such as a tab or a quoted CR, is
   shown as U+FFFD. So are the invisible direction marks U+200E, U+200F and U+061C in a sample's name,
   but they're left out of a reference's.

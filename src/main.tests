@@ -3,25 +3,27 @@ import csv
 import random { Rng }
 import sim
 import server/scenarios { CommandResult, run_command, start_command, write_file }
-
-const references = """
-  name,kind,2,1,0.25,pan
-  Gull Cove,beach,0,10,80,10
-  Otter Ford,riverbed,30,30,30,10
-  Tern Spit,beach,0,0,50,50
-  """
-
-const samples = """
-  name,2,1,0.25,pan
-  Ann,0,20,160,20
-  Bo,2.5,2.5,5,0
-  """
+import ./scenes/fixtures {
+  ann_and_bo, five_sieves, samples, seven_sieves, three_places, three_sieves, two_places,
+  unshared_class, wider_class,
+}
 
 fn with_tool(scene: fn()) {
-  scenarios.run(main, autostart: false, files: [("refs", references), ("class", samples)], scene)
+  scenarios.run(main, autostart: false, files: [("refs", three_places), ("class", samples)], scene)
+}
+
+// Runs a command on these two files, and checks that --plain gives the same.
+fn run_on(places: Str, class: Str, command: Str, options: Str = "") -> CommandResult {
+  write_file("places", places)
+  write_file("students", class)
+  quick = run_command("{command} places students {options}")
+  expect quick == run_command("{command} places students {options} --plain")
+  quick
 }
 
 fn printed(text: Str) -> CommandResult { CommandResult { stdout: "{text}\n" } }
+
+fn table_of(rows: Str) -> CommandResult { printed("sample,rank,phi,kind,reference\n{rows}") }
 
 fn refused(exit_code: u8, message: Str) -> CommandResult {
   CommandResult { exit_code, stderr: "sand: {message}\n" }
@@ -183,7 +185,7 @@ fn with_any_spaces(cell: Str) -> Text {
 }
 
 test "spaces around any cells change nothing" (has_mark: Bool) with scenarios {
-  lines = references.lines().map(line => line.split(',').map(with_any_spaces).join(","))
+  lines = three_places.lines().map(line => line.split(',').map(with_any_spaces).join(","))
   with_tool(() => {
     write_file("spaced", "{if has_mark { "\u{feff}" } else { "" }}{lines.join("\n")}\n")
     expected = run_command("rank refs refs")
@@ -229,7 +231,7 @@ test "a name that isn't UTF-8 is refused with its line" with scenarios {
 }
 
 test "whatever bytes spoil a row, a refusal gives its line" (junk: List<u8>) with scenarios {
-  var lines = references.lines().map(line => copy line.bytes)
+  var lines = three_places.lines().map(line => copy line.bytes)
   row = 1 + Sim.below(lines.size - 1)
   at = Sim.below(lines[row].size + 1)
   lines[row] = concat([lines[row][..at], junk.filter(byte => byte != '\n'), lines[row][at..]])
@@ -245,12 +247,6 @@ test "whatever bytes spoil a row, a refusal gives its line" (junk: List<u8>) wit
     }
   })
 }
-
-const two_places = """
-  name,kind,2,1,0.25,pan
-  Gull Cove,beach,0,10,80,10
-  Otter Ford,riverbed,30,30,30,10
-  """
 
 test "ditto marks don't swallow the rows between them" with scenarios {
   class = "name,2,1,0.25,pan\nAnn,1,1,1,1\n\",9,1,1,1\nBo,1,2,3,4\nCy,4,3,2,1\n\",0,1,8,1\n"
@@ -376,24 +372,6 @@ test "a reader that goes away ends the tool with 141" with scenarios {
   })
 }
 
-// The rest are about samples on another stack than the references'.
-
-// Runs a command on these two files, and checks that --plain gives the same.
-fn run_on(places: Str, class: Str, command: Str, options: Str = "") -> CommandResult {
-  write_file("places", places)
-  write_file("students", class)
-  quick = run_command("{command} places students {options}")
-  expect quick == run_command("{command} places students {options} --plain")
-  quick
-}
-
-const seven_sieves = """
-  name,kind,4,2,1.4,1,0.5,0.25,0.125,pan
-  Otter Ford,riverbed,10,20,10,20,20,10,5,5
-  Gull Cove,beach,0,0,5,5,30,40,15,5
-  Tern Bay,beach,0,0,0,20,100,40,20,20
-  """
-
 test "samples on some of the references' sieves are matched on those" with scenarios {
   with_tool(() => {
     expect run_on(seven_sieves, "name,2,1,0.25,pan\nAnn,0,5,35,10\nBo,2.5,3,4.5,0\n", "rank")
@@ -412,19 +390,6 @@ test "samples on some of the references' sieves are matched on those" with scena
         """)
   })
 }
-
-const five_sieves = """
-  name,kind,4,2,1,0.25,0.063,pan
-  Otter Ford,riverbed,10,10,20,20,10,10
-  Gull Cove,beach,0,0,10,50,20,0
-  Tern Bay,beach,0,0,0,40,40,0
-  """
-
-const wider_class = """
-  name,8,2,0.5,0.25,0.0625,0.038,pan
-  Ann,0,0,10,18,4,0,0
-  Bo,2,2,6,2,2,1,1
-  """
 
 test "the output begins with the sieves that are taken as the same or left out" with scenarios {
   with_tool(() => {
@@ -519,11 +484,6 @@ test "--estimate adds the sieves that lie within the references'" with scenarios
       """)
   })
 }
-
-const three_sieves =
-  "name,kind,4,1,0.0625,pan\nOtter Ford,riverbed,20,20,40,0\nGull Cove,beach,0,0,60,20\n"
-
-const unshared_class = "name,2,0.5,0.125,pan\nAnn,0,1,1,2\nBo,4,8,3,1\n"
 
 test "compare marks each estimate, and nothing else" with scenarios {
   with_tool(() => {
@@ -671,22 +631,12 @@ test "a whole class gets the plain answers from estimates" (seed: Int) with scen
   })
 }
 
-// The rest are about `rank --csv`.
-
-fn table_of(rows: Str) -> CommandResult { printed("sample,rank,phi,kind,reference\n{rows}") }
-
-const three_places = """
-  name,kind,2,1,0.25,pan
-  Gull Cove,beach,0,10,80,10
-  Otter Ford,riverbed,30,30,30,10
-  Tern Bay,beach,0,20,160,20
-  """
-
-const ann_and_bo = "name,2,1,0.25,pan\nAnn,0,5,40,5\nBo,2.5,3,4.5,0\n"
+// Tern Bay has Gull Cove's proportions.
+const tied_places = "{two_places}\nTern Bay,beach,0,20,160,20"
 
 test "--csv prints a row for each match" with scenarios {
   with_tool(() => {
-    expect run_on(three_places, ann_and_bo, "rank", "--csv") == table_of("""
+    expect run_on(tied_places, ann_and_bo, "rank", "--csv") == table_of("""
       Ann,1,0.000000,beach,Gull Cove
       Ann,2,0.000000,beach,Tern Bay
       Ann,3,1.050000,riverbed,Otter Ford
@@ -694,7 +644,7 @@ test "--csv prints a row for each match" with scenarios {
       Bo,2,1.075000,beach,Gull Cove
       Bo,3,1.075000,beach,Tern Bay
       """)
-    expect run_on(three_places, "{ann_and_bo}Ann,4,3,2,1\n", "rank", "--csv --sample Ann --top 2")
+    expect run_on(tied_places, "{ann_and_bo}Ann,4,3,2,1\n", "rank", "--csv --sample Ann --top 2")
       == table_of("""
         Ann,1,0.000000,beach,Gull Cove
         Ann,2,0.000000,beach,Tern Bay
@@ -705,7 +655,7 @@ test "--csv prints a row for each match" with scenarios {
 }
 
 test "the table's kind is empty if the references have none" with scenarios {
-  places = three_places.replace("kind,", "").replace("beach,", "").replace("riverbed,", "")
+  places = tied_places.replace("kind,", "").replace("beach,", "").replace("riverbed,", "")
   with_tool(() => {
     expect run_on(places, ann_and_bo, "rank", "--csv --top 1")
       == table_of("Ann,1,0.000000,,Gull Cove\nBo,1,0.275000,,Otter Ford")
@@ -786,9 +736,9 @@ test "with --csv, the sieves are told on standard error" with scenarios {
 
 test "a refused run prints no part of the table" with scenarios {
   with_tool(() => {
-    expect run_on(three_places, ann_and_bo.replace(",3,", ",-3,"), "rank", "--csv")
+    expect run_on(tied_places, ann_and_bo.replace(",3,", ",-3,"), "rank", "--csv")
       == refused(1, `students: line 3: "-3" isn't a weight of 0 g or more, with up to 9 decimals`)
-    expect run_on(each(three_places, seven_sieves), ann_and_bo, "rank", "--csv --sample Di")
+    expect run_on(each(tied_places, seven_sieves), ann_and_bo, "rank", "--csv --sample Di")
       == refused(1, `students: no sample is named "Di"`)
     expect run_on(three_sieves, unshared_class, "rank", "--csv")
       == refused(1, too_few("students", 0, "4, 1, 0.0625") + advice)

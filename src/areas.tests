@@ -1,5 +1,6 @@
-import random { Rng }
-import ./curves { Curve, Nanograms, Weights }
+import random
+import ./curves { Curve, Weights }
+import ./generated { any_weights }
 import ./packed { PackedSheet }
 import ./sheets { Sheet, Specimen }
 import ./sieves { Millimeters, Stack }
@@ -19,11 +20,6 @@ fn expect_plain_answers(stack: Stack, first: Weights, second: Weights) {
 
   expect distance(areas, proof_only([]), sheet.record(addresses[1]), widths)
     == curves.distance(curve, Curve(stack, second))
-}
-
-fn any_weights(edit rng: Rng, sieves: Size) -> Weights {
-  heaviest = 1 << rng.below(57)
-  Weights(List.filled_by(sieves + 1, i => Nanograms(rng.below(heaviest) + Int(i == 0))))
 }
 
 test "the areas and the distance are the plain ones" (seed: Int) {

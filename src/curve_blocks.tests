@@ -1,5 +1,6 @@
-import random { Rng }
-import ./curves { Curve, Nanograms, Weights }
+import random
+import ./curves { Curve, Weights }
+import ./generated { any_weights }
 import ./packed { PackedSheet }
 import ./sheets { Sheet, Specimen }
 import ./sieves { Millimeters, Stack }
@@ -9,11 +10,6 @@ fn unpacked(stack: Stack, weights: Weights) -> List<Area> {
   var areas: List<Area> = [7]
   unpack(edit areas, sheet.record(0), stack.widths())
   areas
-}
-
-fn any_weights(edit rng: Rng, sieves: Size) -> Weights {
-  heaviest = 1 << rng.below(57)
-  Weights(List.filled_by(sieves + 1, i => Nanograms(rng.below(heaviest) + Int(i == 0))))
 }
 
 test "just the lanes within the plain distance are found, ties included" (seed: Int) {

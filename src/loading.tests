@@ -1,4 +1,5 @@
 import sim
+import ./generated { any_balance_row }
 import ./sheets { Kind }
 
 // Whatever unit a record is in, it gives the same shares.
@@ -86,11 +87,7 @@ fn any_sheet(rows: Int) -> List<u8> {
   for _ in 0..rows {
     text.add(ending + sim.one_of(["a", "Gull Cove", "É", "1.00", "n".repeat(1 + Sim.below(80))]))
     if has_kind { text.add(sim.one_of([",beach", ",riverbed"])) }
-    for cell in 0..=sieves {
-      digits = (Sim.below(heaviest) + Int(cell == 0)).zero_pad(decimals + 1)
-      point = digits.size - decimals
-      text.add(if decimals == 0 { ",{digits}" } else { ",{digits[..point]}.{digits[point..]}" })
-    }
+    text.add(",{any_balance_row(sieves, decimals, () => Sim.below(heaviest))}")
   }
 
   if Sim.below(2) == 0 { text.add(ending) }

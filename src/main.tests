@@ -3,6 +3,7 @@ import csv
 import random { Rng }
 import sim
 import server/scenarios { CommandResult, run_command, start_command, write_file }
+import ./generated { any_balance_row, any_sands, weight_limits }
 import ./scenes/fixtures {
   ann_and_bo, five_sieves, samples, seven_sieves, three_places, three_sieves, two_places,
   unshared_class, wider_class,
@@ -110,20 +111,11 @@ fn any_rows(edit rng: Rng, count: Size, sieves: Size, heaviest: Int) -> Text {
   var text = "name,{List.filled_by(sieves, i => "{(sieves - i).pow(2)}").join(",")},pan\n"
   for row in 0..count {
     text.add(if rng.chance(0.1) { "\"row {row}\"" } else { "row {row}" })
-    for cell in 0..=sieves {
-      digits = (rng.below(heaviest) + Int(cell == 0)).zero_pad(decimals + 1)
-      point = digits.size - decimals
-      text.add(if decimals == 0 { ",{digits}" } else { ",{digits[..point]}.{digits[point..]}" })
-    }
-
-    text.push('\n')
+    text.add(",{any_balance_row(sieves, decimals, () => rng.below(heaviest))}\n")
   }
 
   text
 }
-
-// From sands that often tie, through each size of packed weight. No row is over 9,000 tonnes.
-const weight_limits = [2, 2000, 100_000, 999_999, 430_000_000]
 
 test "any two files get the plain ranking and comparison" (seed: Int) with scenarios {
   var rng = random.new(seed)
@@ -532,11 +524,6 @@ test "--estimate is suggested only if it would make enough sieves" with scenario
     expect run_on(three_sieves, class, command, "--estimate")
       == refused(1, too_few("students", 2, "4, 1, 0.0625"))
   })
-}
-
-fn any_sands(edit rng: Rng, count: Size, sieves: Size) -> List<List<Int>> {
-  heaviest = weight_limits[rng.below(4)]
-  List.filled_by(count, _ => List.filled_by(sieves + 1, i => rng.below(heaviest) + Int(i == 0)))
 }
 
 // Each row's weights are multiplied by `factor` of its number.

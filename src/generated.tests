@@ -21,6 +21,16 @@ pub fn any_sands(edit rng: Rng, count: Size, sieves: Size) -> List<List<Int>> {
   List.filled_by(count, _ => any_sand(sieves, () => rng.below(heaviest)))
 }
 
+// Each row's weights are multiplied by `factor` of its number.
+pub fn file_of(openings: Str, sands: [List<Int>], factor: fn(Size) -> Int) -> Text {
+  var text = "name,{openings},pan\n"
+  for row, sand in sands {
+    text.add("row {row},{sand.map(weight => "{weight * factor(row)}").join(",")}\n")
+  }
+
+  text
+}
+
 // A row's weights as a balance would print them, each with the same number of decimals. `draw`
 // gives a weight in units of the last decimal place.
 pub fn any_balance_row(sieves: Size, decimals: Size, draw: fn() -> Int) -> Text {

@@ -190,7 +190,7 @@ fn print(fill: fn(fn([u8]) fails io.Error) fails io.Error) {
 }
 
 // A core writes about this many lines at a time, which stay in its cache until they're printed.
-const batch_lines = 1024
+pub const batch_lines = 1024
 const usual_line_size = 72
 
 // Prints a report of about `lines` lines for each of `count` samples. `write(text, from, to)` adds

@@ -5,16 +5,16 @@ import sim
 import server/scenarios { CommandResult, run_command, start_command, write_file }
 import ./generated { any_balance_row, any_sands, weight_limits }
 import ./scenes/fixtures {
-  ann_and_bo, five_sieves, samples, seven_sieves, three_places, three_sieves, two_places,
-  unshared_class, wider_class,
+  ann_and_bo, five_sieves, large_class, samples, seven_sieves, three_places, three_sieves,
+  two_places, unshared_class, wider_class,
 }
 
-fn with_tool(scene: fn()) {
+pub fn with_tool(scene: fn()) {
   scenarios.run(main, autostart: false, files: [("refs", three_places), ("class", samples)], scene)
 }
 
 // Runs a command on these two files, and checks that --plain gives the same.
-fn run_on(places: Str, class: Str, command: Str, options: Str = "") -> CommandResult {
+pub fn run_on(places: Str, class: Str, command: Str, options: Str = "") -> CommandResult {
   write_file("places", places)
   write_file("students", class)
   quick = run_command("{command} places students {options}")
@@ -22,17 +22,17 @@ fn run_on(places: Str, class: Str, command: Str, options: Str = "") -> CommandRe
   quick
 }
 
-fn printed(text: Str) -> CommandResult { CommandResult { stdout: "{text}\n" } }
+pub fn printed(text: Str) -> CommandResult { CommandResult { stdout: "{text}\n" } }
 
-fn table_of(rows: Str) -> CommandResult { printed("sample,rank,phi,kind,reference\n{rows}") }
+pub fn table_of(rows: Str) -> CommandResult { printed("sample,rank,phi,kind,reference\n{rows}") }
 
-fn refused(exit_code: u8, message: Str) -> CommandResult {
+pub fn refused(exit_code: u8, message: Str) -> CommandResult {
   CommandResult { exit_code, stderr: "sand: {message}\n" }
 }
 
-const advice = ". With --estimate there would be enough"
+pub const advice = ". With --estimate there would be enough"
 
-fn too_few(file: Str, count: Int, sieves: Str) -> Text {
+pub fn too_few(file: Str, count: Int, sieves: Str) -> Text {
   "{file}: a match needs 3 sieves, and this file has {count} that can be used. "
     + "The references' sieves are {sieves}"
 }
@@ -96,9 +96,7 @@ test "what generate prints can be ranked" with scenarios {
 
 test "a class that's printed in several batches comes out in order" with scenarios {
   with_tool(() => {
-    var class = "name,2,1,0.25,pan\n"
-    for i in 0..batch_lines / 4 { class.add("s{i},{i},3,{i % 7},1\n") }
-    write_file("many", class)
+    write_file("many", large_class())
     command = each("rank refs many", "rank refs many --csv")
     expect run_command(command) == run_command("{command} --plain")
   })
@@ -361,260 +359,6 @@ test "a reader that goes away ends the tool with 141" with scenarios {
     process = start_command("rank refs class")
     process.close_output()
     expect process.wait_for_exit(1m) == 141
-  })
-}
-
-test "samples on some of the references' sieves are matched on those" with scenarios {
-  with_tool(() => {
-    expect run_on(seven_sieves, "name,2,1,0.25,pan\nAnn,0,5,35,10\nBo,2.5,3,4.5,0\n", "rank")
-      == printed("""
-        Sieves used: 2, 1, 0.25
-
-        Ann
-          1.  0.000000 phi  beach     Gull Cove
-          2.  0.000000 phi  beach     Tern Bay
-          3.  1.200000 phi  riverbed  Otter Ford
-
-        Bo
-          1.  0.275000 phi  riverbed  Otter Ford
-          2.  1.225000 phi  beach     Gull Cove
-          3.  1.225000 phi  beach     Tern Bay
-        """)
-  })
-}
-
-test "the output begins with the sieves that are taken as the same or left out" with scenarios {
-  with_tool(() => {
-    expect run_on(five_sieves, wider_class, "rank", "--top 2") == printed("""
-      Sieves used: 2, 0.25, 0.063
-      Taken as the same: 0.0625 = 0.063
-      Left out: 8, 0.5, 0.038
-      --estimate would add: 0.5
-
-      Ann
-        1.  0.311781 phi  beach  Gull Cove
-        2.  0.935344 phi  beach  Tern Bay
-
-      Bo
-        1.  0.000000 phi  riverbed  Otter Ford
-        2.  0.686782 phi  beach     Gull Cove
-      """)
-  })
-}
-
-test "a sieve that's close to two others is left out" with scenarios {
-  places = """
-    name,kind,4,2,1.02,1,0.5,0.25,0.125,pan
-    Otter Ford,riverbed,10,20,10,20,20,10,5,5
-    Gull Cove,beach,0,0,5,5,30,40,15,5
-    """
-  class = "name,4.12,2.061,1.01,0.505,0.5,0.252,0.248,0.122,pan\nAnn,0,1,2,3,4,5,2,2,1\n"
-  with_tool(() => {
-    expect run_on(places, class, "rank") == printed("""
-      Sieves used: 4, 0.5, 0.125
-      Taken as the same: 4.12 = 4, 0.122 = 0.125
-      Left out: 2.061, 1.01, 0.505, 0.252, 0.248
-      --estimate would add: 2.061, 1.01, 0.505, 0.252, 0.248
-
-      Ann
-        1.  0.250000 phi  beach     Gull Cove
-        2.  0.950000 phi  riverbed  Otter Ford
-      """)
-  })
-}
-
-test "only stacks that differ need three sieves" with scenarios {
-  places = "name,kind,1,pan\nOtter Ford,riverbed,3,1\nGull Cove,beach,1,3\n"
-  with_tool(() => {
-    expect run_on(places, "name,1.0,pan\nAnn,1,4\n", "rank", each("", "--estimate")) == printed("""
-      Ann
-        1.  0.050000 phi  beach     Gull Cove
-        2.  0.550000 phi  riverbed  Otter Ford
-      """)
-    expect run_on(places, "name,1.01,pan\nAnn,1,4\n", each("rank", "compare"))
-      == refused(1, too_few("students", 1, "1"))
-  })
-}
-
-test "a mistake in an unused column refuses its file" with scenarios {
-  reason = `"-1" isn't a weight of 0 g or more, with up to 9 decimals`
-  with_tool(() => {
-    command = each("rank", "compare")
-    expect run_on(seven_sieves.replace("0,0,5,5", "0,0,-1,5"), samples, command)
-      == refused(1, "places: line 3: {reason}")
-    expect run_on(five_sieves, wider_class.replace("Bo,2", "Bo,-1"), command)
-      == refused(1, "students: line 3: {reason}")
-  })
-}
-
-test "the sieves are told once, and only with a report" with scenarios {
-  var class = "name,2,1,0.25,pan\n"
-  for i in 0..batch_lines / 4 { class.add("s{i},{i},3,{i % 7},1\n") }
-  with_tool(() => {
-    command = each("rank", "compare")
-    expect run_on(seven_sieves, class, command).stdout.count("Sieves used: ") == 1
-    expect run_on(seven_sieves, class, command, "--sample Cy")
-      == refused(1, `students: no sample is named "Cy"`)
-  })
-}
-
-test "--estimate adds the sieves that lie within the references'" with scenarios {
-  with_tool(() => {
-    expect run_on(five_sieves, wider_class, "rank", "--top 2 --estimate") == printed("""
-      Sieves used: 2, 0.5, 0.25, 0.063
-      Taken as the same: 0.0625 = 0.063
-      Estimated: 0.5
-      Left out: 8, 0.038
-
-      Ann
-        1.  0.374281 phi  beach  Gull Cove
-        2.  0.654094 phi  beach  Tern Bay
-
-      Bo
-        1.  0.000000 phi  riverbed  Otter Ford
-        2.  0.843032 phi  beach     Gull Cove
-      """)
-  })
-}
-
-test "compare marks each estimate, and nothing else" with scenarios {
-  with_tool(() => {
-    expect run_on(three_sieves, unshared_class, "compare", "--estimate --sample Bo") == printed("""
-      Sieves used: 2, 0.5, 0.125
-      Estimated: 2, 0.5, 0.125
-
-      Bo is closest to Otter Ford (riverbed), at 0.531250 phi.
-      The 0.5 mm sieve adds most to that, and there the sample is coarser.
-
-      sieve  sample   match  sample's curve            adds      the sample is
-         mm  % over  % over                             phi      finer | coarser
-          2    25.0   ~37.5  #####...............  0.187500    <<<<<<<<|
-        0.5    75.0   ~62.5  ###############.....  0.250000            |>>>>>>>>>>
-      0.125    93.8   ~87.5  ###################.  0.093750            |>>>>
-      """)
-
-    places = "name,4,1,0.25,pan\nall coarse,1,2,0,0\n"
-    expect run_on(places, "name,8,4,1,0.5,pan\nÉ,0,1,2,0,0\n", "compare", "--estimate")
-      == printed("""
-        Sieves used: 4, 1, 0.5
-        Estimated: 0.5
-        Left out: 8
-
-        É is closest to all coarse, at 0.000000 phi.
-        Their curves are the same.
-
-        sieve  sample   match  sample's curve            adds      the sample is
-           mm  % over  % over                             phi      finer | coarser
-            4    33.3    33.3  #######.............  0.000000            |
-            1   100.0   100.0  ####################  0.000000            |
-          0.5   100.0  ~100.0  ####################  0.000000            |
-        """)
-  })
-}
-
-test "--estimate is suggested only if it would make enough sieves" with scenarios {
-  with_tool(() => {
-    command = each("rank", "compare")
-    expect run_on(three_sieves, unshared_class, command)
-      == refused(1, too_few("students", 0, "4, 1, 0.0625") + advice)
-
-    class = "name,8,2,1,0.03,pan\nAnn,1,1,1,1,1\n"
-    expect run_on(three_sieves, class, command)
-      == refused(1, too_few("students", 1, "4, 1, 0.0625"))
-    expect run_on(three_sieves, class, command, "--estimate")
-      == refused(1, too_few("students", 2, "4, 1, 0.0625"))
-  })
-}
-
-// Each row's weights are multiplied by `factor` of its number.
-fn file_of(openings: Str, sands: [List<Int>], factor: fn(Size) -> Int) -> Text {
-  var text = "name,{openings},pan\n"
-  for row, sand in sands {
-    text.add("row {row},{sand.map(weight => "{weight * factor(row)}").join(",")}\n")
-  }
-
-  text
-}
-
-test "on shared sieves, the reports are those for files merged by hand" (seed: Int) with scenarios {
-  var rng = random.new(seed)
-  (places, class) = (any_sands(edit rng, 40, 5), any_sands(edit rng, 3, 6))
-  merged_places = places.map(w => copy [w[0] + w[1], w[2] + w[3], w[4], w[5]][..])
-  merged_class = class.map(w => copy [w[0] + w[1], w[2] + w[3], w[4], w[5] + w[6]][..])
-  with_tool(() => {
-    command = ["rank", "compare"][rng.below(2)]
-    found = run_on(
-      file_of("4,2,1,0.25,0.063", places, _ => 1),
-      file_of("8,2,0.5,0.25,0.0625,0.038", class, _ => 1),
-      command,
-    )
-    by_hand = run_on(
-      file_of("2,0.25,0.063", merged_places, _ => 1),
-      file_of("2,0.25,0.063", merged_class, _ => 1),
-      command,
-    )
-    expect found.exit_code == 0
-    expect found.stdout.cut_text("\n\n").1 == by_hand.stdout
-  })
-}
-
-test "with estimates or without, only proportions count" (seed: Int) with scenarios {
-  var rng = random.new(seed)
-  (places, class) = (any_sands(edit rng, 40, 6), any_sands(edit rng, 3, 7))
-  (own, other) = ("8,2,1.18,0.3,0.25,0.15,0.0625", "4,2,1.4,0.25,0.18,0.063")
-  with_tool(() => {
-    command = ["rank", "compare"][rng.below(2)]
-    options = if rng.chance(0.7) { "--estimate" } else { "" }
-    light = run_on(file_of(other, places, _ => 1), file_of(own, class, _ => 1), command, options)
-    heavy = run_on(
-      file_of(other, places, row => 1 + 7 * row),
-      file_of(own, class, row => 2 + 499 * row),
-      command,
-      options,
-    )
-    expect light.exit_code == 0
-    expect heavy == light
-  })
-}
-
-test "references on few sieves are estimated at many" with scenarios {
-  places = """
-    name,kind,4,1,0.0625,pan
-    Gull Cove,beach,0,10,85,5
-    Otter Ford,riverbed,20,40,35,5
-    Tern Bay,beach,0,20,170,10
-    Mill Race,riverbed,10,30,50,10
-    """
-  class = """
-    name,4,2,1,0.5,0.25,0.125,0.0625,pan
-    Ann,0,0,5,15,50,25,5,0
-    Bo,15,25,15,20,10,5,5,5
-    """
-  with_tool(() => {
-    expect run_on(places, class, "rank", "--estimate --top 3") == printed("""
-      Sieves used: 4, 2, 1, 0.5, 0.25, 0.125, 0.0625
-      Estimated: 2, 0.5, 0.25, 0.125
-
-      Ann
-        1.  0.650000 phi  beach     Gull Cove
-        2.  0.650000 phi  beach     Tern Bay
-        3.  1.350000 phi  riverbed  Mill Race
-
-      Bo
-        1.  0.275000 phi  riverbed  Otter Ford
-        2.  0.950000 phi  riverbed  Mill Race
-        3.  1.875000 phi  beach     Gull Cove
-      """)
-  })
-}
-
-// A class of this size has the references' curves unpacked.
-test "a whole class gets the plain answers from estimates" (seed: Int) with scenarios {
-  var rng = random.new(seed)
-  places = file_of("4,1,0.063", any_sands(edit rng, 70, 3), _ => 1)
-  class = file_of("4,2,1,0.5,0.25,0.125,0.063", any_sands(edit rng, 32, 7), _ => 1)
-  with_tool(() => {
-    expect run_on(places, class, "rank", "--estimate -n {5 + rng.below(3)}").exit_code == 0
   })
 }
 

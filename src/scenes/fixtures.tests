@@ -1,4 +1,5 @@
 // The small files that the scenes share.
+import ../main { batch_lines }
 
 // These are all on one stack.
 pub const two_places = """
@@ -16,6 +17,13 @@ pub const samples = """
   """
 
 pub const ann_and_bo = "name,2,1,0.25,pan\nAnn,0,5,40,5\nBo,2.5,3,4.5,0\n"
+
+// Its reports take several batches to print.
+pub fn large_class() -> Text {
+  var class = "name,2,1,0.25,pan\n"
+  for i in 0..batch_lines / 4 { class.add("s{i},{i},3,{i % 7},1\n") }
+  class
+}
 
 // These references have every sieve of that stack, and more.
 pub const seven_sieves = """

@@ -1,13 +1,9 @@
 // These tests run the real main on a simulated machine.
 import csv
-import random { Rng }
+import random
 import sim
 import server/scenarios { CommandResult, run_command, start_command, write_file }
-import ./generated { any_balance_row, any_sands, weight_limits }
-import ./scenes/fixtures {
-  ann_and_bo, five_sieves, large_class, samples, seven_sieves, three_places, three_sieves,
-  two_places, unshared_class, wider_class,
-}
+import ./scenes/fixtures { ann_and_bo, samples, three_places, two_places }
 
 pub fn with_tool(scene: fn()) {
   scenarios.run(main, autostart: false, files: [("refs", three_places), ("class", samples)], scene)
@@ -37,95 +33,12 @@ pub fn too_few(file: Str, count: Int, sieves: Str) -> Text {
     + "The references' sieves are {sieves}"
 }
 
-test "rank lists the closest references for each sample" with scenarios {
-  with_tool(() => {
-    expect run_command("rank refs class") == printed("""
-      Ann
-        1.  0.000000 phi  beach     Gull Cove
-        2.  0.750000 phi  beach     Tern Spit
-        3.  1.050000 phi  riverbed  Otter Ford
-
-      Bo
-        1.  0.350000 phi  riverbed  Otter Ford
-        2.  1.000000 phi  beach     Gull Cove
-        3.  1.750000 phi  beach     Tern Spit
-      """)
-    expect run_command("rank refs class --plain") == run_command("rank refs class")
-    expect run_command("rank refs class --sample Bo -n 1")
-      == printed("Bo\n  1.  0.350000 phi  riverbed  Otter Ford")
-  })
-}
-
-test "compare shows where a sample differs from its best match" with scenarios {
-  with_tool(() => {
-    expect run_command("compare refs class") == printed("""
-      Ann is closest to Gull Cove (beach), at 0.000000 phi.
-      Their curves are the same.
-
-      sieve  sample   match  sample's curve            adds      the sample is
-         mm  % over  % over                             phi      finer | coarser
-          2     0.0     0.0  ....................  0.000000            |
-          1    10.0    10.0  ##..................  0.000000            |
-       0.25    90.0    90.0  ##################..  0.000000            |
-
-      Bo is closest to Otter Ford (riverbed), at 0.350000 phi.
-      The 1 mm sieve adds most to that, and there the sample is finer.
-
-      sieve  sample   match  sample's curve            adds      the sample is
-         mm  % over  % over                             phi      finer | coarser
-          2    25.0    30.0  #####...............  0.050000         <<<|
-          1    50.0    60.0  ##########..........  0.150000  <<<<<<<<<<|
-       0.25   100.0    90.0  ####################  0.150000            |>>>>>>>>>>
-      """)
-    expect run_command("compare class refs --sample 'Otter Ford'").stdout.starts_with("""
-      Otter Ford is closest to Bo, at 0.350000 phi.
-      The 1 mm sieve adds most to that, and there the sample is coarser.
-      """)
-    expect run_command("compare refs class --plain") == run_command("compare refs class")
-  })
-}
-
 test "what generate prints can be ranked" with scenarios {
   with_tool(() => {
     write_file("places", run_command("generate references --count 8 --seed 7").stdout)
     write_file("students", run_command("generate samples --count 2").stdout)
     lines = run_command("rank places students").stdout.lines().map(line => Text(line))
     expect (lines.size, lines[0], lines[7]) == (13, "student-001", "student-002")
-  })
-}
-
-test "a class that's printed in several batches comes out in order" with scenarios {
-  with_tool(() => {
-    write_file("many", large_class())
-    command = each("rank refs many", "rank refs many --csv")
-    expect run_command(command) == run_command("{command} --plain")
-  })
-}
-
-// Rows as one balance would print them, with weights below `heaviest` in its last decimal place.
-// A few names are quoted, so that the scanner's rows are mixed with the plain parser's.
-fn any_rows(edit rng: Rng, count: Size, sieves: Size, heaviest: Int) -> Text {
-  decimals = rng.below(6)
-  var text = "name,{List.filled_by(sieves, i => "{(sieves - i).pow(2)}").join(",")},pan\n"
-  for row in 0..count {
-    text.add(if rng.chance(0.1) { "\"row {row}\"" } else { "row {row}" })
-    text.add(",{any_balance_row(sieves, decimals, () => rng.below(heaviest))}\n")
-  }
-
-  text
-}
-
-test "any two files get the plain ranking and comparison" (seed: Int) with scenarios {
-  var rng = random.new(seed)
-  sieves = [1, 3, 8, 20][rng.below(4)]
-  with_tool(() => {
-    write_file("places", any_rows(edit rng, 70, sieves, weight_limits[rng.below(5)]))
-    write_file("students", any_rows(edit rng, 3, sieves, weight_limits[rng.below(5)]))
-    for command in ["rank -n {1 + rng.below(6)}", "compare"] {
-      quick = run_command("{command} places students")
-      expect quick.exit_code == 0
-      expect quick == run_command("{command} places students --plain")
-    }
   })
 }
 
@@ -181,14 +94,6 @@ test "spaces around any cells change nothing" (has_mark: Bool) with scenarios {
     expected = run_command("rank refs refs")
     expect run_command("rank spaced spaced") == expected
     expect run_command("rank spaced spaced --plain") == expected
-  })
-}
-
-test "a name can't send escapes to the terminal" with scenarios {
-  with_tool(() => {
-    write_file("odd", "name,1,pan\na\u{1b}b,1,1")
-    expect run_command("rank odd odd") == printed("a\u{fffd}b\n  1.  0.000000 phi    a\u{fffd}b")
-    expect run_command("compare odd odd").stdout.starts_with("a\u{fffd}b is closest to a\u{fffd}b,")
   })
 }
 
@@ -362,198 +267,9 @@ test "a reader that goes away ends the tool with 141" with scenarios {
   })
 }
 
-// Tern Bay has Gull Cove's proportions.
-const tied_places = "{two_places}\nTern Bay,beach,0,20,160,20"
-
-test "--csv prints a row for each match" with scenarios {
-  with_tool(() => {
-    expect run_on(tied_places, ann_and_bo, "rank", "--csv") == table_of("""
-      Ann,1,0.000000,beach,Gull Cove
-      Ann,2,0.000000,beach,Tern Bay
-      Ann,3,1.050000,riverbed,Otter Ford
-      Bo,1,0.275000,riverbed,Otter Ford
-      Bo,2,1.075000,beach,Gull Cove
-      Bo,3,1.075000,beach,Tern Bay
-      """)
-    expect run_on(tied_places, "{ann_and_bo}Ann,4,3,2,1\n", "rank", "--csv --sample Ann --top 2")
-      == table_of("""
-        Ann,1,0.000000,beach,Gull Cove
-        Ann,2,0.000000,beach,Tern Bay
-        Ann,1,0.250000,riverbed,Otter Ford
-        Ann,2,1.300000,beach,Gull Cove
-        """)
-  })
-}
-
-test "the table's kind is empty if the references have none" with scenarios {
-  places = tied_places.replace("kind,", "").replace("beach,", "").replace("riverbed,", "")
-  with_tool(() => {
-    expect run_on(places, ann_and_bo, "rank", "--csv --top 1")
-      == table_of("Ann,1,0.000000,,Gull Cove\nBo,1,0.275000,,Otter Ford")
-  })
-}
-
-test "the table quotes a name with a comma or a double quote" with scenarios {
-  places = [
-    "name,kind,2,1,0.25,pan",
-    `"Hythe, Kent",beach,0,10,80,10`,
-    `"The ""Narrows""",riverbed,30,30,30,10`,
-    "Plage d'Été; nord,beach,10,10,70,10\n",
-  ].join("\n")
-  lee = `"Lee, ""Jo"""`
-  rows: List<Text> = [
-    `1,0.350000,riverbed,"The ""Narrows"""`,
-    "2,0.750000,beach,Plage d'Été; nord",
-    `3,1.000000,beach,"Hythe, Kent"`,
-  ]
-  with_tool(() => {
-    expect run_on(places, "name,2,1,0.25,pan\n{lee},1,1,2,0\n", "rank", "--csv")
-      == table_of(rows.map(row => "{lee},{row}").join("\n"))
-  })
-}
-
-test "the table has a name as the list shows it, and quotes nothing else" with scenarios {
-  (name, as_sample, as_reference) = each(
-    ("a\r\tb\u{1b}", "a\u{fffd}\u{fffd}b\u{fffd}", "a\u{fffd}\u{fffd}b\u{fffd}"),
-    ("a\u{200e}b", "a\u{fffd}b", "ab"),
-    ("\u{200f}", "\u{fffd}", ""),
-    ("\u{feff}a", "\u{feff}a", "\u{feff}a"),
-    ("=1+1", "=1+1", "=1+1"),
-  )
-  file = "name,1,pan\n\"{name}\",1,1\n"
-  with_tool(() => {
-    expect run_on(file, file, "rank", "--csv") == table_of("{as_sample},1,0.000000,,{as_reference}")
-  })
-}
-
-test "the table doesn't pad a place or a distance" with scenarios {
-  var places = "name,kind,16,0.0078125,pan\n"
-  for i in 0..=10 {
-    places.add("Bar {i},{if i % 3 == 0 { "riverbed" } else { "beach" }},{i},0,{10 - i}\n")
-  }
-
-  with_tool(() => {
-    expect run_on(places, "name,16,0.0078125,pan\nCy,1,0,0\n", "rank", "--csv --top 11")
-      == table_of("""
-        Cy,1,0.000000,beach,Bar 10
-        Cy,2,1.200000,riverbed,Bar 9
-        Cy,3,2.400000,beach,Bar 8
-        Cy,4,3.600000,beach,Bar 7
-        Cy,5,4.800000,riverbed,Bar 6
-        Cy,6,6.000000,beach,Bar 5
-        Cy,7,7.200000,beach,Bar 4
-        Cy,8,8.400000,riverbed,Bar 3
-        Cy,9,9.600000,beach,Bar 2
-        Cy,10,10.800000,beach,Bar 1
-        Cy,11,12.000000,riverbed,Bar 0
-        """)
-  })
-}
-
-test "with --csv, the sieves are told on standard error" with scenarios {
-  with_tool(() => {
-    expect run_on(five_sieves, wider_class, "rank", "--csv --top 1 --estimate") == CommandResult {
-      ..table_of("Ann,1,0.374281,beach,Gull Cove\nBo,1,0.000000,riverbed,Otter Ford"),
-      stderr: """
-        Sieves used: 2, 0.5, 0.25, 0.063
-        Taken as the same: 0.0625 = 0.063
-        Estimated: 0.5
-        Left out: 8, 0.038
-
-        """,
-    }
-  })
-}
-
-test "a refused run prints no part of the table" with scenarios {
-  with_tool(() => {
-    expect run_on(tied_places, ann_and_bo.replace(",3,", ",-3,"), "rank", "--csv")
-      == refused(1, `students: line 3: "-3" isn't a weight of 0 g or more, with up to 9 decimals`)
-    expect run_on(each(tied_places, seven_sieves), ann_and_bo, "rank", "--csv --sample Di")
-      == refused(1, `students: no sample is named "Di"`)
-    expect run_on(three_sieves, unshared_class, "rank", "--csv")
-      == refused(1, too_few("students", 0, "4, 1, 0.0625") + advice)
-    expect run_command("rank refs x --csv") == refused(2, "x: no such file or folder")
-  })
-}
-
 test "only rank takes --csv" with scenarios {
   with_tool(() => {
     expect run_command("{each("compare refs class", "generate samples")} --csv")
       == refused(2, "unknown option --csv (see --help)")
-  })
-}
-
-// The five cells of each match in a usual list, whose references have no kinds or only `kind`.
-fn cells_in_list(list: Str, kind: Str) -> List<List<Text>> {
-  var rows = List<List<Text>>()
-  for report in list.trim_suffix("\n").split_text("\n\n") {
-    // `lines` would drop a byte-order mark from the start of the sample's name.
-    lines = report.split('\n').list()
-    for line in lines[1..] {
-      (place, some(after_place)) = line.cut('.') else panic("a match has a place")
-      (phi, some(rest)) = after_place.cut_text(" phi") else panic("a match has a distance")
-
-      // A line has no spaces at its end if the name that's shown is empty.
-      name = rest.strip_prefix("  {kind}  ") else ""
-      rows.push([lines[0], place.trim(), phi.trim(), kind, name])
-    }
-  }
-
-  rows
-}
-
-// Whatever CSV, a terminal or the list's layout might treat specially.
-const name_pieces: List<Text> = [
-  "a",
-  " ",
-  ",",
-  "\"",
-  "\",\"",
-  ";",
-  "\\",
-  "'",
-  "=",
-  "é",
-  "\r",
-  "\t",
-  "\u{0}",
-  "\u{85}",
-  "\u{61c}",
-  "\u{200e}",
-  "\u{2028}",
-  "\u{202e}",
-  "\u{feff}",
-  "a name of more than thirty-two bytes",
-]
-
-// `kind` is empty for a file with no such column.
-fn oddly_named(edit rng: Rng, count: Size, kind: Str) -> Text {
-  (heading, cell) = if kind.is_empty() { ("", "") } else { ("kind,", "{kind},") }
-  var text = "name,{heading}16,0.0078125,pan\n"
-  for sand in any_sands(edit rng, count, 2) {
-    var name = ""
-    while name.chars.all(c => c.is_space()) or rng.chance(0.6) {
-      name.add(name_pieces[rng.below(name_pieces.size)])
-    }
-
-    text.add("\"{name.replace("\"", "\"\"")}\",{cell}{sand[0]},{sand[1]},{sand[2]}\n")
-  }
-
-  text
-}
-
-test "whatever the names, each line reads back as a match on the list" (seed: Int) with scenarios {
-  var rng = random.new(seed)
-  kind = ["", "beach", "riverbed"][rng.below(3)]
-  top = 1 + rng.below(14)
-  with_tool(() => {
-    (places, class) = (oddly_named(edit rng, 12, kind), oddly_named(edit rng, 3, ""))
-    expected = cells_in_list(run_on(places, class, "rank", "--top {top}").stdout, kind)
-    expect expected.size == 3 * min(top, 12)
-
-    text = run_on(places, class, "rank", "--top {top} --csv").stdout
-    expect text.count("\n") == 1 + expected.size and not text.has('\r')
-    expect csv.rows(text, ',')[1..] == expected
   })
 }

@@ -1,9 +1,6 @@
-// These tests run the real main on a simulated machine.
-import csv
-import random
-import sim
-import server/scenarios { CommandResult, run_command, start_command, write_file }
-import ./scenes/fixtures { ann_and_bo, samples, three_places, two_places }
+// Helpers for the tests in scenes/, which run the real main on a simulated machine.
+import server/scenarios { CommandResult, run_command, write_file }
+import ./scenes/fixtures { samples, three_places }
 
 pub fn with_tool(scene: fn()) {
   scenarios.run(main, autostart: false, files: [("refs", three_places), ("class", samples)], scene)
@@ -31,245 +28,4 @@ pub const advice = ". With --estimate there would be enough"
 pub fn too_few(file: Str, count: Int, sieves: Str) -> Text {
   "{file}: a match needs 3 sieves, and this file has {count} that can be used. "
     + "The references' sieves are {sieves}"
-}
-
-test "what generate prints can be ranked" with scenarios {
-  with_tool(() => {
-    write_file("places", run_command("generate references --count 8 --seed 7").stdout)
-    write_file("students", run_command("generate samples --count 2").stdout)
-    lines = run_command("rank places students").stdout.lines().map(line => Text(line))
-    expect (lines.size, lines[0], lines[7]) == (13, "student-001", "student-002")
-  })
-}
-
-test "a file that the quick loader gives up on is still read" with scenarios {
-  with_tool(() => {
-    write_file("late", "\nname,1,pan\n\"a\rb\",1,1\nc,1,3")
-    expect run_command("rank late late --sample c")
-      == printed("c\n  1.  0.000000 phi    c\n  2.  0.250000 phi    a\u{fffd}b")
-  })
-}
-
-test "spaces around a quoted cell are ignored" with scenarios {
-  with_tool(() => {
-    write_file("typed", "name, kind, 2, 1, 0.25, pan\n\"Cove, north\" , \"beach\", 0, 1, 8, 1\n")
-    expect run_command("{each("rank", "rank --plain")} typed class --sample Ann")
-      == printed("Ann\n  1.  0.000000 phi  beach  Cove, north")
-  })
-}
-
-// A cell that's pasted from a web page often ends with a no-break space.
-test "no-break spaces around a name are ignored" with scenarios {
-  with_tool(() => {
-    command = each("rank -n 1", "rank -n 1 --plain")
-    write_file("pasted", "name,2,1,0.25,pan\nAnn,0,1,8,1\nAnn\u{a0},3,3,3,1\n")
-    expect run_command("{command} refs pasted --sample Ann") == printed("""
-      Ann
-        1.  0.000000 phi  beach  Gull Cove
-
-      Ann
-        1.  0.000000 phi  riverbed  Otter Ford
-      """)
-
-    write_file("blank", "name,2,1,0.25,pan\n\u{a0},0,1,8,1\n")
-    expect run_command("{command} refs blank") == refused(1, "blank: line 2: the name is blank")
-  })
-}
-
-// Between them, they take one, two and three bytes.
-const spaces: List<Text> = ["", " ", "\t ", "\u{b}", "\u{a0}", " \u{202f}", "\u{3000}"]
-
-// Most cells stay as they are, so that the scanner meets rows where only the name has spaces.
-fn with_any_spaces(cell: Str) -> Text {
-  if Sim.below(4) < 3 { return cell }
-  spaced = "{sim.one_of(spaces)}{cell}{sim.one_of(spaces)}"
-  if Sim.below(2) == 0 { return spaced }
-  "{sim.one_of(spaces[..3])}\"{spaced}\"{sim.one_of(spaces[..3])}"
-}
-
-test "spaces around any cells change nothing" (has_mark: Bool) with scenarios {
-  lines = three_places.lines().map(line => line.split(',').map(with_any_spaces).join(","))
-  with_tool(() => {
-    write_file("spaced", "{if has_mark { "\u{feff}" } else { "" }}{lines.join("\n")}\n")
-    expected = run_command("rank refs refs")
-    expect run_command("rank spaced spaced") == expected
-    expect run_command("rank spaced spaced --plain") == expected
-  })
-}
-
-test "bad data is refused, and nothing is ranked" with scenarios {
-  with_tool(() => {
-    write_file("late", "{samples}\nCy,0,0,0,0")
-    write_file("other", "name,2,1,0.5,pan\nAnn,1,1,1,1")
-    write_file("bare", "name,2,1,0.25,pan")
-    command = each("rank", "rank --plain", "compare", "compare --plain")
-    expect run_command("{command} refs late") == refused(1, "late: line 4: every weight is zero")
-    expect run_command("{command} refs late --sample Ann")
-      == refused(1, "late: line 4: every weight is zero")
-    expect run_command("{command} refs other")
-      == refused(1, too_few("other", 2, "2, 1, 0.25") + advice)
-    expect run_command("{command} bare class")
-      == refused(1, "bare: there are no rows below the header")
-    expect run_command("{command} refs class --sample Cy")
-      == refused(1, `class: no sample is named "Cy"`)
-  })
-}
-
-// Excel's usual export on Windows writes É as this one byte.
-test "a name that isn't UTF-8 is refused with its line" with scenarios {
-  with_tool(() => {
-    write_file("excel", concat([samples, "\n", [0xc9], "lise,1,2,3,4\n"]))
-    command = each("rank", "rank --plain", "compare", "compare --plain")
-    expect run_command("{command} {each("refs excel", "excel class")}")
-      == refused(1, "excel: line 4: this isn't UTF-8 text, so save the file as UTF-8")
-  })
-}
-
-test "whatever bytes spoil a row, a refusal gives its line" (junk: List<u8>) with scenarios {
-  var lines = three_places.lines().map(line => copy line.bytes)
-  row = 1 + Sim.below(lines.size - 1)
-  at = Sim.below(lines[row].size + 1)
-  lines[row] = concat([lines[row][..at], junk.filter(byte => byte != '\n'), lines[row][at..]])
-  with_tool(() => {
-    write_file("spoiled", lines.join("\n".bytes))
-    outcome = run_command("rank spoiled class")
-    expect outcome == run_command("rank spoiled class --plain")
-
-    // Some text does no harm, as in a name.
-    if outcome.exit_code != 0 or lines[row].utf8() is none {
-      expect (outcome.exit_code, outcome.stdout) == (1, "")
-      expect outcome.stderr.starts_with("sand: spoiled: line {row + 1}: ")
-    }
-  })
-}
-
-test "ditto marks don't swallow the rows between them" with scenarios {
-  class = "name,2,1,0.25,pan\nAnn,1,1,1,1\n\",9,1,1,1\nBo,1,2,3,4\nCy,4,3,2,1\n\",0,1,8,1\n"
-  with_tool(() => {
-    expect run_on(two_places, class, "rank") == refused(1, "students: line 3: a quote isn't closed")
-  })
-}
-
-test "a name or a weight can't take two lines" with scenarios {
-  places = "{two_places}\n\n\"Tern Bay\nnorth end\",beach,0,20,70,10\n".replace("\n", "\r\n")
-  class = "name,2,1,0.25,pan\nAnn,0,\"5\n\",40,5\nBo,2.5,3,4.5,0\n"
-  with_tool(() => {
-    expect run_on(places, ann_and_bo, "compare")
-      == refused(1, "places: line 5: a quote isn't closed")
-    expect run_on(two_places, class, "rank", "--csv --sample Bo")
-      == refused(1, "students: line 2: a quote isn't closed")
-  })
-}
-
-test "quoted commas and doubled quotes are read within a line" with scenarios {
-  (lee, ditto) = (`"Lee, Ann"`, `""""`)
-  class = "name,2,1,0.25,pan\n{lee},1,1,1,1\n{ditto},7,1,1,1\n{ditto},0,1,8,1\n"
-  with_tool(() => {
-    expect run_on(two_places, class, "rank", "--csv --top 1") == table_of("""
-      {lee},1,0.425000,riverbed,Otter Ford
-      {ditto},1,0.700000,riverbed,Otter Ford
-      {ditto},1,0.000000,beach,Gull Cove
-      """)
-  })
-}
-
-// Ways to write a cell, which stands in place of the `_`.
-const sound_cells: List<Text> = ["_", "_", `"_"`, ` "_" `]
-const spoiled_cells: List<Text> = [`"`, `"_`, `_"`, ` "_`, `"_""`, `"""`]
-
-test "each line is one row, or the first bad one is refused" (seed: Int) with scenarios {
-  var rng = random.new(seed), lines = List<Text>(), first_bad: Int? = none
-  names = List.filled_by(1 + rng.below(5), i => "s{i}")
-
-  // A quote that's left open is likeliest to go unnoticed if it's closed in the same column.
-  column = rng.below(3)
-  for row in ["name,1,pan"] + names.map(name => "{name},1,3") {
-    if rng.chance(0.2) { lines.push("") }
-    var cells = row.split(',').map(cell => sound_cells[rng.below(4)].replace("_", cell))
-    if rng.chance(0.3) {
-      own = row.split(',').list()[column]
-      broken: List<Text> = ["\"{own}\n\"", "\"\n{own}\"", "\"{own}\r\n\r\n\""]
-      ways = broken + spoiled_cells.map(way => way.replace("_", own))
-      cells[column] = ways[rng.below(ways.size)]
-      first_bad = first_bad else (lines.size + 1)
-    }
-
-    lines.push(cells.join(","))
-  }
-
-  file = lines.join(if rng.chance(0.5) { "\n" } else { "\r\n" })
-  other = "name,1,pan\nother,1,3\n"
-  with_tool(() => {
-    as_references = run_on(file, other, "rank", "--csv")
-    as_samples = run_on(other, file, "rank", "--csv")
-    if first_bad is some(line) {
-      for (outcome, name) in [(as_references, "places"), (as_samples, "students")] {
-        expect (outcome.exit_code, outcome.stdout) == (1, "")
-        expect outcome.stderr.starts_with("sand: {name}: line {line}: ")
-      }
-    } else {
-      expect csv.rows(as_references.stdout, ',')[1..].map(cells => cells[4]) == names
-      expect csv.rows(as_samples.stdout, ',')[1..].map(cells => cells[0]) == names
-    }
-  })
-}
-
-test "a wrong command line exits with 2" with scenarios {
-  with_tool(() => {
-    expect run_command("rank refs x") == refused(2, "x: no such file or folder")
-    expect run_command("rank refs").exit_code == 2
-    expect run_command("rank refs class -n 0").exit_code == 2
-    expect run_command("--help").stdout.contains("usage")
-  })
-}
-
-test "a second --sample or --top doesn't hide the first" with scenarios {
-  with_tool(() => {
-    expect run_command("rank refs class --sample Ann --sample Bo") == given_twice("--sample")
-    expect run_command("compare refs class --sample Bo --sample Bo") == given_twice("--sample")
-    expect run_command("rank refs class -n 1 --top 2") == given_twice("--top")
-  })
-}
-
-fn given_twice(option: Str) -> CommandResult { refused(2, "{option} was given twice (see --help)") }
-
-test "every option in a command's help may be given once, and not twice" with scenarios {
-  command = each("rank refs class", "compare refs class", "generate samples")
-  with_tool(() => {
-    words = run_command("{command} --help").stdout.words().list()
-    for i, option in words {
-      if not option.starts_with("--") or option == "--help" { continue }
-      given = match words[i + 1] {
-        "N" => "{option} 2"
-        "NAME" => "{option} Bo"
-        else => "{option}"
-      }
-
-      expect run_command("{command} {given}").exit_code == 0
-      expect run_command("{command} {given} {given}") == given_twice(option)
-    }
-  })
-}
-
-test "a value or a file that's spelled like an option isn't a repeat" with scenarios {
-  with_tool(() => {
-    write_file("--csv", "name,1,pan\n--csv,1,1\n")
-    expect run_command("rank --csv --sample=--csv -- --csv --csv")
-      == table_of("--csv,1,0.000000,,--csv")
-  })
-}
-
-test "a reader that goes away ends the tool with 141" with scenarios {
-  with_tool(() => {
-    process = start_command("rank refs class")
-    process.close_output()
-    expect process.wait_for_exit(1m) == 141
-  })
-}
-
-test "only rank takes --csv" with scenarios {
-  with_tool(() => {
-    expect run_command("{each("compare refs class", "generate samples")} --csv")
-      == refused(2, "unknown option --csv (see --help)")
-  })
 }

@@ -1,7 +1,6 @@
 // The options, `generate` and the exit codes.
 import server/scenarios { CommandResult, run_command, start_command, write_file }
 import ../main { refused, table_of, with_tool }
-import ./fixtures { samples }
 
 test "a wrong command line exits with 2" with scenarios {
   with_tool(() => {
@@ -26,6 +25,12 @@ test "a second --sample or --top doesn't hide the first" with scenarios {
     expect run_command("rank refs class --sample Ann --sample Bo") == given_twice("--sample")
     expect run_command("compare refs class --sample Bo --sample Bo") == given_twice("--sample")
     expect run_command("rank refs class -n 1 --top 2") == given_twice("--top")
+  })
+}
+
+test "a repeated flag is refused with other options between" with scenarios {
+  with_tool(() => {
+    expect run_command("rank refs class --estimate --top 1 --estimate") == given_twice("--estimate")
   })
 }
 

@@ -111,6 +111,21 @@ test "with --csv, the sieves are told on standard error" with scenarios {
   })
 }
 
+test "a table may rest on an estimate and on a sieve that's taken as the same" with scenarios {
+  class = "name,2,1,0.5,0.248,pan\nAnn,0,5,20,20,5\nBo,2.5,3,3,1.5,0\n"
+  with_tool(() => {
+    expect run_on(two_places, class, "rank", "--csv --estimate") == CommandResult {
+      ..table_of("""
+        Ann,1,0.000000,beach,Gull Cove
+        Ann,2,1.050000,riverbed,Otter Ford
+        Bo,1,0.300000,riverbed,Otter Ford
+        Bo,2,1.150000,beach,Gull Cove
+        """),
+      stderr: "Sieves used: 2, 1, 0.5, 0.25\nTaken as the same: 0.248 = 0.25\nEstimated: 0.5\n",
+    }
+  })
+}
+
 test "a refused run prints no part of the table" with scenarios {
   with_tool(() => {
     expect run_on(tied_places, ann_and_bo.replace(",3,", ",-3,"), "rank", "--csv")

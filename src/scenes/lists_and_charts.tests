@@ -2,8 +2,8 @@
 import random { Rng }
 import server/scenarios { run_command, write_file }
 import ../generated { any_balance_row, weight_limits }
-import ../main { printed, with_tool }
-import ./fixtures { large_class }
+import ../main { printed, run_on, with_tool }
+import ./fixtures { large_class, samples, two_places }
 
 test "rank lists the closest references for each sample" with scenarios {
   with_tool(() => {
@@ -21,6 +21,39 @@ test "rank lists the closest references for each sample" with scenarios {
     expect run_command("rank refs class --plain") == run_command("rank refs class")
     expect run_command("rank refs class --sample Bo -n 1")
       == printed("Bo\n  1.  0.350000 phi  riverbed  Otter Ford")
+  })
+}
+
+test "each sample's list has columns as wide as its own places and distances" with scenarios {
+  var places = "name,16,0.0078125,pan\n"
+  for i in 0..=10 { places.add("Bar {i},{i},0,{10 - i}\n") }
+  with_tool(() => {
+    expect run_on(places, "name,16,0.0078125,pan\nCy,1,0,0\nDi,1,0,1\n", "rank", "--top 10")
+      == printed("""
+        Cy
+           1.   0.000000 phi    Bar 10
+           2.   1.200000 phi    Bar 9
+           3.   2.400000 phi    Bar 8
+           4.   3.600000 phi    Bar 7
+           5.   4.800000 phi    Bar 6
+           6.   6.000000 phi    Bar 5
+           7.   7.200000 phi    Bar 4
+           8.   8.400000 phi    Bar 3
+           9.   9.600000 phi    Bar 2
+          10.  10.800000 phi    Bar 1
+
+        Di
+           1.  0.000000 phi    Bar 5
+           2.  1.200000 phi    Bar 4
+           3.  1.200000 phi    Bar 6
+           4.  2.400000 phi    Bar 3
+           5.  2.400000 phi    Bar 7
+           6.  3.600000 phi    Bar 2
+           7.  3.600000 phi    Bar 8
+           8.  4.800000 phi    Bar 1
+           9.  4.800000 phi    Bar 9
+          10.  6.000000 phi    Bar 0
+        """)
   })
 }
 
@@ -50,6 +83,10 @@ test "compare shows where a sample differs from its best match" with scenarios {
       The 1 mm sieve adds most to that, and there the sample is coarser.
       """)
     expect run_command("compare refs class --plain") == run_command("compare refs class")
+
+    // Neither Ann's total nor a reference that's nobody's match changes a chart.
+    expect run_on(two_places, samples.replace("20,160,20", "5,40,5"), "compare")
+      == run_command("compare refs class")
   })
 }
 

@@ -3,7 +3,7 @@ import random
 import server/scenarios
 import ../generated { any_sands, file_of }
 import ../main { printed, refused, run_on, too_few, with_tool }
-import ./fixtures { five_sieves, large_class, samples, seven_sieves, wider_class }
+import ./fixtures { five_sieves, large_class, samples, seven_sieves, two_places, wider_class }
 
 test "samples on some of the references' sieves are matched on those" with scenarios {
   with_tool(() => {
@@ -74,6 +74,13 @@ test "only stacks that differ need three sieves" with scenarios {
       """)
     expect run_on(places, "name,1.01,pan\nAnn,1,4\n", each("rank", "compare"))
       == refused(1, too_few("students", 1, "1"))
+  })
+}
+
+test "too few sieves are reported before a --sample that names nobody" with scenarios {
+  with_tool(() => {
+    expect run_on(two_places, "name,2,1,pan\nAnn,1,1,1\n", each("rank", "compare"), "--sample Di")
+      == refused(1, too_few("students", 2, "2, 1, 0.25"))
   })
 }
 

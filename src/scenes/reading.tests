@@ -14,6 +14,40 @@ test "a file that the quick loader gives up on is still read" with scenarios {
   })
 }
 
+test "a header and its weights may be written in many ways" with scenarios {
+  places = "\n{two_places}\n".replace("\n", "\r\n")
+  class = [
+    "\u{feff}Name, 2 ,1,0.250,PAN",
+    "",
+    ` "Lee, Ann" ,.5,3.,+4.5,-0`,
+    "Bo\u{a0},1e1,\"20\",2.5000000000000,7.5",
+  ].join("\r\n")
+  with_tool(() => {
+    expect run_on(places, class, "rank") == printed("""
+      Lee, Ann
+        1.  0.631250 phi  riverbed  Otter Ford
+        2.  0.718750 phi  beach     Gull Cove
+
+      Bo
+        1.  0.406250 phi  riverbed  Otter Ford
+        2.  1.356250 phi  beach     Gull Cove
+      """)
+  })
+}
+
+test "only the byte-order mark that starts a file is dropped" with scenarios {
+  places = "\u{feff}{two_places}\n".replace("Gull ", "Gull\u{200e} ").replace("Otter ", "Otter\t")
+  class = "\u{feff}name,2,1,0.25,pan\n\u{feff}Ann,0,5,40,5\nB\u{200e}o,2.5,3,4.5,0\n"
+  with_tool(() => {
+    expect run_on(places, class, "rank", "--csv") == table_of("""
+      \u{feff}Ann,1,0.000000,beach,Gull Cove
+      \u{feff}Ann,2,1.050000,riverbed,Otter\u{fffd}Ford
+      B\u{fffd}o,1,0.275000,riverbed,Otter\u{fffd}Ford
+      B\u{fffd}o,2,1.075000,beach,Gull Cove
+      """)
+  })
+}
+
 test "spaces around a quoted cell are ignored" with scenarios {
   with_tool(() => {
     write_file("typed", "name, kind, 2, 1, 0.25, pan\n\"Cove, north\" , \"beach\", 0, 1, 8, 1\n")
@@ -88,6 +122,13 @@ test "bad data is refused, and nothing is ranked" with scenarios {
       == refused(1, "bare: there are no rows below the header")
     expect run_command("{command} refs class --sample Cy")
       == refused(1, `class: no sample is named "Cy"`)
+  })
+}
+
+test "a blank line isn't a row" with scenarios {
+  with_tool(() => {
+    expect run_on(two_places, "name,2,1,0.25,pan\n\n", "rank")
+      == refused(1, "students: there are no rows below the header")
   })
 }
 

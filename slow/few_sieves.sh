@@ -2,24 +2,11 @@
 # Times $PROGRAM with --estimate on the enlarged data, when the references have few sieves. Run it
 # in an empty folder, on what `stet build` makes.
 set -eu
+. "$(dirname "$0")/../test/merging.sh"
 
 "$PROGRAM" generate references --count 500000 > references.csv
 "$PROGRAM" generate samples --count 30000 > samples.csv
 head -n 11 samples.csv > few.csv
-
-# Prints the references on just the sieves in $1.
-merge() {
-  LC_ALL=C awk -F, -v kept=",$1,pan," '
-    NR == 1 { for (i = 3; i <= NF; i++) is_kept[i] = index(kept, "," $i ",") }
-    {
-      line = $1 "," $2
-      for (i = 3; i <= NF; i++) {
-        sum += $i
-        if (is_kept[i]) { line = line "," (NR == 1 ? $i : sprintf("%.2f", sum)); sum = 0 }
-      }
-      print line
-    }' references.csv
-}
 
 # Saves a run's output in $1, and prints its processor time in milliseconds. Unlike the time on the
 # clock, that hardly depends on what else the machine is doing.
@@ -34,7 +21,7 @@ timed() {
 # With references on the sieves in $1, the class gets the plain answers, and takes at most $2 times
 # as long as ten samples do.
 expect_quick() {
-  merge "$1" > merged.csv
+  merge references.csv 3 "$1" > merged.csv
   for command in rank compare; do
     ten=$(timed first "$command" merged.csv few.csv --estimate)
     all=$(timed quick "$command" merged.csv samples.csv --estimate)

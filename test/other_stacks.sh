@@ -2,23 +2,10 @@
 # Runs the built program, $PROGRAM, on the enlarged data, with the samples on a school's stack. It
 # runs in an empty folder.
 set -eu
+. "$(dirname "$0")/merging.sh"
 
 "$PROGRAM" generate references --count 500000 > references.csv
 "$PROGRAM" generate samples --count 30000 > samples.csv
-
-# Prints the file $1, whose weights start in column $2, on just the sieves in $3.
-merge() {
-  LC_ALL=C awk -F, -v first="$2" -v kept=",$3,pan," '
-    NR == 1 { for (i = first; i <= NF; i++) is_kept[i] = index(kept, "," $i ",") }
-    {
-      line = first == 3 ? $1 "," $2 : $1
-      for (i = first; i <= NF; i++) {
-        sum += $i
-        if (is_kept[i]) { line = line "," (NR == 1 ? $i : sprintf("%.2f", sum)); sum = 0 }
-      }
-      print line
-    }' "$1"
-}
 
 # The reports are those for references that were merged by hand.
 school=2,1,0.5,0.25,0.125,0.063

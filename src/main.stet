@@ -5,8 +5,11 @@ import cores
 import io
 import system
 import unix { Stderr }
+import ./failures { Failure }
 import ./loading { Plan }
 import ./made_up { Collection }
+import ./options { Command, CompareOptions, GenerateOptions, RankOptions, read_command }
+import ./output { print, print_reports }
 import ./packed { PackedSheet }
 import ./pairing { Pairing }
 import ./quick_reports { Chart, Figures }
@@ -15,42 +18,6 @@ import ./reports
 import ./search { Library }
 import ./sheets { Sheet }
 import ./sieves { Stack }
-
-// Finds the beaches and riverbeds whose grain sizes are most like a sieved sample's.
-type Command =
-  // list each sample's closest references
-  | rank(references: cli.File, samples: cli.File, RankOptions)
-  // show where each sample differs from its best match
-  | compare(references: cli.File, samples: cli.File, CompareOptions)
-  // print a made-up file. COLLECTION is references or samples
-  | generate(collection: Collection, GenerateOptions)
-
-data RankOptions {
-  top: Count = 5,  // how many references to list
-  sample: Text?,   // only the sample with this name
-  csv: Bool,       // print the matches as a CSV table, for a spreadsheet
-  estimate: Bool,  // also use the samples' sieves that the references lack, by estimating
-  plain: Bool,     // check one reference at a time, which is slower and gives the same answer
-}
-
-data CompareOptions {
-  sample: Text?,   // only the sample with this name
-  estimate: Bool,  // also use the samples' sieves that the references lack, by estimating
-  plain: Bool,     // check one reference at a time, which is slower and gives the same answer
-}
-
-data GenerateOptions {
-  count: Count?,  // how many rows, in place of 20,000 references or 300 samples
-  seed: Int = 1,  // another number makes up other data
-}
-
-Command is cli.Cli
-CompareOptions is cli.Cli { sample as "--sample NAME" }
-GenerateOptions is cli.Cli { count as "--count N", seed as "--seed N" }
-RankOptions is cli.Cli { top as "-n --top N", sample as "--sample NAME" }
-
-// Each case holds the message for the user.
-type Failure = bad_data(Text) | read_failed(Text) | write_failed(Text)
 
 // Reads a regular file a piece at a time. If anything is amiss it returns none, and leaves the
 // answer or the message to `load_whole`.
@@ -181,42 +148,6 @@ fn library_of(
   library
 }
 
-fn incomplete(error: io.Error) -> Failure {
-  :write_failed("the output is incomplete: {error.text()}")
-}
-
-fn print(fill: fn(fn([u8]) fails io.Error) fails io.Error) {
-  io.with_stdout(fill) catch e { fail incomplete(e) }
-}
-
-// A core writes about this many lines at a time, which stay in its cache until they're printed.
-pub const batch_lines = 1024
-const usual_line_size = 72
-
-// Prints a report of about `lines` lines for each of `count` samples. `write(text, from, to)` adds
-// the text for those in `from..to`, and is called on all cores.
-fn print_reports(count: Size, lines: Size, write: concurrent fn(edit List<u8>, Size, Size)) {
-  batch = batch_lines / lines + 1
-  if count <= batch {
-    var text = List<u8>()
-    write(edit text, 0, count)
-    return print(add => add(text))
-  }
-
-  _ = cores.fold(
-    List.filled_by(count.ceil_div(batch), i => Size(i * batch)),
-    :in_order,
-    0,
-    start => {
-      var text = List<u8>()
-      text.reserve_exact(batch * lines * usual_line_size)
-      write(edit text, start, min(start + batch, count))
-      text
-    },
-    (edit _, take text) => print(add => add(text)),
-  )
-}
-
 fn generate(collection: Collection, options: GenerateOptions) {
   count = options.count else collection.usual_count
   print(add => made_up.write(collection, count, options.seed, add))
@@ -335,23 +266,6 @@ fn run(command: Command) {
 // Prints the message on standard error, with any control characters escaped, and returns the code.
 fn report_error(exit_code: u8, message: Str) -> u8 {
   io.report(exit_code, "sand: {system.unquoted_line(message)}")
-}
-
-// No option may be given twice.
-fn read_command() -> Command {
-  command = cli.read<Command>("sand", reject_repeats: true)
-
-  // That lets a flag be repeated. Each has only a long name, and no value or operand can look like
-  // one before a bare `--`.
-  var given = Set<Text>()
-  for argument in Env.args() {
-    if argument == "--" { break }
-    if argument.starts_with("--") and not given.add(argument) {
-      fail cli.invalid("sand", "{system.unquoted_line(argument)} was given twice")
-    }
-  }
-
-  command
 }
 
 fn main() -> u8 {

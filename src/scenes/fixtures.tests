@@ -1,5 +1,5 @@
 // The small files that the scenes share.
-import ../main { batch_lines }
+import ../output { batch_lines }
 
 // These are all on one stack.
 pub const two_places = """

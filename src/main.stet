@@ -9,7 +9,7 @@ import ./failures { Failure }
 import ./loading { Plan }
 import ./made_up { Collection }
 import ./options { Command, CompareOptions, GenerateOptions, RankOptions, read_command }
-import ./output { print, print_reports }
+import ./output { print }
 import ./packed { PackedSheet }
 import ./pairing { Pairing }
 import ./quick_reports { Chart, Figures }
@@ -153,33 +153,15 @@ fn generate(collection: Collection, options: GenerateOptions) {
   print(add => made_up.write(collection, count, options.seed, add))
 }
 
-// Nothing but the table may go to standard output, yet a student has to be told of any estimates.
-fn report_sieves(paired: Pairing) {
-  if paired.references == paired.samples { return }
-
-  lines = reports.sieves_text(paired).trim_end() + "\n"
-  if Stderr.write(lines) is :failed(reason) {
-    fail Failure.write_failed("the lines about the sieves couldn't be written: {reason}")
-  }
-}
-
 // The two plain commands are what the quick ones are tested against, so they pack nothing.
 fn rank_plainly(references_file: cli.File, samples_file: cli.File, options: RankOptions) {
   Inputs { references, samples, paired } =
     read_inputs_plainly(references_file, samples_file, options.sample, options.estimate)
   rankings = ranking.rank_all(references.curves(), samples.curves(), options.top)
-  if options.csv { report_sieves(paired) }
-  print(
-    add => for i, sample in samples.specimens {
-      if options.csv {
-        if i == 0 { add(reports.csv_header) }
-        add(reports.ranking_csv(sample, rankings[i], at => references.specimens[at]))
-      } else {
-        if i > 0 { add("\n") } else { add(reports.sieves_text(paired)) }
-        add(reports.ranking_text(sample, rankings[i], at => references.specimens[at]))
-      }
-    }
-  )
+  format = options.format()
+  output.begin(format, paired).print_each(rankings.size, i => {
+    reports.ranking_text(format, samples.specimens[i], rankings[i], at => references.specimens[at])
+  })
 }
 
 fn compare_plainly(references_file: cli.File, samples_file: cli.File, options: CompareOptions) {
@@ -187,13 +169,10 @@ fn compare_plainly(references_file: cli.File, samples_file: cli.File, options: C
     read_inputs_plainly(references_file, samples_file, options.sample, options.estimate)
   rankings = ranking.rank_all(references.curves(), samples.curves(), 1)
   estimated = paired.estimated()
-  print(
-    add => for i, sample in samples.specimens {
-      if i > 0 { add("\n") } else { add(reports.sieves_text(paired)) }
-      best = references.specimens[rankings[i][0].reference]
-      add(reports.comparison_text(references.stack, estimated, sample, best))
-    }
-  )
+  output.begin(:text, paired).print_each(rankings.size, i => {
+    best = references.specimens[rankings[i][0].reference]
+    reports.comparison_text(references.stack, estimated, samples.specimens[i], best)
+  })
 }
 
 fn rank(references_file: cli.File, samples_file: cli.File, options: RankOptions) {
@@ -202,19 +181,12 @@ fn rank(references_file: cli.File, samples_file: cli.File, options: RankOptions)
   library = library_of(references, class, options.top, paired)
   rankings = library.rank_all(class, options.top)
   samples = class.addresses()
-  if options.csv { report_sieves(paired) }
-  print_reports(samples.size, rankings.length + 2, (edit text, from, to) => {
-    for i in from..to {
-      rankings.prefetch(i, library.sheet)
-      sample = class.record(samples[i])
-      if options.csv {
-        if i == 0 { text.extend(reports.csv_header) }
-        quick_reports.add_ranking_csv(edit text, sample, rankings.of(i), library.sheet)
-      } else {
-        if i > 0 { text.push('\n') } else { text.extend(reports.sieves_text(paired)) }
-        quick_reports.add_ranking(edit text, sample, rankings.of(i), library.sheet)
-      }
-    }
+  format = options.format()
+  frame = output.begin(format, paired)
+  frame.print_in_batches(samples.size, rankings.length + 2, (), (edit text, i, edit _) => {
+    rankings.prefetch(i, library.sheet)
+    sample = class.record(samples[i])
+    quick_reports.add_ranking(edit text, format, sample, rankings.of(i), library.sheet)
   })
 }
 
@@ -225,15 +197,13 @@ fn compare(references_file: cli.File, samples_file: cli.File, options: CompareOp
   rankings = library.rank_all(class, 1)
   samples = class.addresses()
   chart = Chart(class.stack, paired.estimated())
-  print_reports(samples.size, class.stack.sieves.size + 6, (edit text, from, to) => {
-    var figures = Figures(chart)
-    for i in from..to {
-      if i > 0 { text.push('\n') } else { text.extend(reports.sieves_text(paired)) }
-      rankings.prefetch(i, library.sheet)
-      best = rankings.of(i)[0]
-      (sample, reference) = (class.record(samples[i]), library.sheet.record(best.reference))
-      chart.add_comparison(edit text, sample, reference, best.distance, edit figures)
-    }
+  frame = output.begin(:text, paired)
+  lines = class.stack.sieves.size + 6
+  frame.print_in_batches(samples.size, lines, Figures(chart), (edit text, i, edit figures) => {
+    rankings.prefetch(i, library.sheet)
+    best = rankings.of(i)[0]
+    (sample, reference) = (class.record(samples[i]), library.sheet.record(best.reference))
+    chart.add_comparison(edit text, sample, reference, best.distance, edit figures)
   })
 }
 
@@ -243,9 +213,7 @@ fn run(command: Command) {
     if command is :rank(_, _, options) and options.csv {
       any Pairing.new(references, samples, _) returned paired {
         references == samples
-          or any Stderr.write(lines) returned :done {
-            lines == reports.sieves_text(paired).trim_end().bytes + "\n".bytes
-          }
+          or any Stderr.write(lines) returned :done { lines == reports.sieves_text(paired).bytes }
       }
     }
   }

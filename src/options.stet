@@ -3,6 +3,7 @@ import cli
 import system
 import ./made_up { Collection }
 import ./ranking { Count }
+import ./reports { Format }
 
 // Finds the beaches and riverbeds whose grain sizes are most like a sieved sample's.
 pub type Command =
@@ -19,6 +20,10 @@ pub data RankOptions {
   csv: Bool,       // print the matches as a CSV table, for a spreadsheet
   estimate: Bool,  // also use the samples' sieves that the references lack, by estimating
   plain: Bool,     // check one reference at a time, which is slower and gives the same answer
+}
+
+pub fn RankOptions.format(self) -> Format {
+  if @csv { :csv } else { :text }
 }
 
 pub data CompareOptions {

@@ -14,9 +14,11 @@ pub data TooFewSieves { count: Size, count_with_estimates: Size }
 pub type Pairing {
   pub readonly references: Stack,
   pub readonly samples: Stack,
+  pub readonly stacks_differ: Bool,
   pub readonly places: List<Place>,
   pub readonly may_estimate: Bool,
 }
+  claim @stacks_differ == (@references != @samples)
   claim @places.size == @samples.sieves.size
   claim every own, place in @places { sharing.is_place(@references, @samples, own, place) }
 
@@ -29,9 +31,10 @@ pub fn Pairing.new(references: Stack, samples: Stack, may_estimate: Bool) -> Pai
 
   claim if references == samples { succeeds }
 
-  if references == samples {
+  stacks_differ = references != samples
+  if not stacks_differ {
     places = List.filled_by(samples.sieves.size, own => Place.shared(own))
-    return Pairing { references, samples, places, may_estimate }
+    return Pairing { references, samples, stacks_differ, places, may_estimate }
   }
 
   places = List.filled_by(samples.sieves.size, own => sharing.place_of(references, samples, own))
@@ -40,7 +43,7 @@ pub fn Pairing.new(references: Stack, samples: Stack, may_estimate: Bool) -> Pai
     fail TooFewSieves { count, count_with_estimates: places.count(place => is_used(place, true)) }
   }
 
-  Pairing { references, samples, places, may_estimate }
+  Pairing { references, samples, stacks_differ, places, may_estimate }
 }
 
 table is_used(place: Place, may_estimate: Bool) -> Bool {
@@ -88,7 +91,7 @@ fn Pairing.point(self, own: Size) -> Point {
 }
 
 fn Pairing.stack(self) -> Stack {
-  if @references == @samples { return @references }
+  if not @stacks_differ { return @references }
   Stack(@used().map(own => @opening(own))) catch _ { panic("the sieves used are in order") }
 }
 

@@ -6,7 +6,7 @@ import ./areas { Lanes, Widths, lanes }
 import ./floats
 import ./packed { PackedSheet, Record }
 import ./ranking { Match }
-import ./reports { curve_width, gap_width }
+import ./reports { Format, curve_width, gap_width }
 import ./sieves { Stack, one_phi }
 
 const too_far = 10 * one_phi
@@ -28,17 +28,22 @@ inline fn phi_word(millionths: Int) -> u64 {
 // Adds the text of `reports.ranking_text`.
 pub simd fn add_ranking(
   edit out: List<u8>,
+  format: Format,
   sample: Record,
   matches: [Match],
   references: PackedSheet,
 ) {
   start = out.size
-  if not add_usual_ranking(edit out, sample, matches, references) {
-    out.truncate(start)
-    out.extend(
-      reports.ranking_text(sample.specimen(), matches, at => references.record(at).specimen())
-    )
+  is_added = match format {
+    :text => add_usual_list(edit out, sample, matches, references)
+    :csv => add_usual_csv(edit out, sample, matches, references)
   }
+
+  if is_added { return }
+  out.truncate(start)
+  out.extend(
+    reports.ranking_text(format, sample.specimen(), matches, at => references.record(at).specimen())
+  )
 }
 
 // By a record's `kind_number`.
@@ -46,7 +51,7 @@ const kind_names: List<Text> = packed.kinds.map(kind => Text(kind?.name else "")
 const kind_words: List<u64> = kind_names.map(name => name.pad_end(8).bytes.load_le64(0))
 
 // May leave part of the text, if it returns false.
-inline fn add_usual_ranking(
+inline fn add_usual_list(
   edit out: List<u8>,
   sample: Record,
   matches: [Match],
@@ -88,22 +93,6 @@ inline fn add_usual_ranking(
   }
 
   true
-}
-
-// Adds the text of `reports.ranking_csv`.
-pub simd fn add_ranking_csv(
-  edit out: List<u8>,
-  sample: Record,
-  matches: [Match],
-  references: PackedSheet,
-) {
-  start = out.size
-  if not add_usual_csv(edit out, sample, matches, references) {
-    out.truncate(start)
-    out.extend(
-      reports.ranking_csv(sample.specimen(), matches, at => references.record(at).specimen())
-    )
-  }
 }
 
 // May leave part of the text, if it returns false.

@@ -82,14 +82,11 @@ test "a ranking is the plain one, as a list and as CSV" (seed: Int) {
     distance: rng.below(farthest),
   })
 
-  var out = copy "before".bytes
   by_address = matches.map(found => Match { ..found, reference: addresses[found.reference] })
-  add_ranking(edit out, packed_sheet.record(addresses[0]), by_address, packed_sheet)
-  expect out.utf8_lossy()
-    == "before" + reports.ranking_text(sheet.specimens[0], matches, i => sheet.specimens[i])
-
-  out = copy "before".bytes
-  add_ranking_csv(edit out, packed_sheet.record(addresses[0]), by_address, packed_sheet)
-  expect out.utf8_lossy()
-    == "before" + reports.ranking_csv(sheet.specimens[0], matches, i => sheet.specimens[i])
+  for format in Format.all {
+    var out = copy "before".bytes
+    add_ranking(edit out, format, packed_sheet.record(addresses[0]), by_address, packed_sheet)
+    plain = reports.ranking_text(format, sheet.specimens[0], matches, i => sheet.specimens[i])
+    expect out.utf8_lossy() == "before" + plain
+  }
 }

@@ -16,11 +16,14 @@ type Percent = Decimal(1)
 pub const curve_width = 20
 pub const gap_width = 10
 
-// What the output begins with: the sieves that are used, and then a blank line. It's empty if the
-// two files have the same stack.
-pub fn sieves_text(pairing: Pairing) -> Text {
-  if pairing.references == pairing.samples { return "" }
+// `header` comes before the first sample's report, and `is_spaced` puts a blank line between two.
+pub table Format | header: Str                        | is_spaced: Bool {
+  text           | ""                                 | true
+  csv            | "sample,rank,phi,kind,reference\n" | false
+}
 
+// The lines that say which sieves are used, for two files whose stacks differ.
+pub fn sieves_text(pairing: Pairing) -> Text {
   var used = List<Text>(), same = List<Text>(), estimated = List<Text>()
   var left_out = List<Text>(), addable = List<Text>()
   for own, sieve in pairing.samples.sieves {
@@ -47,15 +50,27 @@ pub fn sieves_text(pairing: Pairing) -> Text {
     + listing("Estimated", estimated)
     + listing("Left out", left_out)
     + listing("--estimate would add", addable)
-    + "\n"
 }
 
 fn listing(heading: Str, items: [Text]) -> Text {
   if items.is_empty() { "" } else { "{heading}: {items.join(", ")}\n" }
 }
 
-// The sample's name, and then a line for each match. `look_up` gives a match's reference.
-pub fn ranking_text(sample: Specimen, matches: [Match], look_up: fn(Size) -> Specimen) -> Text {
+// `look_up` gives a match's reference.
+pub fn ranking_text(
+  format: Format,
+  sample: Specimen,
+  matches: [Match],
+  look_up: fn(Size) -> Specimen,
+) -> Text {
+  match format {
+    :text => ranking_list(sample, matches, look_up)
+    :csv => ranking_csv(sample, matches, look_up)
+  }
+}
+
+// The sample's name, and then a line for each match.
+fn ranking_list(sample: Specimen, matches: [Match], look_up: fn(Size) -> Specimen) -> Text {
   var rows = List<List<Text>>()
   for place, found in matches {
     reference = look_up(found.reference)
@@ -66,10 +81,8 @@ pub fn ranking_text(sample: Specimen, matches: [Match], look_up: fn(Size) -> Spe
   "{shown_sample(sample.name)}\n{unicode.format_table(rows, [:left, :right, :right])}"
 }
 
-pub const csv_header = "sample,rank,phi,kind,reference\n"
-
-// The same matches as `ranking_text`, as rows of a CSV table.
-pub fn ranking_csv(sample: Specimen, matches: [Match], look_up: fn(Size) -> Specimen) -> Text {
+// The same matches as `ranking_list`, as rows of a CSV table.
+fn ranking_csv(sample: Specimen, matches: [Match], look_up: fn(Size) -> Specimen) -> Text {
   sample_name = shown_sample(sample.name)
   var text = ""
   for place, found in matches {

@@ -8,6 +8,7 @@ import ./outlines { Outliner }
 import ./packed { PackedSheet, Page }
 import ./scanning { Scanner, margin_after, margin_before }
 import ./sheets { Layout }
+import ./splitting { Splitter }
 
 pub data GaveUp {}
 
@@ -55,7 +56,7 @@ pub fn load(source: Source, size: Size, plan: Plan) -> PackedSheet {
 
   var header = List.filled(source.next_line(0, size), u8(0))
   source.read(0, edit header)
-  layout = sheets.parse_layout(header.utf8() else fail GaveUp {}) else fail GaveUp {}
+  layout = layout_in(header) else fail GaveUp {}
 
   var parts = List<Part>(), from = header.size
   for number in 0..plan.parts {
@@ -74,13 +75,20 @@ pub fn load(source: Source, size: Size, plan: Plan) -> PackedSheet {
   PackedSheet { stack: layout.stack, pages }
 }
 
+// `first_line` has its line ending, and any byte-order mark.
+fn layout_in(first_line: [u8]) -> Layout? {
+  lines = (try first_line.utf8()).lines()
+  var splitter = Splitter()
+  some(sheets.parse_layout(edit splitter, try lines.first())) catch _ { none }
+}
+
 // The whole lines in `from..to`, which become the page with this number.
 data Part { number: u16, from: Size, to: Size }
 
 fn load_part(source: Source, part: Part, layout: Layout, buffer_size: Size) -> Page {
   Part { number, from, to } = part
   outliner = Outliner(layout.stack)
-  var scanner = Scanner(layout, outliner), page = Page { number }
+  var scanner = Scanner(layout, outliner), splitter = Splitter(), page = Page { number }
   var room = min(buffer_size, to - from), buffer = List<u8>(), at = from
   while at < to {
     size = min(room, to - at)
@@ -92,7 +100,7 @@ fn load_part(source: Source, part: Part, layout: Layout, buffer_size: Size) -> P
     whole = if at + size == to { size } else { (piece.find_last('\n') else -1) + 1 }
     if whole == 0 { room *= 2 }
     scanner.add_lines(edit page, buffer, margin_before + whole, (edit same_page, line) => {
-      add_line(edit same_page, line, layout, outliner)
+      add_line(edit same_page, edit splitter, line, layout, outliner)
     })
 
     if at == from and whole > 0 {
@@ -118,10 +126,21 @@ fn reserve_rest<T>(edit list: List<T>, item_size: Size, pieces: Size) {
   list.reserve_exact((bytes + extra) / item_size)
 }
 
-fn add_line(edit page: Page, line: [u8], layout: Layout, outliner: Outliner) {
-  match sheets.parse_line(line.utf8() else fail GaveUp {}, layout) {
-    :row(specimen) => page.add(specimen, outliner)
-    :blank => {}
-    :unknown => fail GaveUp {}
-  }
+// Leaves a line that the scanner can't read to the plain parser.
+fn add_line(
+  edit page: Page,
+  edit splitter: Splitter,
+  line: [u8],
+  layout: Layout,
+  outliner: Outliner,
+) {
+  text = without_ending(line.utf8() else fail GaveUp {})
+  if text.is_empty() { return }
+
+  page.add(sheets.parse_row(edit splitter, text, layout) catch _ { fail GaveUp {} }, outliner)
+}
+
+// A line ends with LF or CR LF, as it does for `Str.lines`.
+fn without_ending(line: Str) -> Str {
+  if line.strip_suffix("\n") is some(rest) { rest.trim_suffix("\r") } else { line }
 }

@@ -43,7 +43,7 @@ test loads_rows {
   "b,beach,1.00\n"                => false
   " \n"                           => false
   "\u{feff}b,beach,1.00,2.00\n"   => true
-  "\u{feff}b,beach,1.00,2e0\n"    => false
+  "\u{feff}b,beach,1.00,2e0\n"    => true
   " \"b\nc\",beach,1.00,2.00\n"   => false
   "\"b\nc\",beach,1.00,2.00\n"    => false
 }

@@ -1,8 +1,10 @@
 // loading.tests compares what's packed here with the plain parser's answer, on generated sheets.
+import ./splitting { Splitter }
 
 // Returns the lines that are handed back.
 fn others(header: Str, lines: Str) -> List<Text> {
-  layout = sheets.parse_layout(header) else panic("it's a header")
+  var splitter = Splitter()
+  layout = sheets.parse_layout(edit splitter, header)
   var scanner = Scanner(layout, Outliner(layout.stack))
   var page = Page { number: 0 }
   var found = List<Text>()

@@ -6,10 +6,10 @@
 // The header has each sieve's opening in millimeters, and a row has the grams that stayed on each.
 // The `kind` column may be left out. A row is one line, so a quoted cell can't hold a line feed.
 import csv
-import system
 import unicode
 import ./curves { Curve, Nanograms, Weights, WeightsError }
 import ./sieves { Millimeters, Stack, StackError }
+import ./splitting { Splitter }
 
 type Grams = Decimal(9)
 
@@ -60,25 +60,17 @@ pub fn parse(bytes: [u8]) -> Sheet {
       and 1 + result.specimens.size == text.lines().count(line => not line.is_empty())
   }
 
-  whole = decode(bytes)
-  (lines, needs_repair) = (whole.lines(), has_space_by_quote(whole))
-  var reader = line_reader(), header: Layout? = none, specimens = List<Specimen>()
+  lines = decode(bytes).lines()
+  var splitter = Splitter(), header: Layout? = none, specimens = List<Specimen>()
   for i, line in lines {
     invariant Int(header is not none) + specimens.size
       == lines[..i].count(each => not each.is_empty())
 
     if line.is_empty() { continue }
     {
-      // One search of the whole file saves searching and copying each line.
-      if needs_repair {
-        read_row(edit reader, strict_csv(line))
-      } else {
-        read_row(edit reader, line)
-      }
-
       match header {
-        none => header = parse_header(reader.row)
-        some(layout) => specimens.push(parse_specimen(reader.row, layout))
+        none => header = parse_layout(edit splitter, line)
+        some(layout) => specimens.push(parse_row(edit splitter, line, layout))
       }
     } catch problem {
       fail Mistake { line: i + 1, problem }
@@ -89,61 +81,22 @@ pub fn parse(bytes: [u8]) -> Sheet {
   Sheet { stack: layout.stack, specimens }
 }
 
-fn line_reader() -> csv.LineReader {
-  var reader = csv.line_reader(',')
-  reader.max_row_bytes = system.no_limit
-
-  // It would drop a byte-order mark from its first line, but `lines` has dropped the file's.
-  _ = reader.add_line("")
-  reader
-}
-
-// A row that would go on to the next line is refused, so that a stray quote can't swallow any.
-fn read_row(edit reader: csv.LineReader, line: Str) {
-  match reader.add_line(line) {
-    :row => {}
-    :need_input => fail Problem.bad_csv(:unclosed_quote)
-    :invalid(kind) => fail Problem.bad_csv(kind)
-  }
-}
-
 fn decode(bytes: [u8]) -> Str {
   if bytes.utf8() is some(text) { return text }
   at = bytes.find_invalid_utf8() else panic("the bytes aren't UTF-8")
   fail Mistake { line: bytes[..at].count(byte => byte == '\n') + 1, problem: :not_utf8 }
 }
 
-// Drops the spaces around quoted cells, which a reader would refuse.
-fn strict_csv(text: Str) -> Text {
-  // Repairing takes about as long as reading, and few files need it.
-  if not has_space_by_quote(text) { return text }
-  csv.repair(text, ',', csv.Leniency { trim_around_quotes: true })
+// Reads the header, without its line ending.
+pub fn parse_layout(edit splitter: Splitter, line: Str) -> Layout {
+  splitter.split(line) catch kind { fail Problem.bad_csv(kind) }
+  parse_header(splitter.cells())
 }
 
-fn has_space_by_quote(text: Str) -> Bool {
-  text.has('"') and [" \"", "\" ", "\t\"", "\"\t"].any(pair => text.contains(pair))
-}
-
-// Reads a file's first line by itself. Returns none unless it's the whole header, with no mistake.
-pub fn parse_layout(line: Str) -> Layout? {
-  text = strict_csv(line)
-  var reader = csv.reader(text, ',')
-  (if reader.next() { some(parse_header(reader.row)) } else { none }) catch _ { none }
-}
-
-// An `unknown` line is left to `parse`. It's nearly always a mistake.
-pub type Line = row(Specimen) | blank | unknown
-
-// Reads a later line by itself, with its line ending.
-pub fn parse_line(line: Str, layout: Layout) -> Line {
-  // A new reader would drop this mark, which is part of the name anywhere but at the file's start.
-  if line.starts_with("\u{feff}") { return :unknown }
-
-  text = strict_csv(line)
-  var reader = csv.reader(text, ',')
-  (if reader.next() { Line.row(parse_specimen(reader.row, layout)) } else { :blank }) catch _ {
-    :unknown
-  }
+// Reads a later line that isn't blank, without its line ending.
+pub fn parse_row(edit splitter: Splitter, line: Str, layout: Layout) -> Specimen {
+  splitter.split(line) catch kind { fail Problem.bad_csv(kind) }
+  parse_specimen(splitter.cells(), layout)
 }
 
 fn parse_header(cells: [Text]) -> Layout {

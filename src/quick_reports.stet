@@ -11,10 +11,15 @@ import ./sieves { Stack, one_phi }
 
 const too_far = 10 * one_phi
 
+// A word is the characters that fit in a u64, with the first in the lowest byte.
+const word_size = 8
+
+fn right_aligned(text: Str) -> u64 { text.pad_start(word_size).bytes.load_le64(0) }
+
 const three_digits: List<u32> =
   List.filled_by(1000, n => u32(n.zero_pad(3).bytes.load_le64_padded()))
 
-// The eight characters of a distance such as 0.275000, with the first in the lowest byte.
+// The word for a distance such as 0.275000.
 inline fn phi_word(millionths: Int) -> u64 {
   require 0 <= millionths < too_far
 
@@ -48,7 +53,21 @@ pub simd fn add_ranking(
 
 // By a record's `kind_number`.
 const kind_names: List<Text> = packed.kinds.map(kind => Text(kind?.name else ""))
-const kind_words: List<u64> = kind_names.map(name => name.pad_end(8).bytes.load_le64(0))
+const kind_words: List<u64> = kind_names.map(name => name.pad_end(word_size).bytes.load_le64(0))
+
+const kind_notes: List<Text> =
+  kind_names.map(name => if name.is_empty() { "" } else { " ({name})" })
+
+// A list's line is "  PLACE.  DISTANCE phi  KIND  NAME". These count from the end of its place.
+const distance_at = ".  ".size
+const unit_at = distance_at + word_size + " ".size
+const kind_at = unit_at + "phi  ".size
+
+// The spaces before the place, and before the name.
+const column_gap = 2
+
+// It holds all that's before the name, even with a place of 17 digits.
+const margin_room = 48
 
 // May leave part of the text, if it returns false.
 inline fn add_usual_list(
@@ -65,29 +84,29 @@ inline fn add_usual_list(
     kind_width = max(kind_width, kind_names[references.record(found.reference).kind_number()].size)
   }
 
-  place_width = max(matches.size, 1).ilog10() + 1
+  place_end = column_gap + max(matches.size, 1).ilog10() + 1
 
   for i, found in matches {
     reference = references.record(found.reference)
     name = reference.printable_name() else return false
     if found.distance >= too_far { return false }
 
-    // The line is "  PLACE.  DISTANCE phi  KIND  NAME". What's before the name starts as spaces.
+    // What's before the name starts as spaces.
     start = out.size
-    out.extend([u8(' '); 48])
+    out.extend([u8(' '); margin_room])
     edit line = out[start..]
-    var place = i + 1, digit_at = place_width + 1
+    var place = i + 1, digit_at = place_end - 1
     while place > 0 {
       line[digit_at] = '0' + u8(place % 10)
       (place, digit_at) = (place / 10, digit_at - 1)
     }
 
-    edit rest = line[place_width + 2..][..25]
+    edit rest = line[place_end..][..kind_at + word_size]
     rest[0] = '.'
-    rest.store_le64(3, phi_word(found.distance))
-    rest[12..15].copy_from("phi")
-    rest.store_le64(17, kind_words[reference.kind_number()])
-    out.truncate(start + place_width + 21 + kind_width)
+    rest.store_le64(distance_at, phi_word(found.distance))
+    rest[unit_at..][.."phi".size].copy_from("phi")
+    rest.store_le64(kind_at, kind_words[reference.kind_number()])
+    out.truncate(start + place_end + kind_at + kind_width + column_gap)
     out.extend(name)
     out.push('\n')
   }
@@ -138,20 +157,19 @@ inline fn add_cell(edit out: List<u8>, name: [u8]) {
 }
 
 // A piece of a chart's line, with the spaces that separate it from its neighbors.
-type Piece = [u8; 24]
+type Piece = [u8; piece_size]
+const piece_size = 24
 
 fn piece(text: Str) -> Piece {
-  var bytes = [u8(0); 24]
+  var bytes = [u8(0); piece_size]
   bytes[..text.size].copy_from(text)
   bytes
 }
 
 // By tenths of a percent.
-const percent_words: List<u64> =
-  List.filled_by(1001, n => "{n / 10}.{n % 10}".pad_start(8).bytes.load_le64(0))
+const percent_words: List<u64> = List.filled_by(1001, n => right_aligned("{n / 10}.{n % 10}"))
 
-const estimate_words: List<u64> =
-  List.filled_by(1001, n => "~{n / 10}.{n % 10}".pad_start(8).bytes.load_le64(0))
+const estimate_words: List<u64> = List.filled_by(1001, n => right_aligned("~{n / 10}.{n % 10}"))
 
 // By the bar's length. A gap's runs from `-gap_width` to `gap_width`, and ends the line.
 const curve_bars: List<Piece> =
@@ -162,8 +180,15 @@ const gap_bars: List<Piece> = List.filled_by(2 * gap_width + 1, n => {
   piece("  {"<".repeat(left).pad_start(gap_width)}|{">".repeat(right)}\n")
 })
 
-// After its label, a chart's line takes at most this many bytes.
-const line_room = 72
+// Where each column of a chart's line starts, counting from the end of its label.
+const own_percent_at = 0
+const other_percent_at = own_percent_at + word_size
+const curve_bar_at = other_percent_at + word_size
+const gap_at = curve_bar_at + piece_size
+const gap_bar_at = gap_at + word_size
+
+// A line takes all of this if its gap's bar reaches as far to the right as any can.
+const line_room = gap_bar_at + piece_size
 
 // What all the comparisons on one stack have in common. `labels` has each sieve's, and `margins`
 // has them again, each padded to `label_width`. With `half_permilles` for widths, an area is a
@@ -275,10 +300,7 @@ pub simd fn Chart.add_comparison(
   out.extend(own_name)
   out.extend(" is closest to ")
   out.extend(other_name)
-  if reference.kind() is some(kind) {
-    out.extend(if kind is :beach { " (beach)" } else { " (riverbed)" })
-  }
-
+  out.extend(kind_notes[reference.kind_number()])
   out.extend(", at ")
   out.put_le64(phi_word(distance))
   out.extend(" phi.\n")
@@ -298,14 +320,15 @@ pub simd fn Chart.add_comparison(
   var at = out.size
   out.grow_by(@margins.size * (@label_width + line_room), 0)
   for i, margin in @margins {
-    out[at..at + 24].copy_from(margin)
+    out[at..at + piece_size].copy_from(margin)
     edit line = out[at + @label_width..][..line_room]
     (percent, other, bar) = (figures.own_percents[i], figures.other_percents[i], figures.bars[i])
-    line.store_le64(0, percent_words[percent])
-    line.store_le64(8, if @estimated[i] { estimate_words[other] } else { percent_words[other] })
-    line[16..40].copy_from(curve_bars[(percent * curve_width + 500) / 1000])
-    line.store_le64(40, phi_word(figures.gaps[i].abs()))
-    line[48..].copy_from(gap_bars[gap_width + bar])
+    line.store_le64(own_percent_at, percent_words[percent])
+    other_word = if @estimated[i] { estimate_words[other] } else { percent_words[other] }
+    line.store_le64(other_percent_at, other_word)
+    line[curve_bar_at..gap_at].copy_from(curve_bars[(percent * curve_width + 500) / 1000])
+    line.store_le64(gap_at, phi_word(figures.gaps[i].abs()))
+    line[gap_bar_at..].copy_from(gap_bars[gap_width + bar])
     at += @label_width + line_room - gap_width + max(bar, 0)
   }
 

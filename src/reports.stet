@@ -96,8 +96,17 @@ fn ranking_csv(sample: Specimen, matches: [Match], look_up: fn(Size) -> Specimen
 
 fn shown_sample(name: Str) -> Text { printf.replace_control_chars(name) }
 
-// The list has a reference's name in a table, which drops some marks that `shown_sample` replaces.
-fn shown_reference(name: Str) -> Text { unicode.format_table([[name]], []).trim_suffix("\n") }
+// The list has a reference's name in a table, which drops the marks that `shown_sample` replaces.
+fn shown_reference(name: Str) -> Text {
+  var unmarked = ""
+  for character in name.chars {
+    if not is_direction_mark(character) { unmarked.push_char(character) }
+  }
+
+  printf.replace_control_chars(unmarked)
+}
+
+fn is_direction_mark(character: Char) -> Bool { character is '\u{200e}' | '\u{200f}' | '\u{61c}' }
 
 fn csv_line(cells: [Text]) -> Text {
   claim if cells.size > 0 and every cell in cells { is_one_line(cell) } {

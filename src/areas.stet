@@ -6,21 +6,22 @@ import ./floats { floor_of_ratio, is_whole }
 import ./packed { Record }
 import ./sieves { Span, max_span }
 
-pub const lanes = 8
+pub const run_size = 8
 
-// A whole number for each of eight sieves. Lanes past the last sieve hold zero.
-pub type Lanes = [F64; lanes]
+// A whole number for each of a run of sieves, one in each vector lane. Lanes past the last sieve
+// hold zero.
+pub type Run = [F64; run_size]
 
 spec fn padded(numbers: [Int], i: Int) -> Int {
   if 0 <= i < numbers.size { numbers[i] } else { 0 }
 }
 
-spec fn is_run(values: Lanes, numbers: [Int], run: Int) -> Bool {
-  every k in 0..lanes { is_whole(values[k], padded(numbers, lanes * run + k)) }
+spec fn is_run(values: Run, numbers: [Int], run: Int) -> Bool {
+  every k in 0..run_size { is_whole(values[k], padded(numbers, run_size * run + k)) }
 }
 
-pub spec fn are_lanes(runs: [Lanes], numbers: [Int]) -> Bool {
-  runs.size == numbers.size.ceil_div(lanes)
+pub spec fn are_lanes(runs: [Run], numbers: [Int]) -> Bool {
+  runs.size == numbers.size.ceil_div(run_size)
     and every run in 0..runs.size { is_run(runs[run], numbers, run) }
 }
 
@@ -28,7 +29,7 @@ pub spec fn are_lanes(runs: [Lanes], numbers: [Int]) -> Bool {
 // `max_quick_total`.
 pub type Widths {
   pub readonly numbers: List<Span>,
-  pub readonly runs: List<Lanes>,
+  pub readonly runs: List<Run>,
   max_quick_total: Int,
 }
   claim are_lanes(@runs, @numbers)
@@ -41,15 +42,15 @@ pub fn Widths.new(numbers: [Span]) -> Widths {
   var widest = 1
   for number in numbers { widest = max(widest, number) }
 
-  runs = List.filled_by(numbers.size.ceil_div(lanes), run => in_lanes(numbers, run))
+  runs = List.filled_by(numbers.size.ceil_div(run_size), run => in_lanes(numbers, run))
   Widths { numbers, runs, max_quick_total: floats.max_dividend / widest }
 }
 
-fn in_lanes(numbers: [Span], run: Size) -> Lanes {
+fn in_lanes(numbers: [Span], run: Size) -> Run {
   claim is_run(result, numbers, run)
 
-  var values = [0.0; lanes]
-  for k in 0..lanes { values[k] = F64(numbers.get(lanes * run + k) else 0) }
+  var values = [0.0; run_size]
+  for k in 0..run_size { values[k] = F64(numbers.get(run_size * run + k) else 0) }
   values
 }
 
@@ -59,9 +60,9 @@ pub spec fn Widths.suit(self, record: Record) -> Bool {
 }
 
 // Passes `visit` the number and the areas of each run of eight sieves.
-inline fn each_run(record: Record, widths: Widths, visit: fn(Int, Lanes)) {
+inline fn each_run(record: Record, widths: Widths, visit: fn(Int, Run)) {
   if record.weight_size() == 2 {
-    weights = record.bytes[1..1 + 2 * lanes * widths.runs.size]
+    weights = record.bytes[1..1 + 2 * run_size * widths.runs.size]
     inverse = 1.0 / F64(record.coarser(record.sieves))
     for run in 0..widths.runs.size { visit(run, light_run(record, weights, inverse, run, widths)) }
   } else {
@@ -69,27 +70,21 @@ inline fn each_run(record: Record, widths: Widths, visit: fn(Int, Lanes)) {
   }
 }
 
-inline fn light_run(
-  record: Record,
-  weights: [u8],
-  inverse: F64,
-  run: Size,
-  widths: Widths,
-) -> Lanes {
+inline fn light_run(record: Record, weights: [u8], inverse: F64, run: Size, widths: Widths) -> Run {
   proved require record.bytes.size > 0 and record.weight_size() == 2
   proved require weights.size < record.bytes.size and weights == record.bytes[1..1 + weights.size]
   proved require identical(inverse, 1.0 / F64(record.weight(record.sieves)))
   claim if widths.suit(record) { is_run(result, record.areas(widths.numbers), run) }
 
-  var areas = [0.0; lanes]
-  for k in 0..lanes {
+  var areas = [0.0; run_size]
+  for k in 0..run_size {
     invariant if widths.suit(record) {
       every j in 0..k {
-        is_whole(areas[j], padded(record.areas(widths.numbers), lanes * run + j))
+        is_whole(areas[j], padded(record.areas(widths.numbers), run_size * run + j))
       }
     }
 
-    weight = weights.load_le16(2 * (lanes * run + k))
+    weight = weights.load_le16(2 * (run_size * run + k))
     areas[k] = floor_of_ratio(F64(Int(weight)) * widths.runs[run][k], inverse)
     proof lane_is_exact(record, widths, run, k, weight)
   }
@@ -97,23 +92,23 @@ inline fn light_run(
   areas
 }
 
-simd fn heavy_run(record: Record, run: Size, widths: Widths) -> Lanes {
+simd fn heavy_run(record: Record, run: Size, widths: Widths) -> Run {
   proved require run < widths.runs.size
   claim if widths.suit(record) { is_run(result, record.areas(widths.numbers), run) }
 
-  var areas = [0.0; lanes]
+  var areas = [0.0; run_size]
   total = record.coarser(record.sieves)
   if record.weight_size() == 4 and total <= widths.max_quick_total {
-    weights = record.bytes[1 + 4 * lanes * run..][..4 * lanes]
+    weights = record.bytes[1 + 4 * run_size * run..][..4 * run_size]
     inverse = 1.0 / F64(total)
-    for k in 0..lanes {
+    for k in 0..run_size {
       weight = weights.load_le32(4 * k)
       areas[k] = floor_of_ratio(F64(Int(weight)) * widths.runs[run][k], inverse)
       proof lane_is_exact(record, widths, run, k, weight)
     }
   } else {
-    for k in 0..min(lanes, record.sieves - lanes * run) {
-      sieve = lanes * run + k
+    for k in 0..min(run_size, record.sieves - run_size * run) {
+      sieve = run_size * run + k
       area = record.coarser(sieve).mul_div(widths.numbers[sieve], total, :floor)
       areas[k] = F64(area else panic("a share is at most 1"))
     }
@@ -122,7 +117,7 @@ simd fn heavy_run(record: Record, run: Size, widths: Widths) -> Lanes {
   areas
 }
 
-pub inline fn fill(edit areas: [Lanes], record: Record, widths: Widths) {
+pub inline fn fill(edit areas: [Run], record: Record, widths: Widths) {
   require areas.size == widths.runs.size
   claim if widths.suit(record) { are_lanes(areas, record.areas(widths.numbers)) }
 
@@ -139,7 +134,7 @@ pub inline fn fill(edit areas: [Lanes], record: Record, widths: Widths) {
 
 // The distance from a record's curve to the one that `fill` put in `areas`, which is `own`'s.
 pub inline fn distance(
-  areas: [Lanes],
+  areas: [Run],
   own: ProofOnly<List<Int>>,
   record: Record,
   widths: Widths,
@@ -152,7 +147,7 @@ pub inline fn distance(
     and apart(own, other) <= max_span
   claim if is_usable { result == apart(own, other) }
 
-  var sums = [0.0; lanes]
+  var sums = [0.0; run_size]
   spec var done = 0
   each_run(record, widths, (run, found) => {
     // Each lane has exactly the sum of its own sieves' gaps so far.
@@ -174,14 +169,14 @@ pub inline fn distance(
   add_lanes(sums).to_int() else panic("a distance is whole")
 }
 
-inline fn add_gaps(edit sums: Lanes, a: Lanes, b: Lanes) {
-  claim every k in 0..lanes { identical(sums[k], (old sums)[k] + (a[k] - b[k]).abs()) }
+inline fn add_gaps(edit sums: Run, a: Run, b: Run) {
+  claim every k in 0..run_size { identical(sums[k], (old sums)[k] + (a[k] - b[k]).abs()) }
 
-  for k in 0..lanes { sums[k] += (a[k] - b[k]).abs() }
+  for k in 0..run_size { sums[k] += (a[k] - b[k]).abs() }
 }
 
-inline fn add_lanes(sums: Lanes) -> F64 {
-  var halves = [0.0; lanes / 2]
-  for k in 0..lanes / 2 { halves[k] = sums[k] + sums[k + lanes / 2] }
+inline fn add_lanes(sums: Run) -> F64 {
+  var halves = [0.0; run_size / 2]
+  for k in 0..run_size / 2 { halves[k] = sums[k] + sums[k + run_size / 2] }
   (halves[0] + halves[2]) + (halves[1] + halves[3])
 }

@@ -14,8 +14,8 @@ fn expect_plain_answers(stack: Stack, first: Weights, second: Weights) {
   fill(edit areas, sheet.record(addresses[0]), widths)
 
   curve = Curve(stack, first)
-  for i in 0..areas.size * lanes {
-    expect areas[i / lanes][i % lanes] == F64(curve.areas.get(i) else 0)
+  for i in 0..areas.size * run_size {
+    expect areas[i / run_size][i % run_size] == F64(curve.areas.get(i) else 0)
   }
 
   expect distance(areas, proof_only([]), sheet.record(addresses[1]), widths)

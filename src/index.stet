@@ -28,6 +28,13 @@ const block_size = addresses_at + 3 * lanes
 // The offset in a lane that a cell had no reference for.
 pub const spare = u32.max_value()
 
+// A spare lane repeats another's outline, moved this far in its first dimension, so that a search
+// seldom has to look at it.
+const spare_shift: u16 = 0x8000
+
+// So from a sample that's anywhere near that outline, a spare lane is at least this far.
+pub const spare_gap: u16 = spare_shift - spare_shift / 8
+
 // The entry in a lane of the block with these numbers, unless it's a spare one.
 pub spec fn entry_in(block: [u16], lane: Int) -> Entry? {
   opaque
@@ -366,10 +373,9 @@ inline fn fill_block(edit block: [u16], entries: [Entry]) -> Rows {
     block[d * lanes..][..lanes].copy_from(rows[d])
   }
 
-  // A spare lane moves far away, so that a search seldom has to look at it.
   if entries[lanes - 1].at == spare {
     for lane, entry in entries {
-      if entry.at == spare { block[lane] ^= 0x8000 }
+      if entry.at == spare { block[lane] ^= spare_shift }
     }
   }
 

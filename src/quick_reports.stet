@@ -2,7 +2,7 @@
 //
 // The columns only have fixed widths if the names are printable ASCII and the distances are under
 // 10 phi. Any other report is left to `reports`.
-import ./areas { Lanes, Widths, lanes }
+import ./areas { Run, Widths, run_size }
 import ./floats
 import ./packed { PackedSheet, Record }
 import ./ranking { Match }
@@ -226,8 +226,8 @@ pub fn Chart.new(stack: Stack, estimated: [Bool]) -> Chart {
 
 // The numbers behind one comparison, in lists that are used again for the next.
 pub type Figures {
-  own: List<Lanes>,
-  other: List<Lanes>,
+  own: List<Run>,
+  other: List<Run>,
   gaps: List<i32>,
   bars: List<i32>,
   own_percents: List<i32>,
@@ -235,7 +235,7 @@ pub type Figures {
 }
 
 pub fn Figures.new(chart: Chart) -> Figures {
-  zeros = List.filled(lanes * chart.widths.runs.size, i32(0))
+  zeros = List.filled(run_size * chart.widths.runs.size, i32(0))
   Figures {
     own: chart.widths.runs,
     other: chart.widths.runs,
@@ -256,16 +256,18 @@ inline fn Figures.fill(edit self, chart: Chart, sample: Record, reference: Recor
   areas.fill(edit @own, sample, chart.half_permilles)
   areas.fill(edit @other, reference, chart.half_permilles)
   for run, own in @own {
-    for k in 0..lanes { @own_percents.chunk(run, lanes)[k] = from_halves(own[k]) }
-    for k in 0..lanes {
-      @other_percents.chunk(run, lanes)[k] = from_halves(@other[run][k])
+    for k in 0..run_size { @own_percents.chunk(run, run_size)[k] = from_halves(own[k]) }
+    for k in 0..run_size {
+      @other_percents.chunk(run, run_size)[k] = from_halves(@other[run][k])
     }
   }
 
   areas.fill(edit @own, sample, chart.widths)
   areas.fill(edit @other, reference, chart.widths)
   for run, own in @own {
-    for k in 0..lanes { @gaps.chunk(run, lanes)[k] = whole(own[k] - @other[run][k]) }
+    for k in 0..run_size {
+      @gaps.chunk(run, run_size)[k] = whole(own[k] - @other[run][k])
+    }
   }
 
   var widest = u32(0)

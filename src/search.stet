@@ -7,7 +7,7 @@
 part proofs/search_steps, proofs/search_hits, proofs/search_curves, proofs/search_results
 
 import parallel
-import ./areas { Lanes, Widths }
+import ./areas { Run, Widths }
 import ./counting
 import ./curve_blocks { Area, CurveBlock }
 import ./curves { Curve, apart }
@@ -453,7 +453,7 @@ fn queries_for(samples: PackedSheet, tree: Partition) -> List<Query> {
 // - For proofs, `sample` has the numbers that are in `sample_areas`.
 type Search {
   length: Size,
-  sample_areas: List<Lanes>,
+  sample_areas: List<Run>,
   sample: ProofOnly<List<Int>> = proof_only([]),
   curve: List<Area> = [],
   outline: Outline = [0; outlines.dimensions],
@@ -525,7 +525,8 @@ inline fn nth_smallest(gaps: Row, n: Size) -> u16 {
 
   wanted = u16(min(n, lanes))
   for k in 0..lanes {
-    found = max(found, if (smaller[k] < wanted) & (gaps[k] < 0x7000) { gaps[k] } else { 0 })
+    found =
+      max(found, if (smaller[k] < wanted) & (gaps[k] < index.spare_gap) { gaps[k] } else { 0 })
   }
 
   found

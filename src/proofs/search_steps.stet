@@ -38,7 +38,7 @@ spec fn Search.is_on_track(self, library: Library) -> Bool {
     and every entry in library.references.entries() { @accounts_for(library, entry) }
 }
 
-spec fn knows_sample(library: Library, sample: [Int], runs: [Lanes], outline: Outline) -> Bool {
+spec fn knows_sample(library: Library, sample: [Int], runs: [Run], outline: Outline) -> Bool {
   opaque
   widths = library.widths.numbers
   library.references.is_sound()

@@ -24,7 +24,7 @@ pub fn CurveBlock.new(sieves: Size) -> CurveBlock {
 }
 
 // Replaces `areas` with the record's curve.
-pub fn unpack(edit areas: List<Area>, record: Record, widths: [Span]) {
+pub fn fill_curve(edit areas: List<Area>, record: Record, widths: [Span]) {
   require record.sieves == widths.size
   claim if record.has_shares() { as_numbers(areas) == record.areas(widths) }
 

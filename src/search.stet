@@ -4,9 +4,9 @@
 // Start at `Library.rank_all`, below. The rest is in search/:
 // - `batches` puts the samples in order, and runs several searches side by side.
 // - `one_sample` is one of those searches, and `gathering` finds its candidates.
-// - `whole_curves` narrows the candidates further, if a trial shows that it will pay.
+// - `filters` can narrow those by their whole curves, and `trial` guesses whether that will pay.
 // - `rankings` holds the answers, and `theorems` says that they're the plain ones.
-part search/batches, search/one_sample, search/gathering, search/whole_curves
+part search/batches, search/one_sample, search/gathering, search/filters, search/trial
 part search/rankings, search/theorems
 part proofs/search_steps, proofs/search_hits, proofs/search_curves, proofs/search_results
 
@@ -23,22 +23,24 @@ import ./ranking { Count, Match, beats }
 import ./sheets { Sheet }
 import ./sieves
 
-// The references, ready to be searched. Their sheet keeps only its records. `unpacked` is empty, or
-// has the curves of each of the index's blocks. For proofs, `references` is the sheet as it came.
+// The references, ready to be searched. Their sheet keeps only its records. For proofs,
+// `references` is the sheet as it came.
 pub type Library {
   pub readonly sheet: PackedSheet,
   count: Size,
   index: Index,
   outliner: Outliner,
   widths: Widths,
-  unpacked: List<CurveBlock> = [],
+  filter: Filter = :outlines_alone,
   pub readonly references: ProofOnly<PackedSheet>,
 }
   claim @sheet.stack == @references.stack and @index.entries == @references.entries()
   claim every at: Address { @sheet.record_at(at) == @references.record_at(at) }
   claim @count == @references.entries().size
   claim @widths.numbers == @references.stack.widths() and @outliner.widths == @widths.numbers
-  claim every block, curves in @unpacked { are_curves_of(@references, @index, block, curves) }
+  claim every block, curves in @filter.blocks() {
+    are_curves_of(@references, @index, block, curves)
+  }
 
 // On average, a cell has from one to two times this many references.
 const smallest_cell = 768

@@ -25,7 +25,7 @@ fn ranked(references: Sheet, samples: Sheet, count: Count, depth: Depth) -> List
   rankings = library.rank_all(class, count)
 
   // Whole curves change nothing.
-  library.unpack_curves()
+  library.use_whole_curves()
   narrowed = library.rank_all(class, count)
   for i in 0..class.count() { expect narrowed.of(i) == rankings.of(i) }
 
@@ -87,7 +87,7 @@ test "it agrees with thousands of cells" {
 
 test "it agrees when a ring takes several steps" {
   var rng = random.new(3)
-  references = random_sheet(edit rng, lanes * blocks_per_step + 500, 2, 0, each(1, 1000))
+  references = random_sheet(edit rng, lanes * most_blocks_per_step + 500, 2, 0, each(1, 1000))
   expect_agreement(references, random_sheet(edit rng, 2, 2, 0, 9), each(1, 300, 2000), 1)
 }
 
@@ -148,7 +148,7 @@ fn made_up_sheet(collection: Collection, count: Count) -> Sheet {
 }
 
 // The references are merged onto the 4, 1 and 0.063 mm sieves, and then estimated at the samples'.
-test "whole curves are unpacked for a class that would measure many estimates" {
+test "whole curves are used for a class that would measure many estimates" {
   class = made_up_sheet(:samples, 2 * samples_per_trial)
   three = Restacking { stack: Stack([4, 1, 0.063]), method: :merge([2, 6, 19]) }
   paired = Pairing(three.stack, class.stack, true)
@@ -160,14 +160,14 @@ test "whole curves are unpacked for a class that would measure many estimates" {
   var one = copy samples
   one.keep_named("student-001")
   library.prepare_for(one, 1)
-  expect not library.is_unpacked()
+  expect library.filter is :outlines_alone
 
   library.prepare_for(samples, 1)
-  expect library.is_unpacked()
+  expect library.filter is :whole_curves(_)
 }
 
-test "they aren't unpacked where outlines do well" {
+test "they aren't used where outlines do well" {
   var library = Library(PackedSheet(made_up_sheet(:references, 1500)), 1)
   library.prepare_for(PackedSheet(made_up_sheet(:samples, 2 * samples_per_trial)), 1)
-  expect not library.is_unpacked()
+  expect library.filter is :outlines_alone
 }

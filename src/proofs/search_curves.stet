@@ -76,14 +76,15 @@ proof fn one_more_is_narrowed(
   i: Int,
   near: u32,
 ) {
-  require 0 <= i < all.size, all[i].block < library.unpacked.size
+  require 0 <= i < all.size, all[i].block < library.filter.blocks().size
 
   spec tree = library.index
   spec hit = Hit { ..all[i], bits: all[i].bits & near }
 
   require search.keeps_winners(library, entries_hit(tree, kept), entries_hit(tree, all[..i]))
   require every k in 0..lanes {
-    if apart(search.sample, library.unpacked[hit.block].curve(k)) <= search.last_place.distance {
+    if apart(search.sample, library.filter.blocks()[hit.block].curve(k))
+        <= search.last_place.distance {
       has_bit(near, k)
     }
   }

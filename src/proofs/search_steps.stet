@@ -20,7 +20,7 @@ spec fn Search.is_right(self, library: Library) -> Bool {
 spec fn Search.is_on_track(self, library: Library) -> Bool {
   opaque
   knows_sample(library, @sample, @sample_areas, @outline)
-    and (library.unpacked.is_empty() or @has_curve())
+    and (library.filter is :outlines_alone or @has_curve())
     and 1 <= @length <= library.count
     and @has_blocks(library.index)
     and @gathered <= @blocks.size

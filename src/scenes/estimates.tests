@@ -104,7 +104,7 @@ test "references on few sieves are estimated at many" with scenarios {
   })
 }
 
-// A class of this size has the references' curves unpacked.
+// For a class of this size, the search filters by whole curves.
 test "a whole class gets the plain answers from estimates" (seed: Int) with scenarios {
   var rng = random.new(seed)
   places = file_of("4,1,0.063", any_sands(edit rng, 70, 3), _ => 1)

@@ -1,8 +1,8 @@
 // How a search turns what its blocks have in the ring into candidates.
 part of search
 
-// After this many blocks their candidates are measured, which may narrow the ring for the rest.
-const blocks_per_step = 64
+// No filter takes more in one step.
+const most_blocks_per_step = 64
 
 // A block's number, and a bit for some of its lanes.
 data Hit { block: Size, bits: u32 }
@@ -13,12 +13,11 @@ simd fn Search.gather(edit self, library: Library) {
   claim identical(self, Search { ..old self, gathered: @gathered, candidates: @candidates })
   claim if (old self).is_on_track(library) { @is_on_track(library) }
 
-  var hits = [Hit { block: 0, bits: 0 }; blocks_per_step]
-  step = if library.is_unpacked() { unpacked_blocks_per_step } else { blocks_per_step }
-  end = min(@gathered + step, @blocks.size)
+  var hits = [Hit { block: 0, bits: 0 }; most_blocks_per_step]
+  end = min(@gathered + library.filter.blocks_per_step(), @blocks.size)
   var count = @find_hits(end, edit hits, proof_only(library.index))
   spec found = hits[..count]
-  if library.is_unpacked() { count = @keep_near(edit hits[..count], library) }
+  count = @narrow(edit hits[..count], library)
   spec kept = hits[..count]
   library.add_candidates(edit hits[..count], edit @candidates)
   @gathered = end
@@ -32,11 +31,11 @@ simd fn Search.gather(edit self, library: Library) {
 inline fn Search.find_hits(
   self,
   end: Size,
-  edit hits: [Hit; blocks_per_step],
+  edit hits: [Hit; most_blocks_per_step],
   index: ProofOnly<Index>,
 ) -> Size {
   proved require end <= @blocks.size
-  claim result <= blocks_per_step and every hit in hits[..result] { hit.bits != 0 }
+  claim result <= most_blocks_per_step and every hit in hits[..result] { hit.bits != 0 }
   claim if are_gaps(index, @outline, @blocks, @gaps) and @gathered <= end {
     @are_hits(index, hits[..result], end)
   }

@@ -9,7 +9,7 @@ part of search
 //   except the `candidates`, which are waiting to be measured.
 // - `best` has the closest so far, and a reference has to beat `last_place` to join them.
 // - `is_last_ring` says that nothing outside `ring` could do that.
-// - `curve` has the sample's areas too, if the library has unpacked its own.
+// - `curve` has the sample's areas too, if the library's filter needs them.
 // - For proofs, `sample` has the numbers that are in `sample_areas`.
 type Search {
   length: Size,
@@ -42,9 +42,7 @@ simd fn Search.start(edit self, library: Library, query: Query, record: Record) 
 
   areas.fill(edit @sample_areas, record, library.widths)
   @sample = proof_only(record.areas(library.widths.numbers))
-  if library.is_unpacked() {
-    curve_blocks.unpack(edit @curve, record, library.widths.numbers)
-  }
+  library.filter.read_sample(edit @curve, record, library.widths)
 
   @blocks.clear()
   @gaps.clear()
@@ -85,8 +83,8 @@ inline fn nth_smallest(gaps: Row, n: Size) -> u16 {
 
   wanted = u16(min(n, lanes))
   for k in 0..lanes {
-    found =
-      max(found, if (smaller[k] < wanted) & (gaps[k] < index.spare_gap) { gaps[k] } else { 0 })
+    is_counted = (smaller[k] < wanted) & (gaps[k] < index.spare_gap)
+    found = max(found, if is_counted { gaps[k] } else { 0 })
   }
 
   found

@@ -2,7 +2,7 @@
 part of search
 
 // On sound sheets, the search gives exactly the plain ranking, with each reference's address in
-// place of its position. That holds for any library, whatever its depth, and unpacked or not.
+// place of its position. That holds for any library, whatever its depth and its filter.
 pub proof fn is_the_plain_ranking(
   library: Library,
   reference_curves: [Curve],

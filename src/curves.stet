@@ -148,23 +148,6 @@ pub fn gaps(a: Curve, b: Curve) -> List<Int> {
   List.filled_by(a.areas.size, i => a.areas[i] - b.areas[i])
 }
 
-// Only proportions count. Doubling is the case where `factor` is 2.
-pub proof fn scaling_changes_nothing(stack: Stack, light: Weights, heavy: Weights, factor: Int) {
-  require factor > 0
-  require light.fractions.size == stack.sieves.size + 1
-  require heavy.fractions.size == light.fractions.size
-  require every i in 0..light.fractions.size { heavy.fractions[i] == factor * light.fractions[i] }
-  claim Curve(stack, heavy) == Curve(stack, light)
-
-  prove every i in 0..stack.sieves.size {
-    area(stack.sieves[i].width, heavy.fractions, i)
-      == area(stack.sieves[i].width, light.fractions, i)
-  } by {
-    sum_scales(light.fractions, heavy.fractions, factor)
-    sum_scales(light.fractions[..i + 1], heavy.fractions[..i + 1], factor)
-  }
-}
-
 pub proof fn running_total_scales(light: Weights, heavy: Weights, factor: Int, sieve: Int) {
   require heavy.is_multiple_of(light, factor)
   claim heavy.total == factor * light.total
@@ -186,6 +169,20 @@ pub proof fn equal_shares_make_one_curve(stack: Stack, a: Weights, b: Weights) {
   }
 }
 
+// Only proportions count. Doubling is the case where `factor` is 2.
+pub proof fn scaling_changes_nothing(stack: Stack, light: Weights, heavy: Weights, factor: Int) {
+  require heavy.is_multiple_of(light, factor), light.fractions.size == stack.sieves.size + 1
+  claim Curve(stack, heavy) == Curve(stack, light)
+
+  prove every i in 0..stack.sieves.size {
+    heavy.coarser(i) * light.total == light.coarser(i) * heavy.total
+  } by {
+    running_total_scales(light, heavy, factor, i)
+  }
+
+  equal_shares_make_one_curve(stack, heavy, light)
+}
+
 proof fn equal_shares_make_one_area(a: Int, a_total: Int, b: Int, b_total: Int, width: Int) {
   require a >= 0, b >= 0, a_total > 0, b_total > 0, width >= 0, a * b_total == b * a_total
   claim a * width / a_total == b * width / b_total
@@ -194,7 +191,7 @@ proof fn equal_shares_make_one_area(a: Int, a_total: Int, b: Int, b_total: Int, 
   factor_cancels(b * width, b_total, a_total)
 }
 
-proof fn factor_cancels(dividend: Int, divisor: Int, factor: Int) {
+pub proof fn factor_cancels(dividend: Int, divisor: Int, factor: Int) {
   require dividend >= 0, divisor > 0, factor > 0
   claim dividend * factor / (divisor * factor) == dividend / divisor
 }

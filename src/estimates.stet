@@ -101,11 +101,11 @@ pub proof fn scaling_changes_nothing(light: Weights, heavy: Weights, factor: Int
 
   curves.running_total_scales(light, heavy, factor, point.sieve)
   curves.running_total_scales(light, heavy, factor, point.sieve + 1)
-  factor_cancels(all_the_sand * light.coarser(point.sieve), light.total, factor)
-  factor_cancels(all_the_sand * light.coarser(point.sieve + 1), light.total, factor)
+  factor_cancels_rounding_up(all_the_sand * light.coarser(point.sieve), light.total, factor)
+  factor_cancels_rounding_up(all_the_sand * light.coarser(point.sieve + 1), light.total, factor)
 }
 
-proof fn factor_cancels(dividend: Int, divisor: Int, factor: Int) {
+proof fn factor_cancels_rounding_up(dividend: Int, divisor: Int, factor: Int) {
   require divisor > 0, factor > 0
   claim rounded_up(factor * dividend, factor * divisor) == rounded_up(dividend, divisor)
 }

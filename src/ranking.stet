@@ -68,9 +68,7 @@ pub fn rank_all(references: [Curve], samples: [Curve], count: Count) -> List<Lis
     matches.size == min(count, references.size) and are_closest(references, samples[i], matches)
   }
 
-  rankings = samples.map(sample => closest(references, sample, count))
-
-  rankings
+  samples.map(sample => closest(references, sample, count))
 }
 
 // Whether every curve has the same number of sieves.

@@ -42,11 +42,6 @@ spec fn Record.has_curve_of(self, widths: [Span], weights: Weights) -> Bool {
   @is_complete() and @has_shares() and @areas(widths) == curves.areas_of(widths, weights.fractions)
 }
 
-proof fn unit_cancels(part: Int, total: Int, unit: Int, width: Int) {
-  require part >= 0, total >= 1, unit >= 1, width >= 0
-  claim part * unit * width / (total * unit) == part * width / total
-}
-
 proof fn keeps_its_proportions(
   bytes: [u8],
   record: Record,
@@ -69,7 +64,7 @@ proof fn keeps_its_proportions(
   prove every i in 0..widths.size {
     record.areas(widths)[i] == curves.areas_of(widths, fractions)[i]
   } by {
-    unit_cancels(record.weight(i), total, unit, widths[i])
+    curves.factor_cancels(record.weight(i) * widths[i], total, unit)
   }
 }
 

@@ -18,8 +18,8 @@ pub fn print(fill: fn(fn([u8]) fails io.Error) fails io.Error) {
 pub type Frame { heading: Text, is_spaced: Bool }
 
 // If the stacks differ, a student has to be told of the sieves first. Those lines go in the
-// heading, except that a table has to be alone on standard output, so this writes its lines at
-// once.
+// heading. But a table has to be alone on standard output, so for one this writes them to
+// standard error at once.
 pub fn begin(format: Format, paired: Pairing) -> Frame {
   var preface = ""
   if paired.stacks_differ {
